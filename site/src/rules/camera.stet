@@ -1,0 +1,89 @@
+// Where a camera can stand, and where a point of the stage falls in its frame. It's all whole
+// numbers, so every browser draws the same pictures and gives the same verdicts.
+import ./stage { Spot }
+
+// A frame is 1600 by 1200. Its coordinates start from the middle, and y runs down.
+pub const half_width = 800
+pub const half_height = 600
+
+// Every camera is this high, and points at the middle of the stage, at about Pip's chest.
+pub const eye_height = 200
+const aim_height = 90
+
+// Directions and depths are kept in thousandths, so that rounding doesn't show.
+pub const fine = 1000
+
+pub const inner_ring = 560
+pub const outer_ring = 840
+
+// The mounts are numbered like a 24-hour clock: 1 to 12 on the inner ring, and 13 to 24 behind
+// them.
+pub type Mount = Int where 1 <= it <= 24
+
+// Each lens magnifies half as much again as the last, and the outer ring is half as far again as
+// the inner. So size alone can't tell a near camera from a far one with the next lens up.
+pub table Lens | focal_length: u16 | label: Str {
+  wide         | 1320              | "Wide"
+  medium       | 1980              | "Medium"
+  tight        | 2970              | "Tight"
+}
+
+pub data Camera { mount: Mount, lens: Lens }
+
+type Thousandths = Int where -fine <= it <= fine
+pub data Direction { x: Thousandths, y: Thousandths } where x.abs() + y.abs() <= 1366
+
+// The direction from the middle of the stage to a mount.
+pub table outward(mount: Mount) -> Direction {
+  1 or 13  => Direction { x: 500, y: -866 }
+  2 or 14  => Direction { x: 866, y: -500 }
+  3 or 15  => Direction { x: 1000, y: 0 }
+  4 or 16  => Direction { x: 866, y: 500 }
+  5 or 17  => Direction { x: 500, y: 866 }
+  6 or 18  => Direction { x: 0, y: 1000 }
+  7 or 19  => Direction { x: -500, y: 866 }
+  8 or 20  => Direction { x: -866, y: 500 }
+  9 or 21  => Direction { x: -1000, y: 0 }
+  10 or 22 => Direction { x: -866, y: -500 }
+  11 or 23 => Direction { x: -500, y: -866 }
+  else     => Direction { x: 0, y: -1000 }
+}
+
+pub fn distance(mount: Mount) -> Int {
+  if mount <= 12 { inner_ring } else { outer_ring }
+}
+
+// How far something is in front of a camera, in thousandths of a centimeter. The whole stage is in
+// front of every mount.
+pub type Depth = Int where 10 * fine <= it <= 1400 * fine
+
+pub fn Camera.depth(self, spot: Spot) -> Depth {
+  direction = outward(@mount)
+  distance(@mount) * fine - (spot.x * direction.x + spot.y * direction.y)
+}
+
+// How far a spot is to the right of the camera's line of sight, in thousandths of a centimeter.
+pub fn Camera.side(self, spot: Spot) -> Int {
+  direction = outward(@mount)
+  spot.x * direction.y - spot.y * direction.x
+}
+
+// How long a length, in thousandths of a centimeter, looks at this depth.
+pub fn Camera.apparent(self, length: Int, depth: Depth) -> Int {
+  length * @lens.focal_length / depth
+}
+
+// Where eye level is in the frame. The lens is shifted down and not tilted, so poles stay upright.
+pub fn Camera.horizon(self) -> Int {
+  -(eye_height - aim_height) * @lens.focal_length / distance(@mount)
+}
+
+// Where a point that's `height` above the floor falls, from top to bottom.
+pub fn Camera.row(self, height: Int, depth: Depth) -> Int {
+  @horizon() + @apparent((eye_height - height) * fine, depth)
+}
+
+// How far away, in centimeters, the floor comes into the frame. Anyone nearer loses their feet.
+pub fn Camera.nearest_floor(self) -> Int {
+  eye_height * @lens.focal_length / (half_height - @horizon())
+}

@@ -1,0 +1,38 @@
+// The stage, and the things that stand on it. Every length is in centimeters.
+
+pub const stage_radius = 400
+
+pub type Coordinate = Int where -stage_radius <= it <= stage_radius
+
+// A place on the floor, measured from the middle of the stage. On the plan, x runs to the right and
+// y runs down, toward the audience.
+pub data Spot { x: Coordinate, y: Coordinate }
+
+// Each thing takes up an upright cylinder. The dancer is the mascot with room to spread its wings
+// and jump.
+pub table Kind | radius: u8 | height: u16 | label: Str {
+  mascot       | 45         | 160         | "Pip"
+  red_pole     | 12         | 250         | "the red pole"
+  blue_pole    | 12         | 250         | "the blue pole"
+  column       | 45         | 300         | "a column"
+  dancer       | 70         | 200         | "Pip"
+}
+
+pub data Figure { kind: Kind, spot: Spot }
+
+// The least room that's left between two figures.
+const gap = 10
+
+pub fn Spot.squared_distance(self, other: Spot) -> Int {
+  (@x - other.x) * (@x - other.x) + (@y - other.y) * (@y - other.y)
+}
+
+pub fn Figure.is_on_stage(self) -> Bool {
+  reach = stage_radius - Int(@kind.radius)
+  @spot.squared_distance(Spot { x: 0, y: 0 }) <= reach * reach
+}
+
+pub fn Figure.is_clear_of(self, other: Figure) -> Bool {
+  least = Int(@kind.radius) + other.kind.radius + gap
+  @spot.squared_distance(other.spot) >= least * least
+}
