@@ -1,0 +1,96 @@
+// What a camera sees. The monitors are painted from `picture`, and a cut is judged by `judge`. Both
+// take their rectangles from `project`, so a verdict agrees with what's on the screen.
+import ./camera { Camera, Depth, fine, half_height, half_width }
+import ./stage { Figure }
+
+// The rectangle that a figure fills in a frame, edges included. It may be outside the frame.
+pub data Shape { figure: Figure, depth: Depth, left: Int, right: Int, top: Int, bottom: Int }
+  where left <= right and top <= bottom
+
+pub fn project(camera: Camera, figure: Figure) -> Shape {
+  depth = camera.depth(figure.spot)
+  middle = camera.apparent(camera.side(figure.spot), depth)
+  radius = camera.apparent(Int(figure.kind.radius) * fine, depth)
+  bottom = camera.row(0, depth)
+  height = camera.apparent(Int(figure.kind.height) * fine, depth)
+  Shape {
+    figure,
+    depth,
+    left: middle - radius,
+    right: middle + radius,
+    top: bottom - height,
+    bottom,
+  }
+}
+
+// The shapes in the order to paint them, so that nearer ones hide farther ones.
+pub fn picture(camera: Camera, figures: [Figure]) -> List<Shape> {
+  claim is_permutation(result, figures.map(figure => project(camera, figure)))
+  claim every later in 0..result.size {
+    every earlier in 0..later { result[earlier].depth >= result[later].depth }
+  }
+
+  figures.map(figure => project(camera, figure)).sorted_by(shape => -shape.depth)
+}
+
+pub fn Shape.reaches_frame(self) -> Bool {
+  @right >= -half_width and @left <= half_width and @bottom >= -half_height and @top <= half_height
+}
+
+fn Shape.fits_frame(self) -> Bool {
+  @left >= -half_width and @right <= half_width and @top >= -half_height and @bottom <= half_height
+}
+
+fn Shape.hides_part_of(self, other: Shape) -> Bool {
+  @depth < other.depth
+    and @left <= other.right
+    and other.left <= @right
+    and @top <= other.bottom
+    and other.top <= @bottom
+}
+
+pub type Verdict = whole | out_of_frame | cut_off | blocked
+
+// Whether a camera shows all of `subject`, and why not if it doesn't.
+pub fn judge(camera: Camera, subject: Shape, scenery: [Figure]) -> Verdict {
+  claim (result == :whole) == is_all_seen(camera, subject, scenery)
+
+  // A shape that leaves the frame does so at one of these two corners.
+  prove covers(subject, subject.left, subject.top)
+    and covers(subject, subject.right, subject.bottom)
+  if not subject.reaches_frame() { return :out_of_frame }
+  if not subject.fits_frame() { return :cut_off }
+  for figure in scenery {
+    shape = project(camera, figure)
+    if shape.hides_part_of(subject) {
+      // This point is in both of them.
+      spec x = max(shape.left, subject.left)
+      spec y = max(shape.top, subject.top)
+      prove covers(subject, x, y) and covers(shape, x, y)
+      return :blocked
+    }
+  }
+
+  :whole
+}
+
+pub fn shows_whole(camera: Camera, subject: Figure, scenery: [Figure]) -> Bool {
+  judge(camera, project(camera, subject), scenery) == :whole
+}
+
+// What "the whole performer" means, a point at a time: each is in the frame, with nothing nearer
+// over it.
+pub spec fn is_all_seen(camera: Camera, subject: Shape, scenery: [Figure]) -> Bool {
+  every x: Int, y: Int {
+    if covers(subject, x, y) {
+      x.abs() <= half_width and y.abs() <= half_height and every figure in scenery {
+        not (project(camera, figure).depth < subject.depth
+          and covers(project(camera, figure), x, y))
+      }
+    }
+  }
+}
+
+spec fn covers(shape: Shape, x: Int, y: Int) -> Bool {
+  shape.left <= x <= shape.right and shape.top <= y <= shape.bottom
+}

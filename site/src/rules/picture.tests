@@ -1,0 +1,55 @@
+import math { tau }
+import ./stage { Coordinate, Kind, Spot }
+
+const front = Camera { mount: 6, lens: :wide }
+const back = Camera { mount: 12, lens: :wide }
+
+fn at(kind: Kind, x: Coordinate, y: Coordinate) -> Figure { Figure { kind, spot: Spot { x, y } } }
+
+fn verdict(camera: Camera, dancer: Figure, scenery: [Figure]) -> Verdict {
+  judge(camera, project(camera, dancer), scenery)
+}
+
+test "a shape is where a pinhole camera would put it" (camera: Camera, figure: Figure) {
+  if not figure.is_on_stage() { return }
+  angle = tau * F64(camera.mount) / 12.0
+  range = if camera.mount <= 12 { 560.0 } else { 840.0 }
+  east = F64(figure.spot.x) - range * angle.sin()
+  south = F64(figure.spot.y) + range * angle.cos()
+  bearing = east.atan2(-south) - angle - tau / 2.0
+  focal_length = F64(camera.lens.focal_length)
+  scale = focal_length / (east.hypot(south) * bearing.cos())
+  floor = 200.0 * scale - 110.0 * focal_length / range
+
+  shape = project(camera, figure)
+  expect (F64(shape.left + shape.right) / 2.0).is_near(focal_length * bearing.tan(), 2.0)
+  expect F64(shape.right - shape.left).is_near(2.0 * F64(figure.kind.radius) * scale, 3.0)
+  expect F64(shape.bottom).is_near(floor, 2.0)
+  expect F64(shape.top).is_near(floor - F64(figure.kind.height) * scale, 3.0)
+}
+
+test "the nearest figure is painted last, whichever side the camera is on" {
+  figures = [at(:mascot, 0, 0), at(:red_pole, 0, 150), at(:blue_pole, 0, -150)]
+  expect picture(front, figures).map(it => it.figure.kind) == [:blue_pole, :mascot, :red_pole]
+  expect picture(back, figures).map(it => it.figure.kind) == [:red_pole, :mascot, :blue_pole]
+}
+
+test "a column blocks the dancer from the front, and not from behind" {
+  scenery = [at(:column, 0, 200)]
+  expect verdict(front, at(:dancer, 0, 0), scenery) == :blocked
+  expect verdict(back, at(:dancer, 0, 0), scenery) == :whole
+}
+
+test "a thin pole across one wing is enough to block the dancer" {
+  expect verdict(front, at(:dancer, 0, 0), [at(:red_pole, 60, 150)]) == :blocked
+  expect verdict(front, at(:dancer, 0, 0), [at(:red_pole, 66, 150)]) == :whole
+}
+
+test "the dancer can be lost at the side of the frame, or at its foot" {
+  tight = Camera { mount: 6, lens: :tight }
+  expect verdict(tight, at(:dancer, 75, 0), []) == :whole
+  expect verdict(tight, at(:dancer, 85, 0), []) == :cut_off
+  expect verdict(tight, at(:dancer, -85, 0), []) == :cut_off
+  expect verdict(tight, at(:dancer, 230, 0), []) == :out_of_frame
+  expect verdict(tight, at(:dancer, 0, 100), []) == :cut_off
+}
