@@ -1,0 +1,113 @@
+// Makes up the dance: some scenery, and the marks among it where Pip performs.
+import random { Rng }
+import ./camera { Camera }
+import ./picture { Shape, judge, project, shows_whole }
+import ./rig { Rig }
+import ./stage { Figure, Kind, Spot, stage_radius }
+
+pub table Step | title: Str {
+  strut        | "The Strut"
+  twirl        | "The Twirl"
+  flap         | "The Flap"
+  hop          | "The Bunny Hop"
+  disco        | "The Disco Point"
+  kick         | "The Can-Can"
+  leap         | "The Grand Leap"
+  bow          | "The Bow"
+}
+
+pub data Cue { step: Step, mark: Spot }
+
+pub fn Cue.dancer(self) -> Figure { Figure { kind: :dancer, spot: @mark } }
+
+pub data Dance { scenery: List<Figure>, cues: List<Cue> }
+
+pub fn Dance.can_be_shot(self, rig: Rig) -> Bool {
+  @cues.all(cue => rig.cameras.any(camera => shows_whole(camera, cue.dancer(), @scenery)))
+}
+
+const scenery_kinds: List<Kind> = [:column, :column, :column, :red_pole, :blue_pole]
+
+// With more right answers than this, a cue could be guessed.
+const most_good_cameras = 3
+
+const tries_for_a_mark = 300
+
+// Some scenery leaves no room for a good dance, and is thrown away.
+pub fn Dance.random(rig: Rig, edit rng: Rng) -> Dance {
+  claim result.can_be_shot(rig)
+  claim result.cues.size == Step.all.size
+
+  loop {
+    scenery = random_scenery(edit rng)
+    if random_cues(rig, scenery, edit rng) is some(cues) { return Dance { scenery, cues } }
+  }
+}
+
+fn random_spot(edit rng: Rng) -> Spot {
+  x = rng.below(2 * stage_radius + 1) - stage_radius
+  y = rng.below(2 * stage_radius + 1) - stage_radius
+  Spot { x, y }
+}
+
+fn has_room(figure: Figure, scenery: [Figure]) -> Bool {
+  figure.is_on_stage() and scenery.all(other => figure.is_clear_of(other))
+}
+
+fn random_scenery(edit rng: Rng) -> List<Figure> {
+  var scenery = List<Figure>()
+  while scenery.size < scenery_kinds.size {
+    figure = Figure { kind: scenery_kinds[scenery.size], spot: random_spot(edit rng) }
+    if has_room(figure, scenery) { scenery.push(figure) }
+  }
+
+  scenery
+}
+
+// No camera suits two cues in a row, so the player always has to cut.
+fn random_cues(rig: Rig, scenery: [Figure], edit rng: Rng) -> List<Cue>? {
+  var cues = List<Cue>(), last_good = List<Camera>()
+  for step in Step.all {
+    cue = try random_cue(step, rig, scenery, last_good, edit rng)
+    last_good = rig.cameras.filter(camera => shows_whole(camera, cue.dancer(), scenery))
+    cues.push(cue)
+  }
+
+  cues
+}
+
+fn random_cue(step: Step, rig: Rig, scenery: [Figure], avoid: [Camera], edit rng: Rng) -> Cue? {
+  for _ in 0..tries_for_a_mark {
+    cue = Cue { step, mark: random_spot(edit rng) }
+    dancer = cue.dancer()
+    if not has_room(dancer, scenery) { continue }
+    if avoid.any(camera => shows_whole(camera, dancer, scenery)) { continue }
+
+    good_count = rig.cameras.count(camera => shows_whole(camera, dancer, scenery))
+    if 1 <= good_count <= most_good_cameras and is_fair(dancer, rig, scenery) { return cue }
+  }
+
+  none
+}
+
+// A cue mustn't turn on a hair. Some camera has room to spare, and each that misses does so by
+// enough to see.
+fn is_fair(dancer: Figure, rig: Rig, scenery: [Figure]) -> Bool {
+  rig.cameras.any(camera => fits_at(115, camera, dancer, scenery)) and rig.cameras.all(camera => {
+    shows_whole(camera, dancer, scenery) or not fits_at(80, camera, dancer, scenery)
+  })
+}
+
+// Whether the camera would show the whole dancer at this percentage of the real size.
+fn fits_at(percent: Int, camera: Camera, dancer: Figure, scenery: [Figure]) -> Bool {
+  shape = project(camera, dancer)
+  extra = (shape.right - shape.left) * (percent - 100) / 200
+  resized = Shape {
+    ..shape,
+    left: shape.left - extra,
+    right: shape.right + extra,
+    bottom: shape.bottom + extra,
+  }
+
+  judge(camera, resized, scenery) == :whole
+}

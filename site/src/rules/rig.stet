@@ -1,0 +1,37 @@
+// Where the cameras really are, which is what the player has to find out.
+import random { Rng }
+import ./camera { Camera, Lens }
+import ./level { Level }
+
+pub const monitor_count = 12
+
+// A monitor's place on the wall. Each is wired to one camera.
+pub type Monitor = Int where 0 <= it < monitor_count
+
+// Monitors go by letters, so that they can't be mistaken for the numbered mounts.
+pub fn letter(monitor: Monitor) -> Text { "{Char(u8('A' + monitor))}" }
+
+pub type Rig { pub readonly cameras: List<Camera> }
+  claim @cameras.size == monitor_count
+  // Each camera has a mount to itself.
+  claim every later in 0..@cameras.size {
+    every earlier in 0..later { @cameras[earlier].mount != @cameras[later].mount }
+  }
+
+// Each lens goes to four of the cameras.
+pub fn Rig.random(level: Level, edit rng: Rng) -> Rig {
+  claim every camera in result.cameras { camera.mount <= level.last_mount }
+
+  var free = level.mounts(), cameras = List<Camera>()
+  while cameras.size < monitor_count {
+    invariant every mount in free { mount <= level.last_mount }
+    invariant every camera in cameras { camera.mount <= level.last_mount }
+
+    mount = free[rng.below(free.size)]
+    free.retain(other => other != mount)
+    cameras.push(Camera { mount, lens: Lens.all[cameras.size % Lens.all.size] })
+  }
+
+  rng.shuffle(edit cameras)
+  Rig { cameras }
+}

@@ -1,0 +1,28 @@
+// One puzzle. Its level and its number decide everything, so friends can play the same one.
+import random
+import ./dance { Dance, Step }
+import ./level { Level }
+import ./rig { Rig }
+
+pub const last_number = 999
+
+pub type StudioNumber = Int where 1 <= it <= last_number, "Choose a studio from 1 to 999."
+
+pub type Studio {
+  pub readonly level: Level,
+  pub readonly number: StudioNumber,
+  pub readonly rig: Rig,
+  pub readonly dance: Dance,
+}
+  // Every camera is on a mount that the level's plan has.
+  claim every camera in @rig.cameras { camera.mount <= @level.last_mount }
+  // A cue is included only if some camera shows the whole performer.
+  claim @dance.can_be_shot(@rig)
+  claim @dance.cues.size == Step.all.size
+
+pub fn Studio.new(level: Level, number: StudioNumber) -> Studio {
+  var rng = random.stream(number, Int(level))
+  rig = Rig.random(level, edit rng)
+  dance = Dance.random(rig, edit rng)
+  Studio { level, number, rig, dance }
+}
