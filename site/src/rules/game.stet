@@ -1,0 +1,183 @@
+// A game from the first flash to the last cue. It changes only by `play`.
+import ./camera { Camera, Lens, Mount }
+import ./dance { Cue }
+import ./layout { Layout, Prop }
+import ./picture { Verdict, is_all_seen, judge, project }
+import ./pins { Pins, Standing }
+import ./rig { Monitor, monitor_count }
+import ./stage { Spot }
+import ./studio { Studio }
+
+// A cue is called in the dark, and the lights come up once the player has cut to a camera.
+pub type Phase = setting_up | calling | performing | wrapped
+
+pub type Move =
+  | place(prop: Prop, spot: Spot)
+  | flash
+  | recall(flash: Size)
+  | pin(monitor: Monitor, mount: Mount)
+  | unpin(monitor: Monitor)
+  | set_lens(monitor: Monitor, lens: Lens)
+  | check
+  | go_live
+  | cut_to(monitor: Monitor)
+  | next_cue
+
+pub table Refusal  | reason: Str {
+  not_now          | "That can't be done just now."
+  no_room          | "There's no room for it there."
+  no_flashes_left  | "There are no flashes left, so the props stay where they are."
+  same_layout      | "You have these frames already. Move something before you flash again."
+  no_such_mount    | "This studio has no such mount."
+  already_certain  | "That pin is confirmed, so it stays where it is."
+  no_checks_left   | "There are no checks left."
+  nothing_to_check | "There's no new pin to check."
+  pins_missing     | "Pin all twelve monitors before you go live."
+}
+
+pub data Cut { monitor: Monitor, verdict: Verdict }
+
+pub type Game {
+  pub readonly studio: Studio,
+  pub readonly phase: Phase = :setting_up,
+  pub readonly layout: Layout = Layout(),
+  // Where the props stood at each flash, and which of those is on the monitors.
+  pub readonly flashes: List<Layout> = [],
+  pub readonly shown_flash: Size = 0,
+  pub readonly pins: Pins = Pins(),
+  // The pins as they were at each check.
+  checks: List<Pins> = [],
+  // One for each cue that has been performed.
+  pub readonly cuts: List<Cut> = [],
+}
+  claim @flashes.size <= @studio.level.flashes and @checks.size <= @studio.level.checks
+  claim match @phase {
+    :setting_up => @cuts.is_empty()
+    :calling => @cuts.size < @studio.dance.cues.size
+    :performing => 1 <= @cuts.size <= @studio.dance.cues.size
+    :wrapped => @cuts.size == @studio.dance.cues.size
+  }
+
+pub fn Game.new(take studio: Studio) -> Game { Game { studio } }
+
+pub fn Game.camera(self, monitor: Monitor) -> Camera { @studio.rig.cameras[monitor] }
+pub fn Game.flashes_left(self) -> Int { @studio.level.flashes - @flashes.size }
+pub fn Game.checks_left(self) -> Int { @studio.level.checks - @checks.size }
+
+// Where the props stood for the frames that are on the monitors.
+pub fn Game.shown_layout(self) -> Layout? { @flashes.get(@shown_flash) }
+
+// The end of the show settles every pin, as one more check would.
+pub fn Game.standing(self, monitor: Monitor) -> Standing {
+  if @phase == :wrapped { return @pins.standing(monitor, @camera(monitor), [@pins]) }
+  @pins.standing(monitor, @camera(monitor), @checks)
+}
+
+pub fn Game.count_standing(self, standing: Standing) -> Int {
+  var count = 0
+  for monitor in 0..monitor_count {
+    if @standing(monitor) == standing { count += 1 }
+  }
+
+  count
+}
+
+// The position of the cue that's being called or performed.
+pub fn Game.cue_index(self) -> Int {
+  if @phase == :calling { @cuts.size } else { @cuts.size - 1 }
+}
+
+pub fn Game.verdict(self, monitor: Monitor, cue: Cue) -> Verdict {
+  camera = @camera(monitor)
+  judge(camera, project(camera, cue.dancer()), @studio.dance.scenery)
+}
+
+pub fn Game.play(edit self, move: Move) {
+  // The cameras stay fixed, and so does the dance.
+  claim identical(@studio, old @studio)
+  claim if fails { identical(self, old self) }
+
+  // While a cue is being called, any camera can be chosen. It's accepted exactly when it shows the
+  // whole performer, wherever the player pinned it.
+  claim if move is :cut_to(monitor) and old @phase == :calling {
+    spec camera = @studio.rig.cameras[monitor]
+    spec dancer = project(camera, @studio.dance.cues[old @cuts.size].dancer())
+    succeeds
+      and @cuts.last() is some(cut)
+      and cut.monitor == monitor
+      and (cut.verdict == :whole) == is_all_seen(camera, dancer, @studio.dance.scenery)
+  }
+
+  // What has gone out can't be taken back.
+  claim @cuts.size >= old @cuts.size and @cuts[..old @cuts.size] == old @cuts
+
+  if @phase != phase_for(move) { fail Refusal.not_now }
+  match move {
+    :place(prop, spot) => @place(prop, spot)
+    :flash => @flash()
+    :recall(flash) => @recall(flash)
+    :pin(monitor, mount) => @pin(monitor, mount)
+    :unpin(monitor) => {
+      @refuse_if_confirmed(monitor)
+      @pins.lift(monitor)
+    }
+    :set_lens(monitor, lens) => {
+      @refuse_if_confirmed(monitor)
+      @pins.set_lens(monitor, lens)
+    }
+    :check => @check()
+    :go_live => {
+      if @pins.placed_count() < monitor_count { fail Refusal.pins_missing }
+      @phase = :calling
+    }
+    :cut_to(monitor) => {
+      @cuts.push(Cut { monitor, verdict: @verdict(monitor, @studio.dance.cues[@cuts.size]) })
+      @phase = :performing
+    }
+    :next_cue => @phase = if @cuts.size < @studio.dance.cues.size { :calling } else { :wrapped }
+  }
+}
+
+table phase_for(move: Move) -> Phase {
+  :cut_to(_) => :calling
+  :next_cue  => :performing
+  else       => :setting_up
+}
+
+fn Game.place(edit self, prop: Prop, spot: Spot) {
+  if @flashes_left() == 0 { fail Refusal.no_flashes_left }
+  @layout = @layout.moved(prop, spot) else fail Refusal.no_room
+}
+
+fn Game.flash(edit self) {
+  if @flashes_left() == 0 { fail Refusal.no_flashes_left }
+  if @flashes.has(@layout) { fail Refusal.same_layout }
+  @shown_flash = @flashes.size
+  @flashes.push(@layout)
+}
+
+// The props go back too, so that the plan matches the monitors.
+fn Game.recall(edit self, flash: Size) {
+  @layout = @flashes.get(flash) else fail Refusal.not_now
+  @shown_flash = flash
+}
+
+fn Game.pin(edit self, monitor: Monitor, mount: Mount) {
+  if mount > @studio.level.last_mount { fail Refusal.no_such_mount }
+  @refuse_if_confirmed(monitor)
+  if @pins.monitor_on(mount) is some(other) { @refuse_if_confirmed(other) }
+  @pins.put(monitor, mount)
+}
+
+fn Game.refuse_if_confirmed(self, monitor: Monitor) {
+  if @standing(monitor) == :confirmed { fail Refusal.already_certain }
+}
+
+fn Game.check(edit self) {
+  if @checks_left() == 0 { fail Refusal.no_checks_left }
+  if @count_standing(:unchecked) + @count_standing(:right_mount) == 0 {
+    fail Refusal.nothing_to_check
+  }
+
+  @checks.push(@pins)
+}
