@@ -1,0 +1,50 @@
+// What a monitor can be showing.
+import browser
+import ../rules/camera { half_height, half_width }
+import ../rules/picture { picture }
+import ./marks { Pen, centered_pen }
+import ./shot { Shot, paint_shot }
+
+pub type Feed = color_bars | shot(Shot)
+
+pub fn paint_feed(canvas: HTMLCanvasElement, feed: Feed) {
+  pen = centered_pen(canvas, 2 * half_width) else return
+  match feed {
+    :color_bars => paint_color_bars(pen)
+    :shot(shot) => paint_shot(pen, shot)
+  }
+}
+
+const bar_colors: List<Text> = [
+  "#8d93a3", "#a39a3a", "#2f949c", "#35914f", "#94428f", "#a13c42", "#33479e",
+]
+
+fn paint_color_bars(pen: Pen) {
+  width = (2 * half_width).ceil_div(bar_colors.size)
+  for index, color in bar_colors {
+    x = index * width - half_width
+    pen.fill_style = color
+    pen.fill_rect(x, -half_height, width + 4, 820)
+    pen.fill_style = if index % 2 == 0 {
+      bar_colors[bar_colors.size - 1 - index]
+    } else {
+      "#12141d"
+    }
+
+    pen.fill_rect(x, 220, width + 4, 110)
+    pen.fill_style = "hsl(228 22% {8 + index * 3}%)"
+    pen.fill_rect(x, 330, width + 4, half_height)
+  }
+}
+
+// The picture in words, for someone who can't see it.
+pub fn Feed.description(self) -> Text {
+  :shot(shot) = self else return "No picture"
+  shapes = picture(shot.camera, shot.figures).filter(shape => shape.reaches_frame())
+  if shapes.is_empty() { return "An empty stage" }
+  words = shapes.sorted_by(shape => shape.left + shape.right).map(shape => {
+    "{shape.figure.kind.label} at {(shape.bottom - shape.top) * 50 / half_height}%"
+  })
+
+  "From the left, with heights: {words.join(", ")}"
+}
