@@ -1,12 +1,18 @@
 import widgets/toasts
-import ./session
+import ./floor_plan { FloorPlan }
+import ./toolbar { Toolbar }
 import ./wall { Wall }
 
 view Page() {
-  <main>
-    <h1>"Where Are the Cameras"</h1>
-    <Wall/>
-    <button class="primary" on.click={session.play(:flash)}>"Flash the lights"</button>
+  <div class="app dark">
+    <header><h1>"Where Are the Cameras"</h1></header>
+    <main>
+      <div class="gallery"><Wall/></div>
+      <div class="floor">
+        <FloorPlan/>
+        <Toolbar/>
+      </div>
+    </main>
     <toasts.ToastList/>
-  </main>
+  </div>
 }

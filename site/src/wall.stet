@@ -7,8 +7,11 @@ pub view Wall() {
     for monitor in 0..monitor_count {
       <div class="monitor">
         <Screen feed={session.feed(session.game.camera(monitor))} width={480}/>
-        <b>{letter(monitor)}</b>
+        <b class="letter">{letter(monitor)}</b>
       </div>
+    }
+    if not session.game.flashes.is_empty() {
+      <div class="flare" key={session.game.flashes.size}></div>
     }
   </section>
 }

@@ -8,7 +8,7 @@ import ./puppet { Pose }
 
 pub const red = "#f0403c"
 pub const blue = "#2f8bff"
-const white = "#f7f3ea"
+pub const white = "#f7f3ea"
 const stripe_count = 10
 
 // `hue` is the color of the lights.

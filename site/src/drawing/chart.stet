@@ -1,0 +1,69 @@
+// Paints the floor plan. The pen works in centimeters from the middle of the stage.
+import browser
+import ../rules/camera { distance }
+import ../rules/level { Level }
+import ../rules/stage { Figure, stage_radius }
+import ./marks { Pen, centered_pen, disc, line, outline, trace_oval }
+import ./puppet { Paint }
+import ./shot { blue, red, white }
+
+// `ghosts` are the props that have been moved since the frames on the monitors were taken.
+pub data Chart { level: Level, figures: List<Figure>, ghosts: List<Figure> = [] }
+
+// How many centimeters the plan is across.
+pub fn span(level: Level) -> Int { distance(level.last_mount) * 12 / 5 }
+
+pub fn paint_chart(canvas: HTMLCanvasElement, chart: Chart) {
+  pen = centered_pen(canvas, span(chart.level)) else return
+  paint_floor(pen, chart.level)
+  pen.global_alpha = 0.35
+  for figure in chart.ghosts { paint_figure(pen, figure) }
+  pen.global_alpha = 1
+  for figure in chart.figures { paint_figure(pen, figure) }
+}
+
+fn paint_floor(pen: Pen, level: Level) {
+  for mount in 12..=level.last_mount by 12 { ring(pen, distance(mount), 6.0, "#29324d") }
+  disc(pen, 0.0, 0.0, F64(stage_radius), "#232b47")
+  for radius in 100..stage_radius by 100 { ring(pen, radius, 2.5, "#3d486e") }
+  ring(pen, stage_radius, 5.0, "#8391c4")
+  line(pen, (-12.0, 0.0), (12.0, 0.0), 2.5, "#5a6795")
+  line(pen, (0.0, -12.0), (0.0, 12.0), 2.5, "#5a6795")
+}
+
+fn ring(pen: Pen, radius: Int, width: F64, color: Str) {
+  trace_oval(pen, 0.0, 0.0, F64(radius), F64(radius))
+  outline(pen, width, color)
+}
+
+fn paint_figure(pen: Pen, figure: Figure) {
+  pen.save()
+  pen.translate(figure.spot.x, figure.spot.y)
+  match figure.kind {
+    :mascot | :dancer => paint_pip(pen)
+    :red_pole => paint_pole(pen, red)
+    :blue_pole => paint_pole(pen, blue)
+    :column => {
+      disc(pen, 0.0, 0.0, F64(figure.kind.radius), "#e0b552")
+      disc(pen, 0.0, 0.0, F64(figure.kind.radius) - 7.0, "#cfc4e6")
+    }
+  }
+
+  pen.restore()
+}
+
+// Pip from above, facing the audience.
+fn paint_pip(pen: Pen) {
+  line(pen, (0.0, 0.0), (0.0, -37.0), 18.0, Paint.wing.shade)
+  line(pen, (-35.0, 0.0), (35.0, 0.0), 20.0, Paint.wing.shade)
+  disc(pen, 0.0, 0.0, 35.0, Paint.feather.shade)
+  line(pen, (0.0, 20.0), (0.0, 40.0), 20.0, Paint.bill.light)
+  disc(pen, 0.0, 2.0, 27.0, Paint.feather.light)
+  for x in [-11.0, 11.0] { disc(pen, x, 17.0, 4.5, Paint.eye.light) }
+}
+
+// A pole is drawn a little too large, or it would be a speck.
+fn paint_pole(pen: Pen, color: Str) {
+  disc(pen, 0.0, 0.0, 22.0, white)
+  disc(pen, 0.0, 0.0, 17.0, color)
+}

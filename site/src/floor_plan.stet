@@ -1,0 +1,127 @@
+// The plan: a canvas, with a button laid over each thing that can be moved or chosen.
+import browser
+import page
+import ./drawing/chart { Chart, paint_chart, span }
+import ./rules/layout { Layout, Prop }
+import ./session
+
+// How far an arrow key moves a prop, in centimeters.
+const nudge = 20.0
+
+// A prop that's being dragged. The game hears of it only when it's dropped. `grip` is how far the
+// pointer is from the prop's middle.
+data Drag { prop: Prop, pointer: Int, grip: (F64, F64), layout: Layout }
+
+var drag: Drag? = none
+
+live layout = @drag?.layout else session.game.layout
+live plan_span = F64(span(session.game.studio.level))
+
+live drawing = Chart {
+  level: session.game.studio.level,
+  figures: @layout.figures(),
+  ghosts: (session.game.shown_layout() else @layout).figures(),
+}
+
+// A drag ends if the game moves on under it, as when a key flashes the lights.
+task forget_drag {
+  restart on session.game
+
+  @drag = none
+}
+
+// Where the pointer is on the plan, in centimeters.
+fn pointed_at(event: PointerEvent) -> (F64, F64)? {
+  box = try page.rect("#plan")
+  x = (event.client_x - box.x) / box.width - 0.5
+  y = (event.client_y - box.y) / box.height - 0.5
+  (x * @plan_span, y * @plan_span)
+}
+
+fn pick_up(prop: Prop, event: PointerEvent) {
+  if event.button != 0 or @drag is not none { return }
+  (x, y) = pointed_at(event) else return
+  spot = @layout.spot(prop)
+  @drag = Drag {
+    prop,
+    pointer: event.id,
+    grip: (x - F64(spot.x), y - F64(spot.y)),
+    layout: @layout,
+  }
+}
+
+// A prop that's dragged into another waits at the last place where it fitted.
+fn carry(event: PointerEvent) {
+  held = @drag else return
+  if event.id != held.pointer { return }
+  (x, y) = pointed_at(event) else return
+  spot = held.prop.nearest_spot(x - held.grip.0, y - held.grip.1)
+  if held.layout.moved(held.prop, spot) is some(moved) { @drag = Drag { ..held, layout: moved } }
+}
+
+fn put_down(event: PointerEvent) {
+  held = @drag else return
+  if event.id != held.pointer { return }
+  @drag = none
+  spot = held.layout.spot(held.prop)
+  if spot != session.game.layout.spot(held.prop) { session.play(:place(held.prop, spot)) }
+}
+
+fn press_key(prop: Prop, event: KeyEvent) {
+  (right, down) = match event.key {
+    "ArrowLeft" => (-nudge, 0.0)
+    "ArrowRight" => (nudge, 0.0)
+    "ArrowUp" => (0.0, -nudge)
+    "ArrowDown" => (0.0, nudge)
+    else => return
+  }
+
+  event.prevent_default()
+  spot = session.game.layout.spot(prop)
+  target = prop.nearest_spot(F64(spot.x) + right, F64(spot.y) + down)
+  if session.game.layout.moved(prop, target) is not none { session.play(:place(prop, target)) }
+}
+
+// How far across or down the plan a coordinate is.
+fn percent(centimeters: Int) -> F64 { 50.0 + F64(centimeters) * 100.0 / @plan_span }
+
+pub view FloorPlan() {
+  var canvas: HTMLCanvasElement? = none
+
+  task repaint {
+    restart on @drawing, @canvas
+
+    if @canvas is some(canvas) { paint_chart(canvas, @drawing) }
+  }
+
+  <div id="plan">
+    <canvas
+      width="1400"
+      height="1400"
+      role="img"
+      aria-label="Floor plan"
+      on.mount={@canvas = element}
+    ></canvas>
+    if session.game.phase == :setting_up and session.game.flashes_left() > 0 {
+      for prop in Prop.all { <Handle prop={prop}/> }
+    }
+  </div>
+}
+
+view Handle(prop: Prop) {
+  live spot = @layout.spot(prop)
+
+  <button
+    class="plain handle {prop.name}"
+    class.held={@drag?.prop == prop}
+    style.left="{percent(@spot.x)}%"
+    style.top="{percent(@spot.y)}%"
+    aria-label="Move {prop.kind.label}"
+    aria-description="{@spot.x} cm right and {@spot.y} cm down. The arrow keys move it."
+    on.pointerdown={pick_up(prop, event)}
+    on.pointermove={carry(event)}
+    on.pointerup={put_down(event)}
+    on.pointercancel={@drag = none}
+    on.keydown={press_key(prop, event)}
+  ></button>
+}

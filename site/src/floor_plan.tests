@@ -1,0 +1,90 @@
+import test_tabs { BrowserTab, css, open_tab }
+
+with test_tabs
+
+// The matinee's plan is 1344 cm across.
+fn on_plan(tab: BrowserTab, x: F64, y: F64) -> (F64, F64) {
+  width = tab.bounding_box(css("#plan")).width
+  ((x / 1344.0 + 0.5) * width, (y / 1344.0 + 0.5) * width)
+}
+
+fn point(tab: BrowserTab, x: F64, y: F64) {
+  (left, top) = on_plan(tab, x, y)
+  tab.point_at(css("#plan"), left, top)
+}
+
+// A pixel is a few centimeters, so this allows for one either way.
+fn is_at(tab: BrowserTab, prop: Str, x: F64, y: F64) -> Bool {
+  plan = tab.bounding_box(css("#plan"))
+  handle = tab.bounding_box("Move {prop}")
+  (left, top) = on_plan(tab, x, y)
+  (handle.x + handle.width / 2.0 - plan.x).is_near(left, 1.5)
+    and (handle.y + handle.height / 2.0 - plan.y).is_near(top, 1.5)
+}
+
+fn picture_on_d(tab: BrowserTab) -> Text { tab.name_of(css(".monitor:nth-child(4) canvas")) }
+
+test "a dragged prop is drawn where it's dropped, and reaches the monitors at the next flash" {
+  tab = open_tab("/")
+  tab.click("Flash the lights")
+  before = "From the left, with heights: the red pole at 73%, Pip at 47%, the blue pole at 73%"
+  expect picture_on_d(tab) == before
+  point(tab, -120.0, 0.0)
+  tab.pointer_down()
+  point(tab, 100.0, -290.0)
+  tab.pointer_up()
+  expect is_at(tab, "the red pole", 100.0, -290.0)
+  (left, top) = on_plan(tab, 100.0, -290.0)
+  color = tab.color_at(css("#plan canvas"), left, top)
+  expect (color.r, color.g, color.b) == (240, 64, 60)
+  expect picture_on_d(tab) == before
+
+  tab.click("Flash the lights")
+  expect picture_on_d(tab)
+    == "From the left, with heights: Pip at 47%, the red pole at 48%, the blue pole at 73%"
+
+  tab.click("Show flash 1")
+  expect picture_on_d(tab) == before and is_at(tab, "the red pole", -120.0, 0.0)
+}
+
+test "a prop stops at the edge of the stage, and short of another prop" {
+  tab = open_tab("/")
+  point(tab, 0.0, 0.0)
+  tab.pointer_down()
+  point(tab, 0.0, 650.0)
+  expect is_at(tab, "Pip", 0.0, 354.0)
+  point(tab, 120.0, 100.0)
+  point(tab, 120.0, 10.0)
+  tab.pointer_up()
+  expect is_at(tab, "Pip", 120.0, 100.0)
+}
+
+test "a touch that's interrupted puts the prop back" {
+  tab = open_tab("/")
+  (x, y) = on_plan(tab, 0.0, 0.0)
+  tab.finger_down(css("#plan"), x, y)
+  tab.finger_move(css("#plan"), x, y + 60.0)
+  expect not is_at(tab, "Pip", 0.0, 0.0)
+  tab.cancel_touch()
+  expect is_at(tab, "Pip", 0.0, 0.0)
+}
+
+test "the arrow keys move a prop, until the flashes run out" {
+  tab = open_tab("/")
+  tab.press_in("Move Pip", "right")
+  for count in 1..=5 {
+    tab.press_in("Move Pip", "up")
+    expect is_at(tab, "Pip", 20.0, -20.0 * F64(count))
+    tab.click("Flash the lights")
+    expect tab.texts(css("#flashes-left")) == ["{5 - count} left"]
+  }
+
+  expect tab.is_disabled("Flash the lights") and not tab.is_visible("Move Pip")
+}
+
+test "flashing twice over the same layout costs one flash" {
+  tab = open_tab("/")
+  tab.double_click("Flash the lights")
+  expect tab.texts(css("#flashes-left")) == ["4 left"]
+  expect tab.is_visible("You have these frames already. Move something before you flash again.")
+}
