@@ -7,21 +7,37 @@
   --panel: #131727;
   --edge: #2a314b;
   --yellow: #ffd83d;
-  --good: #3ddc97;
-  --close: #ffa94d;
-  --bad: #ff6b6b;
+  --primary: var(--yellow);
+  --primary-foreground: var(--night);
+  --background: var(--night);
+  --card: var(--panel);
+  --popover: #1b2036;
+  --secondary: #262d4a;
+  --muted: #262d4a;
+  --accent: #323b60;
+  --border: var(--edge);
+  --muted-foreground: #a6b0d0;
 }
 
-body { background: radial-gradient(120% 70% at 50% 0, #181d33, var(--night)) fixed var(--night); }
+.tone-blank { --tone: #9aa5c8; }
+.tone-neutral { --tone: #dbe2f7; }
+.tone-good { --tone: #3ddc97; }
+.tone-close { --tone: #ffa94d; }
+.tone-bad { --tone: #ff7b7b; }
+
+html { background: radial-gradient(120% 70% at 50% 0, #181d33, var(--night)) fixed var(--night); }
+body { background: none; }
 
 canvas { display: block; width: 100%; }
-canvas.screen { border-radius: 8px; background: #000; }
+
+.segmented { background: #1b2036; }
+.segmented > [aria-pressed="true"] { background: #dbe2f7; color: var(--night); }
 
 /* The control room is as wide as it can be while all of it fits the window's height. */
 .app {
   display: grid;
   gap: 10px;
-  max-width: max(960px, (100dvh - 190px) * 2.3);
+  max-width: max(960px, (100dvh - 165px) * 2.05);
   margin-inline: auto;
   padding: 10px 16px 16px;
   background: none;
@@ -29,7 +45,7 @@ canvas.screen { border-radius: 8px; background: #000; }
 
 h1 { font-size: 1.3rem; white-space: nowrap; }
 
-main { display: grid; grid-template-columns: minmax(0, 56fr) minmax(0, 44fr); gap: 16px; }
+main { display: grid; grid-template-columns: minmax(0, 53fr) minmax(0, 47fr); gap: 16px; }
 .gallery, .floor { display: flex; flex-direction: column; gap: 12px; }
 
 @media (max-width: 860px) {

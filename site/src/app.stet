@@ -1,4 +1,5 @@
 import widgets/toasts
+import ./desk { Desk }
 import ./floor_plan { FloorPlan }
 import ./toolbar { Toolbar }
 import ./wall { Wall }
@@ -7,7 +8,7 @@ view Page() {
   <div class="app dark">
     <header><h1>"Where Are the Cameras"</h1></header>
     <main>
-      <div class="gallery"><Wall/></div>
+      <div class="gallery"><Wall/><Desk/></div>
       <div class="floor">
         <FloorPlan/>
         <Toolbar/>

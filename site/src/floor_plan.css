@@ -33,3 +33,31 @@
 .handle.mascot { width: max(9cqw, 34px); }
 .handle:hover, .handle.held { border: 1.5px solid #fff; background: #ffffff14; }
 .handle.held { cursor: grabbing; }
+
+.mount {
+  width: max(7cqw, 34px);
+  aspect-ratio: 1;
+  border: 1.5px solid #4a5680;
+  background: var(--panel);
+  color: #aab4d6;
+  font-size: max(2.6cqw, 13px);
+  transition: scale 0.12s;
+}
+
+.mount:hover { border-color: var(--yellow); scale: 1.1; }
+.mount.pinned { border-color: var(--tone); background: var(--tone); color: var(--night); }
+.mount.selected { box-shadow: 0 0 0 2px var(--panel), 0 0 0 5px var(--yellow); }
+.mount b { font-size: 1.25em; line-height: 1; }
+
+.mount small {
+  position: absolute;
+  right: -0.6em;
+  bottom: -0.45em;
+  min-width: 1.6em;
+  border-radius: 1em;
+  background: var(--edge);
+  color: #fff;
+  font-size: 0.75em;
+  line-height: 1.5;
+  text-align: center;
+}

@@ -2,8 +2,12 @@
 import browser
 import page
 import ./drawing/chart { Chart, paint_chart, span }
+import ./focus
+import ./rules/camera { Mount, distance, fine, outward }
 import ./rules/layout { Layout, Prop }
+import ./rules/rig { letter }
 import ./session
+import ./tone { tone, words }
 
 // How far an arrow key moves a prop, in centimeters.
 const nudge = 20.0
@@ -15,12 +19,16 @@ data Drag { prop: Prop, pointer: Int, grip: (F64, F64), layout: Layout }
 var drag: Drag? = none
 
 live layout = @drag?.layout else session.game.layout
+live flashed = session.game.shown_layout() else @layout
 live plan_span = F64(span(session.game.studio.level))
 
 live drawing = Chart {
   level: session.game.studio.level,
   figures: @layout.figures(),
-  ghosts: (session.game.shown_layout() else @layout).figures(),
+  ghosts: @flashed.figures(),
+  cameras: session.game.pins.cameras(),
+  cone: focus.trial,
+  blockers: if session.game.studio.level.has_guides { @flashed.figures() } else { [] },
 }
 
 // A drag ends if the game moves on under it, as when a key flashes the lights.
@@ -102,10 +110,36 @@ pub view FloorPlan() {
       aria-label="Floor plan"
       on.mount={@canvas = element}
     ></canvas>
+    for mount in session.game.studio.level.mounts() { <MountButton mount={mount}/> }
     if session.game.phase == :setting_up and session.game.flashes_left() > 0 {
       for prop in Prop.all { <Handle prop={prop}/> }
     }
   </div>
+}
+
+view MountButton(mount: Mount) {
+  live monitor = session.game.pins.monitor_on(mount)
+  live standing = @monitor.map(it => session.game.standing(it)) else :unpinned
+
+  <button
+    class="plain mount tone-{tone(@standing).name}"
+    class.pinned={@monitor is not none}
+    class.selected={@monitor == focus.selected}
+    style.left="{percent(outward(mount).x * distance(mount) / fine)}%"
+    style.top="{percent(outward(mount).y * distance(mount) / fine)}%"
+    aria-label="Mount {mount}"
+    aria-description={@monitor.map(it => "Monitor {letter(it)}. {words(@standing)}.")}
+    on.click={focus.press_mount(mount)}
+    on.pointerenter={focus.hover(mount)}
+    on.pointerleave={focus.hover(none)}
+  >
+    if @monitor is some(monitor) {
+      <b>{letter(monitor)}</b>
+      <small>"{mount}"</small>
+    } else {
+      "{mount}"
+    }
+  </button>
 }
 
 view Handle(prop: Prop) {

@@ -12,7 +12,6 @@ pub view Screen(feed: Feed, width: Int) {
   }
 
   <canvas
-    class="screen"
     width={width}
     height={width * 3 / 4}
     role="img"

@@ -30,5 +30,15 @@ pub view Toolbar() {
         }
       </div>
     }
+    <button
+      class="end"
+      aria-label="Check the pins"
+      disabled={@game.checks_left() == 0 or @game.pins.placed_count() == 0}
+      on.click={session.play(:check)}
+    >
+      <Icon name={icons.list_checks}/>
+      "Check"
+      <small id="checks-left">"{@game.checks_left()} left"</small>
+    </button>
   </div>
 }

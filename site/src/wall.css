@@ -5,16 +5,29 @@
   gap: clamp(4px, 0.6vw, 10px);
 }
 
-.monitor { position: relative; border-radius: 8px; box-shadow: 0 0 0 1px var(--edge); }
-
-.letter {
-  position: absolute;
-  inset: 0 auto auto 0;
-  padding: 1px 7px 2px;
-  border-radius: 8px 0;
-  background: #0b0d16d9;
-  font-size: 0.85rem;
+.monitor {
+  display: block;
+  padding: 0;
+  overflow: hidden;
+  border-radius: 8px;
+  background: #1b2036;
+  box-shadow: 0 0 0 1px var(--edge);
 }
+
+.monitor:hover { box-shadow: 0 0 0 2px #8391c4; }
+.monitor[aria-pressed="true"] { box-shadow: 0 0 0 3px var(--yellow); }
+.monitor[aria-pressed="true"] .letter { background: var(--yellow); color: var(--night); }
+
+.strip {
+  display: flex;
+  justify-content: space-between;
+  font-size: clamp(0.66rem, 1vw, 0.9rem);
+  line-height: 1.6;
+  white-space: nowrap;
+}
+
+.letter { min-width: 1.7em; text-align: center; }
+.tag { display: flex; align-items: center; gap: 2px; padding-right: 0.45em; color: var(--tone); }
 
 /* The wall goes white for a moment at each flash. */
 .flare {

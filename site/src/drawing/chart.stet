@@ -1,14 +1,23 @@
 // Paints the floor plan. The pen works in centimeters from the middle of the stage.
 import browser
-import ../rules/camera { distance }
+import ../rules/camera { Camera, distance }
 import ../rules/level { Level }
 import ../rules/stage { Figure, stage_radius }
+import ./cone { paint_cone, paint_lens }
 import ./marks { Pen, centered_pen, disc, line, outline, trace_oval }
 import ./puppet { Paint }
 import ./shot { blue, red, white }
 
-// `ghosts` are the props that have been moved since the frames on the monitors were taken.
-pub data Chart { level: Level, figures: List<Figure>, ghosts: List<Figure> = [] }
+pub data Chart {
+  level: Level,
+  figures: List<Figure>,
+  // Where the props stood for the frames that are on the monitors.
+  ghosts: List<Figure>,
+  cameras: List<Camera>,
+  // The camera whose view is lit, and the figures that cast shadows in it.
+  cone: Camera?,
+  blockers: List<Figure>,
+}
 
 // How many centimeters the plan is across.
 pub fn span(level: Level) -> Int { distance(level.last_mount) * 12 / 5 }
@@ -16,6 +25,12 @@ pub fn span(level: Level) -> Int { distance(level.last_mount) * 12 / 5 }
 pub fn paint_chart(canvas: HTMLCanvasElement, chart: Chart) {
   pen = centered_pen(canvas, span(chart.level)) else return
   paint_floor(pen, chart.level)
+  for camera in chart.cameras { paint_lens(pen, camera, "#66739f") }
+  if chart.cone is some(camera) {
+    paint_cone(pen, camera, chart.blockers)
+    paint_lens(pen, camera, "#ffd83d")
+  }
+
   pen.global_alpha = 0.35
   for figure in chart.ghosts { paint_figure(pen, figure) }
   pen.global_alpha = 1

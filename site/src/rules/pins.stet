@@ -26,6 +26,10 @@ pub fn Pins.monitor_on(self, mount: Mount) -> Monitor? {
   try @all.find_where(pin => pin.mount == mount)
 }
 
+pub fn Pins.cameras(self) -> List<Camera> {
+  @all.filter_map(pin => Camera { mount: try pin.mount, lens: pin.lens })
+}
+
 pub fn Pins.placed_count(self) -> Int { @all.count(pin => pin.mount is not none) }
 
 // Any pin that was on the mount comes off the plan.

@@ -1,0 +1,91 @@
+// The desk under the wall, where the selected monitor is shown large and its pin is set.
+import icons { Icon }
+import ./drawing/feed { Feed }
+import ./focus
+import ./rules/camera { Camera, Lens }
+import ./rules/rig { letter }
+import ./screen { Screen }
+import ./session
+import ./tone { ToneIcon, tone, words }
+
+pub view Desk() {
+  <section class="desk" aria-label="Desk">
+    <Viewer
+      caption="Monitor {letter(focus.selected)}"
+      feed={session.feed(session.game.camera(focus.selected))}
+    />
+    if session.game.studio.level.has_guides { <Sketch/> } else { <Tips/> }
+    <PinControls/>
+  </section>
+}
+
+view Viewer(caption: Str, feed: Feed) {
+  <figure>
+    <Screen feed={feed} width={800}/>
+    <figcaption>{caption}</figcaption>
+  </figure>
+}
+
+fn place(camera: Camera) -> Text { "mount {camera.mount}, {camera.lens.name}" }
+
+// What the camera would see if the player's guess were right.
+view Sketch() {
+  if focus.trial is some(camera) and not session.game.flashes.is_empty() {
+    <Viewer caption="Sketch from {place(camera)}" feed={session.feed(camera)}/>
+  } else {
+    <p class="note">"After a flash, pick a mount to see a sketch of its view here."</p>
+  }
+}
+
+view Tips() {
+  <ul class="note">
+    <li><b>"Order and overlap"</b>" tell you which side."</li>
+    <li><b>"Rounder floor rings"</b>" mean the inner mount."</li>
+    <li><b>"Size"</b>" then gives the lens."</li>
+  </ul>
+}
+
+view PinControls() {
+  live monitor = focus.selected
+  live guess = session.game.pins.guess(@monitor)
+  live standing = session.game.standing(@monitor)
+
+  <div class="controls">
+    <hgroup>
+      <h2>
+        if @guess is some(guess) {
+          "{letter(@monitor)} is on mount {guess.mount}"
+        } else {
+          "Where is {letter(@monitor)}?"
+        }
+      </h2>
+      <p class="standing tone-{tone(@standing).name}">
+        <ToneIcon of={tone(@standing)}/>
+        {words(@standing)}
+      </p>
+    </hgroup>
+    <div class="segmented" role="group" aria-label="Lens">
+      for lens in Lens.all {
+        <button
+          aria-pressed={lens == session.game.pins.lens(@monitor)}
+          disabled={@standing == :confirmed}
+          on.click={focus.set_lens(lens)}
+        >
+          {lens.label}
+        </button>
+      }
+    </div>
+    <div class="pair">
+      <button
+        disabled={@standing is :unpinned | :confirmed}
+        on.click={session.play(:unpin(@monitor))}
+      >
+        "Unpin"
+      </button>
+      <button aria-label="Next monitor" on.click={focus.select_next()}>
+        "Next"
+        <Icon name={icons.arrow_right}/>
+      </button>
+    </div>
+  </div>
+}

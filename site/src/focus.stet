@@ -1,0 +1,47 @@
+// The monitor that the player is working on, and what a press on the plan does with it.
+import ./rules/camera { Camera, Lens, Mount }
+import ./rules/rig { Monitor, monitor_count }
+import ./session
+
+pub var selected: Monitor = 0
+var hovered: Mount? = none
+
+// The camera whose cone is on the plan. Over a mount where a press would pin, it's a preview.
+pub live trial: Camera? = preview() else session.game.pins.guess(@selected)
+
+fn preview() -> Camera? {
+  mount = try @hovered
+  if not would_pin(mount) { return none }
+  Camera { mount, lens: session.game.pins.lens(@selected) }
+}
+
+pub fn select(monitor: Monitor) { @selected = monitor }
+pub fn hover(mount: Mount?) { @hovered = mount }
+
+// Only a monitor that has no mount yet takes one from another. Otherwise, a press on a pin is a way
+// to look at it.
+fn would_pin(mount: Mount) -> Bool {
+  game = session.game
+  if game.phase != :setting_up or game.standing(@selected) == :confirmed { return false }
+  other = game.pins.monitor_on(mount) else return true
+  game.standing(@selected) == :unpinned and game.standing(other) != :confirmed
+}
+
+pub fn press_mount(mount: Mount) {
+  match session.game.pins.monitor_on(mount) {
+    some(monitor) if not would_pin(mount) => @selected = monitor
+    else => session.play(:pin(@selected, mount))
+  }
+}
+
+pub fn set_lens(lens: Lens) { session.play(:set_lens(@selected, lens)) }
+
+// Goes to the next monitor that needs work, or if none does, to the one beside this.
+pub fn select_next() {
+  following = List.filled_by(monitor_count - 1, i => (@selected + i + 1) % monitor_count)
+  @selected = following.first_where(monitor => needs_work(monitor)) else following[0]
+}
+
+fn needs_work(monitor: Monitor) -> Bool {
+  session.game.standing(monitor) is :unpinned | :wrong_mount | :wrong_lens
+}
