@@ -101,6 +101,9 @@ fn half(side: F64, wing: F64) -> List<Limb> {
 
 fn leg(side: F64, swing: F64) -> List<Limb> {
   ankle = at(side * 14.0, leg_length * swing.sin(), 29.0 - leg_length * swing.cos())
-  toe = at(side * 18.0, ankle.y + 17.0 * swing.cos(), ankle.z + 17.0 * swing.sin())
+
+  // A foot that swings back stays flat, or its toe would go through the floor.
+  tilt = max(swing, 0.0)
+  toe = at(side * 18.0, ankle.y + 17.0 * tilt.cos(), ankle.z + 17.0 * tilt.sin())
   [rod(at(side * 14.0, 0.0, 22.0), ankle, 3.5, :bill), rod(ankle, toe, 5.0, :bill)]
 }
