@@ -22,6 +22,8 @@ pub fn Cue.dancer(self) -> Figure { Figure { kind: :dancer, spot: @mark } }
 
 pub data Dance { scenery: List<Figure>, cues: List<Cue> }
 
+pub fn Dance.figures_at(self, cue: Cue) -> List<Figure> { @scenery + [cue.dancer()] }
+
 pub fn Dance.can_be_shot(self, rig: Rig) -> Bool {
   @cues.all(cue => rig.cameras.any(camera => shows_whole(camera, cue.dancer(), @scenery)))
 }
@@ -64,30 +66,31 @@ fn random_scenery(edit rng: Rng) -> List<Figure> {
   scenery
 }
 
-// No camera suits two cues in a row, so the player always has to cut.
 fn random_cues(rig: Rig, scenery: [Figure], edit rng: Rng) -> List<Cue>? {
-  var cues = List<Cue>(), last_good = List<Camera>()
-  for step in Step.all {
-    cue = try random_cue(step, rig, scenery, last_good, edit rng)
-    last_good = rig.cameras.filter(camera => shows_whole(camera, cue.dancer(), scenery))
-    cues.push(cue)
-  }
-
+  var cues = List<Cue>()
+  for step in Step.all { cues.push(try random_cue(step, rig, scenery, cues, edit rng)) }
   cues
 }
 
-fn random_cue(step: Step, rig: Rig, scenery: [Figure], avoid: [Camera], edit rng: Rng) -> Cue? {
+fn random_cue(step: Step, rig: Rig, scenery: [Figure], earlier: [Cue], edit rng: Rng) -> Cue? {
   for _ in 0..tries_for_a_mark {
     cue = Cue { step, mark: random_spot(edit rng) }
     dancer = cue.dancer()
-    if not has_room(dancer, scenery) { continue }
-    if avoid.any(camera => shows_whole(camera, dancer, scenery)) { continue }
+    if not has_room(dancer, scenery) or not is_fresh(dancer, rig, scenery, earlier) { continue }
 
     good_count = rig.cameras.count(camera => shows_whole(camera, dancer, scenery))
     if 1 <= good_count <= most_good_cameras and is_fair(dancer, rig, scenery) { return cue }
   }
 
   none
+}
+
+// The dancer is somewhere new, and no camera that suited the last cue will do for this one.
+fn is_fresh(dancer: Figure, rig: Rig, scenery: [Figure], earlier: [Cue]) -> Bool {
+  last = earlier.last() else return true
+  earlier.all(cue => dancer.is_clear_of(cue.dancer())) and not rig.cameras.any(camera => {
+    shows_whole(camera, dancer, scenery) and shows_whole(camera, last.dancer(), scenery)
+  })
 }
 
 // A cue mustn't turn on a hair. Some camera has room to spare, and each that misses does so by

@@ -1,9 +1,21 @@
 import ./camera { Camera, Lens }
 import ./dance { Cue }
-import ./picture { shows_whole }
+import ./picture { project, shows_whole }
 
 fn good_cameras(studio: Studio, cue: Cue) -> List<Camera> {
   studio.rig.cameras.filter(camera => shows_whole(camera, cue.dancer(), studio.dance.scenery))
+}
+
+// Pip's wings sweep at least nine tenths of the dancer's width, and Pip's feet touch the floor. So
+// a camera that misses some of that has really lost part of Pip.
+fn misses_plainly(studio: Studio, camera: Camera, cue: Cue) -> Bool {
+  shape = project(camera, cue.dancer())
+  margin = (shape.right - shape.left) / 20
+  (left, right) = (shape.left + margin, shape.right - margin)
+  left < -800 or right > 800 or shape.bottom > 600 or studio.dance.scenery.any(figure => {
+    other = project(camera, figure)
+    other.depth < shape.depth and other.left < right and left < other.right
+  })
 }
 
 fn expect_playable(studio: Studio) {
@@ -12,12 +24,14 @@ fn expect_playable(studio: Studio) {
   }
 
   var last_good = List<Camera>()
-  for cue in studio.dance.cues {
+  for index, cue in studio.dance.cues {
     good = good_cameras(studio, cue)
     expect 1 <= good.size <= 3
     expect not good.any(camera => last_good.has(camera))
     expect cue.dancer().is_on_stage()
     expect studio.dance.scenery.all(figure => figure.is_clear_of(cue.dancer()))
+    expect studio.dance.cues[..index].all(earlier => earlier.dancer().is_clear_of(cue.dancer()))
+    expect studio.rig.cameras.all(camera => good.has(camera) or misses_plainly(studio, camera, cue))
     last_good = good
   }
 }
