@@ -7,6 +7,7 @@
   --panel: #131727;
   --edge: #2a314b;
   --yellow: #ffd83d;
+  --tally: #e0263b;
   --primary: var(--yellow);
   --primary-foreground: var(--night);
   --background: var(--night);
@@ -48,7 +49,35 @@ h1 { font-size: 1.3rem; white-space: nowrap; }
 main { display: grid; grid-template-columns: minmax(0, 53fr) minmax(0, 47fr); gap: 16px; }
 .gallery, .floor { display: flex; flex-direction: column; gap: 12px; }
 
+.desk {
+  flex: 1;
+  display: grid;
+  grid-template-columns: minmax(0, 1fr) minmax(0, 1fr) minmax(190px, 0.7fr);
+  align-items: center;
+  gap: 10px;
+  padding: 10px;
+  border-radius: 14px;
+  background: var(--panel);
+  box-shadow: inset 0 0 0 1px var(--edge);
+}
+
+.desk.show { grid-template-columns: minmax(0, 0.8fr) minmax(0, 1fr); gap: 20px; }
+.story { display: grid; gap: 6px; }
+.story > * { margin: 0; }
+.story h2 { font-size: 1.7rem; line-height: 1.15; }
+
+.eyebrow {
+  color: var(--yellow);
+  font-size: 0.78rem;
+  font-weight: 600;
+  letter-spacing: 0.08em;
+  text-transform: uppercase;
+}
+
 @media (max-width: 860px) {
+  .desk, .desk.show { grid-template-columns: repeat(2, minmax(0, 1fr)); gap: 8px; padding: 8px; }
+  .story { gap: 2px; font-size: 0.8rem; }
+  .story h2 { font-size: 1.15rem; }
   .app { max-width: 620px; padding-inline: 10px; }
   main { grid-template-columns: minmax(0, 1fr); gap: 10px; }
 }

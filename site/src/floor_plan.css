@@ -44,7 +44,8 @@
   transition: scale 0.12s;
 }
 
-.mount:hover { border-color: var(--yellow); scale: 1.1; }
+.mount:disabled { opacity: 0.4; }
+.mount:enabled:hover { border-color: var(--yellow); scale: 1.1; }
 .mount.pinned { border-color: var(--tone); background: var(--tone); color: var(--night); }
 .mount.selected { box-shadow: 0 0 0 2px var(--panel), 0 0 0 5px var(--yellow); }
 .mount b { font-size: 1.25em; line-height: 1; }

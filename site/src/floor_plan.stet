@@ -4,6 +4,7 @@ import page
 import ./drawing/chart { Chart, paint_chart, span }
 import ./focus
 import ./rules/camera { Mount, distance, fine, outward }
+import ./rules/dance { Cue }
 import ./rules/layout { Layout, Prop }
 import ./rules/rig { letter }
 import ./session
@@ -19,16 +20,36 @@ data Drag { prop: Prop, pointer: Int, grip: (F64, F64), layout: Layout }
 var drag: Drag? = none
 
 live layout = @drag?.layout else session.game.layout
-live flashed = session.game.shown_layout() else @layout
 live plan_span = F64(span(session.game.studio.level))
 
-live drawing = Chart {
-  level: session.game.studio.level,
-  figures: @layout.figures(),
-  ghosts: @flashed.figures(),
-  cameras: session.game.pins.cameras(),
-  cone: focus.trial,
-  blockers: if session.game.studio.level.has_guides { @flashed.figures() } else { [] },
+live drawing = match session.game.current_cue() {
+  some(cue) => cue_chart(cue)
+  none => setup_chart()
+}
+
+fn setup_chart() -> Chart {
+  level = session.game.studio.level
+  flashed = (session.game.shown_layout() else @layout).figures()
+  Chart {
+    level,
+    figures: @layout.figures(),
+    ghosts: flashed,
+    cameras: session.game.pins.cameras(),
+    cone: focus.trial,
+    blockers: if level.has_guides { flashed } else { [] },
+  }
+}
+
+// Without guides, the scenery's shadows are shown only once the cut has been made.
+fn cue_chart(cue: Cue) -> Chart {
+  studio = session.game.studio
+  has_shadows = studio.level.has_guides or session.game.phase == :performing
+  Chart {
+    ..setup_chart(),
+    figures: studio.dance.figures_at(cue),
+    ghosts: [],
+    blockers: if has_shadows { studio.dance.scenery } else { [] },
+  }
 }
 
 // A drag ends if the game moves on under it, as when a key flashes the lights.
@@ -129,6 +150,7 @@ view MountButton(mount: Mount) {
     style.top="{percent(outward(mount).y * distance(mount) / fine)}%"
     aria-label="Mount {mount}"
     aria-description={@monitor.map(it => "Monitor {letter(it)}. {words(@standing)}.")}
+    disabled={@monitor is none and session.game.phase != :setting_up}
     on.click={focus.press_mount(mount)}
     on.pointerenter={focus.hover(mount)}
     on.pointerleave={focus.hover(none)}

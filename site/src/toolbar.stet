@@ -1,44 +1,127 @@
 // The buttons under the plan.
 import icons { Icon }
+import widgets/dialog
+import ./focus
+import ./rules/rig { letter, monitor_count }
 import ./session
 
 pub view Toolbar() {
+  <div class="toolbar">
+    if session.game.phase == :setting_up {
+      <FlashButtons/>
+      <CheckButton/>
+    } else {
+      <RunningOrder/>
+    }
+    if session.game.phase != :wrapped { <ShowButton/> }
+  </div>
+}
+
+view FlashButtons() {
   live game = session.game
   live is_worth_flashing = @game.flashes_left() > 0 and not @game.flashes.has(@game.layout)
 
-  <div class="toolbar">
-    <button
-      class.primary={@is_worth_flashing}
-      aria-label="Flash the lights"
-      disabled={@game.flashes_left() == 0}
-      on.click={session.play(:flash)}
-    >
-      <Icon name={icons.zap}/>
-      "Flash"
-      <small id="flashes-left">"{@game.flashes_left()} left"</small>
-    </button>
-    if @game.flashes.size > 1 {
-      <div class="segmented" role="group" aria-label="Flashes so far">
-        for index in 0..@game.flashes.size {
-          <button
-            aria-label="Show flash {index + 1}"
-            aria-pressed={index == @game.shown_flash}
-            on.click={session.play(:recall(index))}
-          >
-            "{index + 1}"
-          </button>
-        }
-      </div>
+  <button
+    class.primary={@is_worth_flashing}
+    aria-label="Flash the lights"
+    disabled={@game.flashes_left() == 0}
+    on.click={session.play(:flash)}
+  >
+    <Icon name={icons.zap}/>
+    "Flash"
+    <small id="flashes-left">"{@game.flashes_left()} left"</small>
+  </button>
+  if @game.flashes.size > 1 {
+    <div class="segmented" role="group" aria-label="Flashes so far">
+      for index in 0..@game.flashes.size {
+        <button
+          aria-label="Show flash {index + 1}"
+          aria-pressed={index == @game.shown_flash}
+          on.click={session.play(:recall(index))}
+        >
+          "{index + 1}"
+        </button>
+      }
+    </div>
+  }
+}
+
+view CheckButton() {
+  live game = session.game
+
+  <button
+    class="end"
+    aria-label="Check the pins"
+    disabled={@game.checks_left() == 0 or @game.pins.placed_count() == 0}
+    on.click={session.play(:check)}
+  >
+    <Icon name={icons.list_checks}/>
+    "Check"
+    <small id="checks-left">"{@game.checks_left()} left"</small>
+  </button>
+}
+
+view RunningOrder() {
+  <ol aria-label="Cues">
+    for index, cue in session.game.studio.dance.cues key index {
+      if session.game.cuts.get(index) is some(cut) {
+        is_clean = cut.verdict == :whole
+        <li
+          class={if is_clean { "done tone-good" } else { "done missed tone-bad" }}
+          aria-label="{cue.step.title}: {if is_clean { "clean" } else { "missed" }}"
+        >
+          {letter(cut.monitor)}
+        </li>
+      } else {
+        <li aria-current={index == session.game.cue_index()}>"{index + 1}"</li>
+      }
     }
-    <button
-      class="end"
-      aria-label="Check the pins"
-      disabled={@game.checks_left() == 0 or @game.pins.placed_count() == 0}
-      on.click={session.play(:check)}
-    >
-      <Icon name={icons.list_checks}/>
-      "Check"
-      <small id="checks-left">"{@game.checks_left()} left"</small>
-    </button>
-  </div>
+  </ol>
+}
+
+// One button runs the whole show, so the focus can stay on it. The second click of a double click
+// would land on the next thing that it does, and is ignored.
+view ShowButton() {
+  live game = session.game
+  live is_ready = @game.pins.placed_count() == monitor_count
+
+  <button
+    class="show-button"
+    class.live={@is_ready and @game.phase != :performing}
+    class.primary={@game.phase == :performing}
+    on.click={if event.click_count < 2 { advance() }}
+  >
+    match @game.phase {
+      :setting_up => "Go live"
+      :calling => "Cut to {letter(focus.selected)}"
+      else => if @game.cuts.size < @game.studio.dance.cues.size { "Next cue" } else { "Wrap up" }
+    }
+  </button>
+}
+
+pub action advance() {
+  skip if running
+
+  match session.game.phase {
+    :setting_up => if await is_sure_to_go_live() { session.play(:go_live) }
+    :calling => session.play(:cut_to(focus.selected))
+    :performing => session.play(:next_cue)
+    :wrapped => {}
+  }
+}
+
+// There's nothing to ask if the game will refuse anyway, or if the player can learn nothing more.
+fn is_sure_to_go_live() -> Bool {
+  game = session.game
+  doubtful = monitor_count - game.count_standing(:confirmed)
+  known_wrong = game.count_standing(:wrong_mount) + game.count_standing(:wrong_lens)
+  if game.pins.placed_count() < monitor_count or doubtful == 0 { return true }
+  if game.checks_left() == 0 and known_wrong == 0 { return true }
+
+  await dialog.confirm(
+    "Go live with {doubtful.with_noun("pin", "pins")} unconfirmed?",
+    detail: "The plan can't be changed once the show has started.",
+    accept: "Start the show",
+    decline: "Not yet",
+  )
 }

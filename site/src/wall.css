@@ -18,6 +18,9 @@
 .monitor[aria-pressed="true"] { box-shadow: 0 0 0 3px var(--yellow); }
 .monitor[aria-pressed="true"] .letter { background: var(--yellow); color: var(--night); }
 
+.monitor.on-air { box-shadow: 0 0 0 3px var(--tally), 0 0 20px #e0263b88; }
+.monitor.on-air .letter { background: var(--tally); color: #fff; }
+
 .strip {
   display: flex;
   justify-content: space-between;

@@ -1,4 +1,6 @@
+import ./broadcast
 import ./focus
+import ./rules/picture { Verdict }
 import ./rules/rig { Monitor, letter, monitor_count }
 import ./screen { Screen }
 import ./session
@@ -15,10 +17,12 @@ pub view Wall() {
 
 view WallMonitor(monitor: Monitor) {
   live standing = session.game.standing(monitor)
-  live feed = session.feed(session.game.camera(monitor))
+  live feed = broadcast.feed(session.game.camera(monitor))
+  live is_on_air = broadcast.dancing is some(index) and session.game.cuts[index].monitor == monitor
 
   <button
     class="plain monitor"
+    class.on-air={@is_on_air}
     aria-label="Monitor {letter(monitor)}"
     aria-description="{words(@standing)}. {@feed.description()}."
     aria-pressed={monitor == focus.selected}
@@ -27,7 +31,9 @@ view WallMonitor(monitor: Monitor) {
     <Screen feed={@feed} width={480}/>
     <span class="strip">
       <b class="letter">{letter(monitor)}</b>
-      if session.game.pins.guess(monitor) is some(guess) {
+      if broadcast.dancing is some(index) {
+        <VerdictTag verdict={session.game.verdict(monitor, session.game.studio.dance.cues[index])}/>
+      } else if session.game.pins.guess(monitor) is some(guess) {
         <span class="tag tone-{tone(@standing).name}">
           <ToneIcon of={tone(@standing)}/>
           "{guess.mount} {guess.lens.label}"
@@ -35,4 +41,15 @@ view WallMonitor(monitor: Monitor) {
       }
     </span>
   </button>
+}
+
+view VerdictTag(verdict: Verdict) {
+  <span class="tag" class.tone-good={verdict == :whole} class.tone-blank={verdict != :whole}>
+    match verdict {
+      :whole => { <ToneIcon of={:good}/>"Clean" }
+      :out_of_frame => "No Pip"
+      :cut_off => "Cut off"
+      :blocked => "Blocked"
+    }
+  </span>
 }

@@ -55,7 +55,12 @@ fn paint_figure(pen: Pen, figure: Figure) {
   pen.save()
   pen.translate(figure.spot.x, figure.spot.y)
   match figure.kind {
-    :mascot | :dancer => paint_pip(pen)
+    :mascot => paint_pip(pen)
+    :dancer => {
+      disc(pen, 0.0, 0.0, F64(figure.kind.radius), "rgb(255 216 61 / 0.15)")
+      outline(pen, 5.0, "#ffd83d")
+      paint_pip(pen)
+    }
     :red_pole => paint_pole(pen, red)
     :blue_pole => paint_pole(pen, blue)
     :column => {

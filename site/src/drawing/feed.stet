@@ -2,15 +2,16 @@
 import browser
 import ../rules/camera { half_height, half_width }
 import ../rules/picture { picture }
-import ./marks { Pen, centered_pen }
+import ./marks { Pen, centered_pen, outline }
 import ./shot { Shot, paint_shot }
 
-pub type Feed = color_bars | shot(Shot)
+pub type Feed = color_bars | blackout | shot(Shot)
 
 pub fn paint_feed(canvas: HTMLCanvasElement, feed: Feed) {
   pen = centered_pen(canvas, 2 * half_width) else return
   match feed {
     :color_bars => paint_color_bars(pen)
+    :blackout => paint_blackout(pen)
     :shot(shot) => paint_shot(pen, shot)
   }
 }
@@ -35,6 +36,24 @@ fn paint_color_bars(pen: Pen) {
     pen.fill_style = "hsl(228 22% {8 + index * 3}%)"
     pen.fill_rect(x, 330, width + 4, half_height)
   }
+}
+
+// With the lights off, a monitor shows only its own guide lines.
+fn paint_blackout(pen: Pen) {
+  pen.fill_style = "#06070d"
+  pen.fill_rect(-half_width, -half_height, 2 * half_width, 2 * half_height)
+  pen.begin_path()
+  for (x, y) in [(-1, -1), (1, -1), (1, 1), (-1, 1)] {
+    pen.move_to(x * 500, y * 460)
+    pen.line_to(x * 660, y * 460)
+    pen.line_to(x * 660, y * 300)
+  }
+
+  pen.move_to(-70, 0)
+  pen.line_to(70, 0)
+  pen.move_to(0, -70)
+  pen.line_to(0, 70)
+  outline(pen, 14.0, "#2a314b")
 }
 
 // The picture in words, for someone who can't see it.

@@ -68,7 +68,10 @@ fn random_scenery(edit rng: Rng) -> List<Figure> {
 
 fn random_cues(rig: Rig, scenery: [Figure], edit rng: Rng) -> List<Cue>? {
   var cues = List<Cue>()
-  for step in Step.all { cues.push(try random_cue(step, rig, scenery, cues, edit rng)) }
+  for step in Step.all {
+    cues.push(try random_cue(step, rig, scenery, cues, edit rng))
+  }
+
   cues
 }
 

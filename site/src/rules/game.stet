@@ -4,7 +4,7 @@ import ./dance { Cue }
 import ./layout { Layout, Prop }
 import ./picture { Verdict, is_all_seen, judge, project }
 import ./pins { Pins, Standing }
-import ./rig { Monitor, monitor_count }
+import ./rig { Monitor, all_monitors, monitor_count }
 import ./stage { Spot }
 import ./studio { Studio }
 
@@ -74,17 +74,22 @@ pub fn Game.standing(self, monitor: Monitor) -> Standing {
 }
 
 pub fn Game.count_standing(self, standing: Standing) -> Int {
-  var count = 0
-  for monitor in 0..monitor_count {
-    if @standing(monitor) == standing { count += 1 }
-  }
-
-  count
+  all_monitors().count(monitor => @standing(monitor) == standing)
 }
 
 // The position of the cue that's being called or performed.
 pub fn Game.cue_index(self) -> Int {
   if @phase == :calling { @cuts.size } else { @cuts.size - 1 }
+}
+
+pub fn Game.current_cue(self) -> Cue? {
+  if @phase is :calling | :performing { @studio.dance.cues[@cue_index()] } else { none }
+}
+
+pub fn Game.is_found(self, monitor: Monitor) -> Bool { @pins.guess(monitor) == @camera(monitor) }
+
+pub fn Game.good_monitors(self, cue: Cue) -> List<Monitor> {
+  all_monitors().filter(monitor => @verdict(monitor, cue) == :whole)
 }
 
 pub fn Game.verdict(self, monitor: Monitor, cue: Cue) -> Verdict {

@@ -1,29 +1,22 @@
-// The desk under the wall, where the selected monitor is shown large and its pin is set.
+// The desk before the show, where the selected monitor is shown large and its pin is set.
 import icons { Icon }
-import ./drawing/feed { Feed }
+import ./broadcast
 import ./focus
 import ./rules/camera { Camera, Lens }
 import ./rules/rig { letter }
-import ./screen { Screen }
 import ./session
 import ./tone { ToneIcon, tone, words }
+import ./viewer { Viewer }
 
-pub view Desk() {
+pub view PinDesk() {
   <section class="desk" aria-label="Desk">
     <Viewer
       caption="Monitor {letter(focus.selected)}"
-      feed={session.feed(session.game.camera(focus.selected))}
+      feed={broadcast.feed(session.game.camera(focus.selected))}
     />
     if session.game.studio.level.has_guides { <Sketch/> } else { <Tips/> }
     <PinControls/>
   </section>
-}
-
-view Viewer(caption: Str, feed: Feed) {
-  <figure>
-    <Screen feed={feed} width={800}/>
-    <figcaption>{caption}</figcaption>
-  </figure>
 }
 
 fn place(camera: Camera) -> Text { "mount {camera.mount}, {camera.lens.name}" }
@@ -31,7 +24,7 @@ fn place(camera: Camera) -> Text { "mount {camera.mount}, {camera.lens.name}" }
 // What the camera would see if the player's guess were right.
 view Sketch() {
   if focus.trial is some(camera) and not session.game.flashes.is_empty() {
-    <Viewer caption="Sketch from {place(camera)}" feed={session.feed(camera)}/>
+    <Viewer caption="Sketch from {place(camera)}" feed={broadcast.feed(camera)}/>
   } else {
     <p class="note">"After a flash, pick a mount to see a sketch of its view here."</p>
   }

@@ -1,14 +1,7 @@
 import test_tabs { BrowserTab, css, open_tab }
+import ./playing { pin }
 
 with test_tabs
-
-// In the first studio, A is on mount 10 with a medium lens, B is on 7 with a tight one, and C is on
-// 1 with a wide one.
-fn pin(tab: BrowserTab, monitor: Str, mount: Int, lens: Str) {
-  tab.click("Monitor {monitor}")
-  tab.click("Mount {mount}")
-  tab.click(lens)
-}
 
 fn desk_picture(tab: BrowserTab, position: Int) -> Text {
   tab.name_of(css(".desk figure:nth-child({position}) canvas"))

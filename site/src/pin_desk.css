@@ -1,18 +1,3 @@
-.desk {
-  flex: 1;
-  display: grid;
-  grid-template-columns: minmax(0, 1fr) minmax(0, 1fr) minmax(190px, 0.7fr);
-  align-items: center;
-  gap: 10px;
-  padding: 10px;
-  border-radius: 14px;
-  background: var(--panel);
-  box-shadow: inset 0 0 0 1px var(--edge);
-}
-
-figure { display: block; margin: 0; overflow: hidden; border-radius: 8px; background: #1b2036; }
-figcaption { margin: 0; padding: 1px 8px; color: var(--foreground); font-size: 0.8rem; }
-
 .note {
   display: grid;
   align-content: center;
@@ -38,7 +23,6 @@ h2 { font-size: 1.1rem; }
 .segmented button, .pair button { flex: 1; padding-inline: 6px; }
 
 @media (max-width: 860px) {
-  .desk { grid-template-columns: repeat(2, minmax(0, 1fr)); gap: 8px; padding: 8px; }
   .note { gap: 2px; padding: 0 8px; font-size: 0.75rem; }
   .controls { grid-column: 1 / -1; grid-template-columns: 1.15fr 1fr; gap: 6px 8px; }
   hgroup { grid-column: 1 / -1; display: flex; align-items: baseline; justify-content: space-between; }

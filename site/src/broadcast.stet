@@ -1,0 +1,51 @@
+// What's happening on the stage from one moment to the next, and so what each camera shows.
+import ./drawing/choreography { pose_at, step_seconds }
+import ./drawing/feed { Feed }
+import ./drawing/shot { Shot }
+import ./rules/camera { Camera }
+import ./session
+
+// How long Pip has been dancing the current cue.
+var seconds = 0.0
+
+// The position of the cue that's being danced, if one is.
+pub live dancing: Int? = if session.game.phase == :performing {
+  session.game.cue_index()
+} else {
+  none
+}
+
+// Pip repeats the step until the next cue, or for someone who asks for less motion, does it once.
+task dance {
+  run while @dancing is not none
+  restart on @dancing
+
+  @seconds = 0.0
+  var last_frame = await Window.next_frame()
+  while @seconds < step_seconds or not Window.matches_media("(prefers-reduced-motion: reduce)") {
+    now = await Window.next_frame()
+
+    // A hidden tab gets no frames, so a long gap counts as a short one.
+    @seconds += min(now - last_frame, 250.0) / 1000.0
+    last_frame = now
+  }
+}
+
+pub fn feed(camera: Camera) -> Feed {
+  if @dancing is some(index) { return :shot(dance_shot(camera, index)) }
+  if session.game.phase == :calling { return :blackout }
+  layout = session.game.shown_layout() else return :color_bars
+  :shot(Shot { camera, figures: layout.figures() })
+}
+
+// Each cue has lights of its own color. None is yellow, in which Pip would be lost.
+fn dance_shot(camera: Camera, index: Int) -> Shot {
+  routine = session.game.studio.dance
+  cue = routine.cues[index]
+  Shot {
+    camera,
+    figures: routine.figures_at(cue),
+    pose: pose_at(cue.step, @seconds),
+    hue: 160 + (index * 3 + 4) % 8 * 25,
+  }
+}

@@ -1,0 +1,1 @@
+.verdict { color: var(--tone); font-size: 1.15rem; font-weight: 600; }

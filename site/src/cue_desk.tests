@@ -1,0 +1,80 @@
+import test_tabs { BrowserTab, css, open_tab, wait }
+import ./playing { cut_to, go_live, pin, pin_all }
+
+with test_tabs
+
+fn outcome(tab: BrowserTab) -> List<Text> { tab.texts(css(".verdict, .advice")) }
+
+test "the show waits for twelve pins, and asks before it starts on unchecked ones" {
+  tab = open_tab("/")
+  tab.click("Go live")
+  expect tab.is_visible("Pin all twelve monitors before you go live.")
+  wait(6s)
+  pin_all(tab)
+  tab.click("Go live")
+  expect tab.is_visible("Go live with 12 pins unconfirmed?")
+  tab.click("Not yet")
+  expect not tab.is_visible("Cue 1 of 8")
+  tab.click("Check the pins")
+  tab.double_click("Go live")
+  expect tab.is_visible("Cue 1 of 8") and tab.is_visible("Stand by")
+}
+
+// The first mark is 3 m to the left of the middle, in line with mount 3 and clear of the scenery
+// from mount 1.
+test "either camera that shows the whole of Pip is accepted" {
+  set_time_limit(120s)
+  for (choice, other) in [("C", "L"), ("L", "C")] {
+    tab = open_tab("/", browser: choice)
+    tab.set_frame_rate(4)
+    go_live(tab)
+    expect tab.count(css(".wall canvas[aria-label='No picture']")) == 12
+    tab.click("Monitor {choice}")
+    tab.double_click("Cut to {choice}")
+    expect outcome(tab) == ["A clean shot!", "{other} would have done too."]
+    expect tab.texts(css(".monitor.on-air .letter")) == [choice]
+    expect tab.name_of(css(".desk canvas")) == tab.name_of(css(".monitor.on-air canvas"))
+    expect tab.texts(css(".tag")).join(", ")
+      == "Cut off, No Pip, Clean, No Pip, Cut off, No Pip, Blocked, Cut off, No Pip, Cut off, Cut off, Clean"
+  }
+}
+
+test "a miss says what went wrong, and a wrong pin doesn't spoil a good cut" {
+  tab = open_tab("/")
+  tab.set_frame_rate(4)
+  pin_all(tab)
+  pin(tab, "B", 7, "Wide")
+  pin(tab, "F", 11, "Tight")
+  tab.click("Go live")
+  tab.click("Start the show")
+  cut_to(tab, "B")
+  expect outcome(tab)
+    == ["Pip is out of the frame.", "C or L had the shot. Your pin for B is wrong."]
+  tab.click("Next cue")
+  expect tab.is_visible("Cue 2 of 8") and tab.is_visible("The Twirl") and outcome(tab).is_empty()
+  cut_to(tab, "F")
+  expect outcome(tab) == ["A clean shot!", "No other camera had it."]
+  expect tab.texts(css(".toolbar li")) == ["B", "F", "3", "4", "5", "6", "7", "8"]
+  expect tab.texts(css(".toolbar li.missed")) == ["B"]
+}
+
+fn is_yellow(tab: BrowserTab, target: Str, across: F64, down: F64) -> Bool {
+  box = tab.bounding_box(target)
+  color = tab.color_at(target, across * box.width, down * box.height)
+  color.r > 190 and color.g > 130 and color.b < 90
+}
+
+// From mount 3, Pip is 863 cm away and dead ahead, so a centimeter is 3.44 of the frame's units.
+test "Pip is drawn on the cue's mark, and dances" {
+  tab = open_tab("/")
+  tab.set_frame_rate(20)
+  go_live(tab)
+  expect is_yellow(tab, css("#plan canvas"), 0.5 - 303.0 / 1344.0, 0.5 - 7.0 / 1344.0)
+  cut_to(tab, "L")
+  screen = css(".desk canvas")
+  expect is_yellow(tab, screen, 0.515, 0.41) and not is_yellow(tab, screen, 0.63, 0.352)
+
+  // A quarter of the way round the spin, both wings are spread across the frame.
+  wait(2.45s)
+  expect is_yellow(tab, screen, 0.63, 0.352) and is_yellow(tab, screen, 0.4, 0.352)
+}
