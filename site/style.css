@@ -46,7 +46,14 @@ canvas { display: block; width: 100%; }
 
 h1 { font-size: 1.3rem; white-space: nowrap; }
 
-main { display: grid; grid-template-columns: minmax(0, 53fr) minmax(0, 47fr); gap: 16px; }
+main {
+  display: grid;
+  grid-template: "gallery director" auto "gallery floor" 1fr / minmax(0, 53fr) minmax(0, 47fr);
+  gap: 10px 16px;
+}
+
+.gallery { grid-area: gallery; }
+.floor { grid-area: floor; }
 .gallery, .floor { display: flex; flex-direction: column; gap: 12px; }
 
 .desk {
@@ -79,5 +86,5 @@ main { display: grid; grid-template-columns: minmax(0, 53fr) minmax(0, 47fr); ga
   .story { gap: 2px; font-size: 0.8rem; }
   .story h2 { font-size: 1.15rem; }
   .app { max-width: 620px; padding-inline: 10px; }
-  main { grid-template-columns: minmax(0, 1fr); gap: 10px; }
+  main { grid-template: "director" "gallery" "floor" / minmax(0, 1fr); }
 }

@@ -1,18 +1,43 @@
 // What's happening on the stage from one moment to the next, and so what each camera shows.
-import ./drawing/choreography { pose_at, step_seconds }
+import ./drawing/choreography { pose_at, step_ms, step_seconds }
 import ./drawing/feed { Feed }
 import ./drawing/shot { Shot }
 import ./rules/camera { Camera }
+import ./rules/dance { Cue }
+import ./rules/rig { Monitor }
 import ./session
 
 // How long Pip has been dancing the current cue.
 var seconds = 0.0
 
+// The position of the cue that the replay has reached.
+var replayed: Int? = none
+
 // The position of the cue that's being danced, if one is.
-pub live dancing: Int? = if session.game.phase == :performing {
-  session.game.cue_index()
-} else {
-  none
+pub live dancing: Int? = match session.game.phase {
+  :performing => session.game.cue_index()
+  :wrapped => @replayed
+  else => none
+}
+
+pub live on_air: Monitor? = @dancing.map(index => session.game.cuts[index].monitor)
+
+// The cue that's being called or danced.
+pub live cue: Cue? = match @dancing {
+  some(index) => session.game.studio.dance.cues[index]
+  none => session.game.current_cue()
+}
+
+pub fn toggle_replay() {
+  @replayed = if @replayed is none { 0 } else { none }
+}
+
+task replay {
+  restart on @replayed, session.game.phase
+
+  index = @replayed else return
+  if session.game.phase == :wrapped { await sleep(Duration.from_ms(step_ms)) }
+  @replayed = if index + 1 < session.game.cuts.size { index + 1 } else { none }
 }
 
 // Pip repeats the step until the next cue, or for someone who asks for less motion, does it once.
@@ -41,11 +66,10 @@ pub fn feed(camera: Camera) -> Feed {
 // Each cue has lights of its own color. None is yellow, in which Pip would be lost.
 fn dance_shot(camera: Camera, index: Int) -> Shot {
   routine = session.game.studio.dance
-  cue = routine.cues[index]
   Shot {
     camera,
-    figures: routine.figures_at(cue),
-    pose: pose_at(cue.step, @seconds),
+    figures: routine.figures_at(routine.cues[index]),
+    pose: pose_at(routine.cues[index].step, @seconds),
     hue: 160 + (index * 3 + 4) % 8 * 25,
   }
 }

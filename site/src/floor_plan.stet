@@ -1,6 +1,7 @@
 // The plan: a canvas, with a button laid over each thing that can be moved or chosen.
 import browser
 import page
+import ./broadcast
 import ./drawing/chart { Chart, paint_chart, span }
 import ./focus
 import ./rules/camera { Mount, distance, fine, outward }
@@ -20,9 +21,14 @@ data Drag { prop: Prop, pointer: Int, grip: (F64, F64), layout: Layout }
 var drag: Drag? = none
 
 live layout = @drag?.layout else session.game.layout
+
+// The replay follows the camera that was on air.
+live watched =
+  (if session.game.phase == :wrapped { broadcast.on_air } else { none }) else focus.selected
+
 live plan_span = F64(span(session.game.studio.level))
 
-live drawing = match session.game.current_cue() {
+live drawing = match broadcast.cue {
   some(cue) => cue_chart(cue)
   none => setup_chart()
 }
@@ -34,7 +40,7 @@ fn setup_chart() -> Chart {
     level,
     figures: @layout.figures(),
     ghosts: flashed,
-    cameras: session.game.pins.cameras(),
+    cameras: session.game.plan().cameras(),
     cone: focus.trial,
     blockers: if level.has_guides { flashed } else { [] },
   }
@@ -43,11 +49,12 @@ fn setup_chart() -> Chart {
 // Without guides, the scenery's shadows are shown only once the cut has been made.
 fn cue_chart(cue: Cue) -> Chart {
   studio = session.game.studio
-  has_shadows = studio.level.has_guides or session.game.phase == :performing
+  has_shadows = studio.level.has_guides or broadcast.dancing is not none
   Chart {
     ..setup_chart(),
     figures: studio.dance.figures_at(cue),
     ghosts: [],
+    cone: session.game.plan().guess(@watched),
     blockers: if has_shadows { studio.dance.scenery } else { [] },
   }
 }
@@ -139,13 +146,13 @@ pub view FloorPlan() {
 }
 
 view MountButton(mount: Mount) {
-  live monitor = session.game.pins.monitor_on(mount)
+  live monitor = session.game.plan().monitor_on(mount)
   live standing = @monitor.map(it => session.game.standing(it)) else :unpinned
 
   <button
     class="plain mount tone-{tone(@standing).name}"
     class.pinned={@monitor is not none}
-    class.selected={@monitor == focus.selected}
+    class.selected={@monitor == @watched}
     style.left="{percent(outward(mount).x * distance(mount) / fine)}%"
     style.top="{percent(outward(mount).y * distance(mount) / fine)}%"
     aria-label="Mount {mount}"

@@ -7,7 +7,7 @@ pub var selected: Monitor = 0
 var hovered: Mount? = none
 
 // The camera whose cone is on the plan. Over a mount where a press would pin, it's a preview.
-pub live trial: Camera? = preview() else session.game.pins.guess(@selected)
+pub live trial: Camera? = preview() else session.game.plan().guess(@selected)
 
 fn preview() -> Camera? {
   mount = try @hovered
@@ -28,7 +28,7 @@ fn would_pin(mount: Mount) -> Bool {
 }
 
 pub fn press_mount(mount: Mount) {
-  match session.game.pins.monitor_on(mount) {
+  match session.game.plan().monitor_on(mount) {
     some(monitor) if not would_pin(mount) => @selected = monitor
     else => session.play(:pin(@selected, mount))
   }

@@ -36,3 +36,10 @@ pub fn go_live(tab: BrowserTab) {
   tab.click("Check the pins")
   tab.click("Go live")
 }
+
+pub fn perform(tab: BrowserTab, cuts: [Str]) {
+  for index, monitor in cuts {
+    cut_to(tab, monitor)
+    tab.click(if index < 7 { "Next cue" } else { "Wrap up" })
+  }
+}

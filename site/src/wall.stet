@@ -18,11 +18,10 @@ pub view Wall() {
 view WallMonitor(monitor: Monitor) {
   live standing = session.game.standing(monitor)
   live feed = broadcast.feed(session.game.camera(monitor))
-  live is_on_air = broadcast.dancing is some(index) and session.game.cuts[index].monitor == monitor
 
   <button
     class="plain monitor"
-    class.on-air={@is_on_air}
+    class.on-air={monitor == broadcast.on_air}
     aria-label="Monitor {letter(monitor)}"
     aria-description="{words(@standing)}. {@feed.description()}."
     aria-pressed={monitor == focus.selected}

@@ -6,6 +6,7 @@ import ./puppet { Pose }
 pub const beat_seconds = 0.4
 pub const step_beats = 8
 pub const step_seconds = beat_seconds * F64(step_beats)
+pub const step_ms = (step_seconds * 1000.0).round().to_int_clamped()
 
 const own_beats = 5.0
 

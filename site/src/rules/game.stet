@@ -67,6 +67,11 @@ pub fn Game.checks_left(self) -> Int { @studio.level.checks - @checks.size }
 // Where the props stood for the frames that are on the monitors.
 pub fn Game.shown_layout(self) -> Layout? { @flashes.get(@shown_flash) }
 
+// The plan shows the player's pins until the show is over, and then the truth.
+pub fn Game.plan(self) -> Pins {
+  if @phase == :wrapped { Pins.of(@studio.rig) } else { @pins }
+}
+
 // The end of the show settles every pin, as one more check would.
 pub fn Game.standing(self, monitor: Monitor) -> Standing {
   if @phase == :wrapped { return @pins.standing(monitor, @camera(monitor), [@pins]) }

@@ -1,6 +1,6 @@
 // The player's guesses at where the cameras are.
 import ./camera { Camera, Lens, Mount }
-import ./rig { Monitor, monitor_count }
+import ./rig { Monitor, Rig, monitor_count }
 
 // A monitor has a lens even while it's off the plan, so the two can be chosen in either order.
 data Pin { mount: Mount? = none, lens: Lens = :medium }
@@ -15,6 +15,11 @@ pub type Pins { all: List<Pin> }
   }
 
 pub fn Pins.new() -> Pins { Pins { all: List.filled(monitor_count, Pin {}) } }
+
+// The pins that a perfect player would end with.
+pub fn Pins.of(rig: Rig) -> Pins {
+  Pins { all: rig.cameras.map(camera => Pin { mount: camera.mount, lens: camera.lens }) }
+}
 
 pub fn Pins.lens(self, monitor: Monitor) -> Lens { @all[monitor].lens }
 
