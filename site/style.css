@@ -44,8 +44,6 @@ canvas { display: block; width: 100%; }
   background: none;
 }
 
-h1 { font-size: 1.3rem; white-space: nowrap; }
-
 main {
   display: grid;
   grid-template: "gallery director" auto "gallery floor" 1fr / minmax(0, 53fr) minmax(0, 47fr);

@@ -1,17 +1,23 @@
+import site
 import widgets/dialog
 import widgets/toasts
 import ./cue_desk { CueDesk }
 import ./director { Director }
 import ./floor_plan { FloorPlan }
+import ./masthead { Masthead }
+import ./new_show { NewShow }
 import ./pin_desk { PinDesk }
 import ./session
 import ./toolbar { Toolbar }
 import ./wall { Wall }
 import ./wrap_desk { WrapDesk }
 
+// The site works from any folder.
+const config = site.Config { base: "./" }
+
 view Page() {
   <div class="app dark">
-    <header><h1>"Where Are the Cameras"</h1></header>
+    <Masthead/>
     <main>
       <Director/>
       <div class="gallery">
@@ -27,6 +33,7 @@ view Page() {
         <Toolbar/>
       </div>
     </main>
+    <NewShow/>
     <dialog.ConfirmDialog/>
     <toasts.ToastList/>
   </div>

@@ -26,7 +26,7 @@ live layout = @drag?.layout else session.game.layout
 live watched =
   (if session.game.phase == :wrapped { broadcast.on_air } else { none }) else focus.selected
 
-live plan_span = F64(span(session.game.studio.level))
+live plan_span = F64(span(session.level))
 
 live drawing = match broadcast.cue {
   some(cue) => cue_chart(cue)
@@ -34,7 +34,7 @@ live drawing = match broadcast.cue {
 }
 
 fn setup_chart() -> Chart {
-  level = session.game.studio.level
+  level = session.level
   flashed = (session.game.shown_layout() else @layout).figures()
   Chart {
     level,
@@ -138,7 +138,7 @@ pub view FloorPlan() {
       aria-label="Floor plan"
       on.mount={@canvas = element}
     ></canvas>
-    for mount in session.game.studio.level.mounts() { <MountButton mount={mount}/> }
+    for mount in session.level.mounts() { <MountButton mount={mount}/> }
     if session.game.phase == :setting_up and session.game.flashes_left() > 0 {
       for prop in Prop.all { <Handle prop={prop}/> }
     }

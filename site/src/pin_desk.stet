@@ -14,7 +14,7 @@ pub view PinDesk() {
       caption="Monitor {letter(focus.selected)}"
       feed={broadcast.feed(session.game.camera(focus.selected))}
     />
-    if session.game.studio.level.has_guides { <Sketch/> } else { <Tips/> }
+    if session.level.has_guides { <Sketch/> } else { <Tips/> }
     <PinControls/>
   </section>
 }

@@ -2,6 +2,7 @@
 import icons { Icon }
 import widgets/dialog
 import ./focus
+import ./new_show
 import ./rules/rig { letter, monitor_count }
 import ./session
 
@@ -13,7 +14,7 @@ pub view Toolbar() {
     } else {
       <RunningOrder/>
     }
-    if session.game.phase != :wrapped { <ShowButton/> }
+    <ShowButton/>
   </div>
 }
 
@@ -87,14 +88,19 @@ view ShowButton() {
 
   <button
     class="show-button"
-    class.live={@is_ready and @game.phase != :performing}
-    class.primary={@game.phase == :performing}
+    class.live={@is_ready and @game.phase is :setting_up | :calling}
+    class.primary={@game.phase is :performing | :wrapped}
     on.click={if event.click_count < 2 { advance() }}
   >
     match @game.phase {
       :setting_up => "Go live"
       :calling => "Cut to {letter(focus.selected)}"
-      else => if @game.cuts.size < @game.studio.dance.cues.size { "Next cue" } else { "Wrap up" }
+      :wrapped => "Next show"
+      :performing => if @game.cuts.size < @game.studio.dance.cues.size {
+        "Next cue"
+      } else {
+        "Wrap up"
+      }
     }
   </button>
 }
@@ -106,7 +112,7 @@ pub action advance() {
     :setting_up => if await is_sure_to_go_live() { session.play(:go_live) }
     :calling => session.play(:cut_to(focus.selected))
     :performing => session.play(:next_cue)
-    :wrapped => {}
+    :wrapped => new_show.open()
   }
 }
 

@@ -3,6 +3,7 @@ import icons { Icon }
 import widgets/toasts
 import ./broadcast
 import ./focus
+import ./new_show
 import ./rules/rig { letter, monitor_count }
 import ./rules/score { Score, Stars, star_row }
 import ./session
@@ -25,6 +26,7 @@ fn summary() -> Text {
     Where Are the Cameras: {studio.level.title}, studio {studio.number}
     {star_row(@result.stars())} {@result.cameras_found} of {monitor_count} cameras found
     {cues.join("")}
+    {new_show.link()}
     """
 }
 
@@ -61,7 +63,7 @@ pub view WrapDesk() {
       <p class="tally"><b>"{@result.cameras_found} of {monitor_count}"</b>" cameras found"</p>
       <p class="tally"><b>"{@result.clean_cues} of {@result.cue_count}"</b>" cues clean"</p>
       <div class="row">
-        <button autofocus on.click={if event.click_count < 2 { broadcast.toggle_replay() }}>
+        <button on.click={broadcast.toggle_replay()}>
           if broadcast.on_air is none {
             <Icon name={icons.play}/>
             "Replay"

@@ -34,8 +34,10 @@ test "the wrap counts the cameras and the cues, and shows the true plan" {
   tab.click("Mount 1")
   expect tab.is_visible("C was on mount 1, wide")
   tab.click("Copy result")
-  expect tab.copied()
-    == "Where Are the Cameras: Matinee, studio 1\n★☆☆ 9 of 12 cameras found\n🟩🟥🟩🟩🟩🟩🟩🟥"
+  lines = (tab.copied() else panic("nothing was copied")).lines()
+  expect lines[..3]
+    == ["Where Are the Cameras: Matinee, studio 1", "★☆☆ 9 of 12 cameras found", "🟩🟥🟩🟩🟩🟩🟩🟥"]
+  expect lines.size == 4 and lines[3].ends_with("/?level=matinee&studio=1")
 }
 
 test "the replay shows each cut in turn, and can be stopped" {

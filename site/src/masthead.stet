@@ -1,0 +1,19 @@
+import icons { Icon }
+import ./new_show
+import ./session
+
+pub view Masthead() {
+  <header>
+    <h1><Icon name={icons.video}/>"Where Are the Cameras"</h1>
+    <p id="billing">"{session.level.title} · Studio {session.number}"</p>
+    <span class="lamp" class.lit={session.game.phase is :calling | :performing} aria-hidden="true">
+      "On air"
+    </span>
+    <nav aria-label="Game">
+      <button class="ghost" aria-label="New show" on.click={new_show.open()}>
+        <Icon name={icons.clapperboard}/>
+        <span class="wide-only">"New show"</span>
+      </button>
+    </nav>
+  </header>
+}

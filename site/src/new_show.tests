@@ -1,0 +1,48 @@
+import test_tabs { css, open_tab }
+import ./playing { pin }
+
+with test_tabs
+
+const ending_notice = "This ends the show that you're working on."
+
+test "a new show has its level's mounts, flashes and checks, and none of the old pins" {
+  tab = open_tab("/")
+  pin(tab, "C", 4, "Wide")
+  tab.click("New show")
+  expect tab.is_visible(ending_notice)
+  tab.click("Premiere")
+  tab.type("Studio", "1000")
+  expect tab.is_disabled("Start")
+  tab.type("Studio", "42")
+  tab.click("Start")
+  expect tab.is_visible("Premiere · Studio 42") and tab.is_visible("Where is A?")
+  expect tab.count(css(".mount")) == 24 and tab.count(css(".mount b")) == 0
+  expect tab.texts(css("#flashes-left, #checks-left")) == ["2 left", "1 left"]
+
+  tab.click("Flash the lights")
+  tab.click("Mount 20")
+  expect tab.texts(css("figcaption")) == ["Monitor A"]
+}
+
+test "a link opens its studio once" {
+  tab = open_tab("/?level=evening&studio=417")
+  expect tab.is_visible("Evening · Studio 417")
+  tab.click("New show")
+  expect not tab.is_visible(ending_notice)
+  tab.type("Studio", "3")
+  tab.click("Start")
+  tab.reload()
+  expect tab.is_visible("Evening · Studio 3")
+}
+
+test "a link asks before it ends a game, and a broken one is ignored" {
+  tab = open_tab("/")
+  pin(tab, "A", 4, "Wide")
+  tab.visit("/?level=evening&studio=417")
+  expect tab.value("Studio") == "417" and tab.is_checked("Evening")
+  tab.click("Cancel")
+  for link in ["/?level=evening&studio=0", "/?level=gala&studio=2", "/?level=matinee&studio=1"] {
+    tab.visit(link)
+    expect tab.texts(css(".tag")) == ["4 Wide"] and not tab.is_visible(ending_notice)
+  }
+}
