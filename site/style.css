@@ -34,6 +34,9 @@ canvas { display: block; width: 100%; }
 .segmented { background: #1b2036; }
 .segmented > [aria-pressed="true"] { background: #dbe2f7; color: var(--night); }
 
+/* Notices keep clear of the buttons under the plan. */
+.toasts { --toasts-inset: 0.5rem 1rem auto auto; }
+
 /* The control room is as wide as it can be while all of it fits the window's height. */
 .app {
   display: grid;

@@ -1,4 +1,5 @@
 header { display: flex; align-items: center; gap: 0 16px; }
+header > * { margin-block: 0; }
 h1 { display: flex; align-items: center; gap: 10px; font-size: 1.3rem; white-space: nowrap; }
 h1 :global(svg) { width: 26px; height: 26px; color: var(--yellow); }
 p { color: var(--muted-foreground); white-space: nowrap; }

@@ -1,4 +1,5 @@
 import icons { Icon }
+import ./help
 import ./new_show
 import ./session
 
@@ -10,6 +11,10 @@ pub view Masthead() {
       "On air"
     </span>
     <nav aria-label="Game">
+      <button class="ghost" aria-label="How to play" on.click={help.open()}>
+        <Icon name={icons.circle_help}/>
+        <span class="wide-only">"How to play"</span>
+      </button>
       <button class="ghost" aria-label="New show" on.click={new_show.open()}>
         <Icon name={icons.clapperboard}/>
         <span class="wide-only">"New show"</span>

@@ -15,7 +15,7 @@ test "a new show has its level's mounts, flashes and checks, and none of the old
   expect tab.is_disabled("Start")
   tab.type("Studio", "42")
   tab.click("Start")
-  expect tab.is_visible("Premiere · Studio 42") and tab.is_visible("Where is A?")
+  expect tab.is_visible("Premiere · Studio 42") and tab.is_visible("Five minutes to air")
   expect tab.count(css(".mount")) == 24 and tab.count(css(".mount b")) == 0
   expect tab.texts(css("#flashes-left, #checks-left")) == ["2 left", "1 left"]
 

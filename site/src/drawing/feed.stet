@@ -17,7 +17,7 @@ pub fn paint_feed(canvas: HTMLCanvasElement, feed: Feed) {
 }
 
 const bar_colors: List<Text> = [
-  "#8d93a3", "#a39a3a", "#2f949c", "#35914f", "#94428f", "#a13c42", "#33479e",
+  "#5c6480", "#756f3c", "#276c7a", "#2a684b", "#66386f", "#74353f", "#2a3878",
 ]
 
 fn paint_color_bars(pen: Pen) {

@@ -1,0 +1,36 @@
+import test_tabs { css, open_tab, role }
+import ./playing { go_live }
+
+with test_tabs
+
+test "a monitor can be pinned and checked from the keyboard" {
+  tab = open_tab("/")
+  for key in ["shift+f", "c", "1"] { tab.press(key) }
+  tab.press_in("Mount 1", "enter")
+  tab.press("n")
+  tab.press_in("Mount 2", "enter")
+  expect tab.texts(css(".tag")) == ["1 Wide", "2 Medium"]
+  for key in ["u", "shift+c", "c"] { tab.press(key) }
+  expect tab.texts(css(".tag")) == ["1 Wide"] and tab.is_visible("Confirmed")
+  expect tab.texts(css("#flashes-left, #checks-left")) == ["4 left", "2 left"]
+}
+
+test "holding T makes one cut" {
+  tab = open_tab("/")
+  tab.set_frame_rate(2)
+  go_live(tab)
+  tab.press("c")
+  tab.key_down("t")
+  for _ in 0..3 { tab.key_repeat("t") }
+  expect tab.is_visible("On air: C") and tab.is_visible("Cue 1 of 8")
+}
+
+test "the keys don't reach the game from behind a dialog" {
+  tab = open_tab("/")
+  tab.press("?")
+  expect tab.is_visible(role(:dialog, "How to play"))
+  tab.press("shift+f")
+  tab.press("escape")
+  expect not tab.is_visible(role(:dialog, "How to play"))
+  expect tab.texts(css("#flashes-left")) == ["5 left"]
+}
