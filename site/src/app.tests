@@ -34,3 +34,11 @@ test "a monitor shows the props where its camera sees them, with the nearer in f
   expect color_on(tab, 8, 0.0, 150.0) == "red" and color_on(tab, 8, 55.0, 80.0) == "yellow"
   expect color_on(tab, 12, 0.0, 0.0) == "blue"
 }
+
+test "sound stays off after a reload" {
+  tab = open_tab("/")
+  expect tab.attribute("Sound", "aria-pressed") == "true"
+  tab.click("Sound")
+  tab.reload()
+  expect tab.attribute("Sound", "aria-pressed") == "false"
+}

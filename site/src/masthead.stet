@@ -2,6 +2,7 @@ import icons { Icon }
 import ./help
 import ./new_show
 import ./session
+import ./sound
 
 pub view Masthead() {
   <header>
@@ -18,6 +19,14 @@ pub view Masthead() {
       <button class="ghost" aria-label="New show" on.click={new_show.open()}>
         <Icon name={icons.clapperboard}/>
         <span class="wide-only">"New show"</span>
+      </button>
+      <button
+        class="ghost icon"
+        aria-label="Sound"
+        aria-pressed={sound.is_on}
+        on.click={sound.toggle()}
+      >
+        <Icon name={if sound.is_on { icons.volume_2 } else { icons.volume_x }}/>
       </button>
     </nav>
   </header>

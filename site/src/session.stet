@@ -5,6 +5,7 @@ import ./rules/game { Move }
 import ./rules/level { Level }
 import ./rules/record { Record, restore }
 import ./rules/studio { Studio, StudioNumber }
+import ./sound
 
 live saved = storage.slot("game", Record {})
 
@@ -21,6 +22,7 @@ pub fn play(move: Move) {
   var trial = copy @game
   trial.play(move) catch refusal { return toasts.show(refusal.reason) }
   @saved.change(it => it.moves.push(move))
+  sound.announce(move)
 }
 
 pub fn start(new_level: Level, new_number: StudioNumber) {
