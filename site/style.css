@@ -8,8 +8,13 @@
   --edge: #2a314b;
   --yellow: #ffd83d;
   --tally: #e0263b;
+}
+
+/* The control room is always dark, and bluer than the look would make it. */
+.app.dark {
   --primary: var(--yellow);
   --primary-foreground: var(--night);
+  --foreground: #f1f3fb;
   --background: var(--night);
   --card: var(--panel);
   --popover: #1b2036;
@@ -87,5 +92,6 @@ main {
   .story { gap: 2px; font-size: 0.8rem; }
   .story h2 { font-size: 1.15rem; }
   .app { max-width: 620px; padding-inline: 10px; }
-  main { grid-template: "director" "gallery" "floor" / minmax(0, 1fr); }
+  main { display: flex; flex-direction: column; }
+  .floor { display: contents; }
 }

@@ -16,6 +16,13 @@ fn preview() -> Camera? {
 }
 
 pub fn select(monitor: Monitor) { @selected = monitor }
+
+// This is for a new show, which may have fewer mounts than the last.
+pub fn reset() {
+  @selected = 0
+  @hovered = none
+}
+
 pub fn hover(mount: Mount?) { @hovered = mount }
 
 // Only a monitor that has no mount yet takes one from another. Otherwise, a press on a pin is a way

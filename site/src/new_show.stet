@@ -21,7 +21,7 @@ pub fn open() {
 fn start(choice: Choice) {
   @offer = none
   session.start(choice.level, choice.number)
-  focus.select(0)
+  focus.reset()
 }
 
 pub fn link() -> Text {

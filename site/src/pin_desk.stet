@@ -9,12 +9,12 @@ import ./tone { ToneIcon, tone, words }
 import ./viewer { Viewer }
 
 pub view PinDesk() {
-  <section class="desk" aria-label="Desk">
+  <section class="desk" class.show={not session.level.has_guides} aria-label="Desk">
     <Viewer
       caption="Monitor {letter(focus.selected)}"
       feed={broadcast.feed(session.game.camera(focus.selected))}
     />
-    if session.level.has_guides { <Sketch/> } else { <Tips/> }
+    if session.level.has_guides { <Sketch/> }
     <PinControls/>
   </section>
 }
@@ -28,14 +28,6 @@ view Sketch() {
   } else {
     <p class="note">"After a flash, pick a mount to see a sketch of its view here."</p>
   }
-}
-
-view Tips() {
-  <ul class="note">
-    <li><b>"Order and overlap"</b>" tell you which side."</li>
-    <li><b>"Rounder floor rings"</b>" mean the inner mount."</li>
-    <li><b>"Size"</b>" then gives the lens."</li>
-  </ul>
 }
 
 view PinControls() {
@@ -80,5 +72,11 @@ view PinControls() {
         <Icon name={icons.arrow_right}/>
       </button>
     </div>
+    if not session.level.has_guides {
+      <p class="tip wide-only">
+        "Order and overlap give the side. Rounder floor rings mean the inner mount. Size then gives "
+        "the lens."
+      </p>
+    }
   </div>
 }

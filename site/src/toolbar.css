@@ -22,3 +22,17 @@ li {
 li[aria-current="true"] { box-shadow: inset 0 0 0 2px var(--yellow); color: var(--yellow); }
 li.done { background: var(--tone); color: var(--night); font-weight: 700; }
 li.missed { text-decoration: line-through; }
+
+/* On a phone the buttons stay in reach, so the wall can be watched during a flash or a cut. */
+@media (max-width: 860px) {
+  .toolbar {
+    position: sticky;
+    bottom: 0;
+    gap: 6px;
+    margin: -4px -10px -16px;
+    padding: 8px 10px;
+    background: #0b0d16f0;
+  }
+
+  .show-button { flex: 1; }
+}
