@@ -1,4 +1,5 @@
 import test_tabs { BrowserTab, css, open_tab }
+import ./playing { answers, cut_to, pin }
 
 with test_tabs
 
@@ -87,4 +88,43 @@ test "flashing twice over the same layout costs one flash" {
   tab.double_click("Flash the lights")
   expect tab.texts(css("#flashes-left")) == ["4 left"]
   expect tab.is_visible("You have these frames already. Move something before you flash again.")
+}
+
+// How red the plan is at a point. The floor is about 35, and anything lit or painted is over 80.
+fn redness(tab: BrowserTab, centimeters: F64, x: F64, y: F64) -> Int {
+  size = tab.bounding_box(css("#plan")).width
+  tab.color_at(
+    css("#plan canvas"),
+    (x / centimeters + 0.5) * size,
+    (y / centimeters + 0.5) * size,
+  ).r
+}
+
+test "the plan draws the player's cameras and not the real ones" {
+  tab = open_tab("/")
+  pin(tab, "A", 3, "Wide")
+  tab.click("Monitor B")
+  expect redness(tab, 1344.0, 460.0, 0.0) > 80 and redness(tab, 1344.0, -460.0, 0.0) == 0
+}
+
+test "a prop that has been moved leaves a ghost where the monitors show it" {
+  tab = open_tab("/")
+  tab.click("Flash the lights")
+  for _ in 0..5 { tab.press_in("Move the red pole", "up") }
+  expect redness(tab, 1344.0, -120.0, 0.0) > 80
+  tab.click("Flash the lights")
+  expect redness(tab, 1344.0, -120.0, 0.0) < 50
+}
+
+// The evening's plan is 2016 cm across. From mount 24, a column at (-70, -40) shades (-87, 150).
+test "without guides, the scenery casts no shadows until the cut is made" {
+  tab = open_tab("/?level=evening&studio=1")
+  tab.set_frame_rate(2)
+  for (monitor, mount, _) in answers { pin(tab, monitor, mount + 12, "Medium") }
+  tab.click("Go live")
+  tab.click("Start the show")
+  tab.click("Mount 24")
+  expect redness(tab, 2016.0, -87.0, 150.0) > 80
+  cut_to(tab, "I")
+  expect redness(tab, 2016.0, -87.0, 150.0) < 50 and redness(tab, 2016.0, 87.0, 150.0) > 80
 }

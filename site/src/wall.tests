@@ -1,0 +1,65 @@
+import test_tabs { BrowserTab, TestColor, css, open_tab }
+import ./playing { cut_to, go_live }
+
+with test_tabs
+
+test "the monitors have no picture until the lights flash" {
+  tab = open_tab("/")
+  expect tab.count(css(".wall canvas[aria-label='No picture']")) == 12
+  tab.click("Flash the lights")
+  expect tab.count(css(".wall canvas[aria-label^='From the left']")) == 12
+}
+
+// The color at a point of a monitor, in the frame's own coordinates.
+fn pixel_on(tab: BrowserTab, position: Int, x: F64, y: F64) -> TestColor {
+  target = css(".monitor:nth-child({position}) canvas")
+  box = tab.bounding_box(target)
+  tab.color_at(target, (x / 1600.0 + 0.5) * box.width, (y / 1200.0 + 0.5) * box.height)
+}
+
+fn color_on(tab: BrowserTab, position: Int, x: F64, y: F64) -> Text {
+  color = pixel_on(tab, position, x, y)
+  match (color.r > 190, color.g > 120, color.b > 190) {
+    (true, false, false) => "red"
+    (true, true, false) => "yellow"
+    (true, true, true) => "white"
+    (false, _, true) => "blue"
+    else => "dark"
+  }
+}
+
+// In the first studio, D is on mount 6 with a medium lens. H is on 9 and L on 3, in line with the
+// props.
+test "a monitor shows the props where its camera sees them, with the nearer in front" {
+  tab = open_tab("/")
+  tab.click("Flash the lights")
+  expect [-424.0, -200.0, 0.0, 424.0].map(x => color_on(tab, 4, x, 100.0))
+    == ["red", "dark", "yellow", "blue"]
+  expect color_on(tab, 4, -424.0, 190.0) == "white"
+  expect color_on(tab, 8, 0.0, 150.0) == "red" and color_on(tab, 8, 55.0, 80.0) == "yellow"
+  expect color_on(tab, 12, 0.0, 0.0) == "blue"
+}
+
+test "Pip faces the right way, and the stage ends where it should" {
+  tab = open_tab("/")
+  tab.click("Flash the lights")
+
+  // From mount 3 the bill points left, and from mount 9 it points right.
+  expect color_on(tab, 12, -200.0, -130.0) == "yellow"
+    and color_on(tab, 12, 200.0, -130.0) == "dark"
+  expect color_on(tab, 8, 85.0, -58.0) == "yellow" and color_on(tab, 8, -85.0, -58.0) == "dark"
+
+  // The back of the stage is 960 cm from mount 6, which puts it at row 23.
+  expect pixel_on(tab, 4, 230.0, 0.0).r < 45 and pixel_on(tab, 4, 230.0, 65.0).r > 60
+}
+
+// C is on mount 1 with a wide lens, and has everything in its frame.
+test "a live picture has all of the scenery" {
+  tab = open_tab("/")
+  tab.set_frame_rate(2)
+  go_live(tab)
+  cut_to(tab, "C")
+  expect tab.name_of(css(".monitor:nth-child(3) canvas"))
+    == "From the left, with heights: a column at 53%, a column at 113%, the blue pole at 35%, "
+      + "a column at 37%, the red pole at 54%, Pip at 31%"
+}
