@@ -7,7 +7,8 @@ import ./session
 fn advice(game: Game) -> Text {
   match game.phase {
     :setting_up => setup_advice(game)
-    :calling => "We're live! Select a camera that can see all of Pip, then cut to it."
+    :calling =>
+      "The scenery is in and we're live! Select a camera that can see all of Pip, then cut to it."
     :performing => "Lights up! The wall shows what every camera got."
     :wrapped => "That's a wrap. The plan now shows where the cameras really were."
   }
@@ -19,7 +20,7 @@ fn setup_advice(game: Game) -> Text {
   if game.flashes.is_empty() {
     "Twelve monitors and no floor plan! Drag Pip and the poles where you like, then flash the lights."
   } else if game.shown_layout() != game.layout {
-    "The monitors still show the last flash. Flash again to see the props where they are now."
+    "The monitors still show the last flash. Flash again, or press its number to put the props back."
   } else if unpinned == monitor_count {
     "Select a monitor, work out where its camera stands, and press that mount. Then choose its lens."
   } else if wrong > 0 {

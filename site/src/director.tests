@@ -11,7 +11,7 @@ test "the director follows the setup, and counts what's left" {
   expect tab.has_text(director, "Select a monitor")
   tab.press_in("Move Pip", "up")
   expect tab.has_text(director, "still show the last flash")
-  tab.press_in("Move Pip", "down")
+  tab.click("Show flash 1")
   pin(tab, "A", 10, "Wide")
   expect tab.texts(director)[0].starts_with("11 monitors to go.")
   tab.click("Check the pins")

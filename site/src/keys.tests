@@ -15,7 +15,7 @@ test "a monitor can be pinned and checked from the keyboard" {
   expect tab.texts(css("#flashes-left, #checks-left")) == ["4 left", "2 left"]
 }
 
-test "holding T makes one cut" {
+test "a key that's held down makes one cut" {
   tab = open_tab("/")
   tab.set_frame_rate(2)
   go_live(tab)
@@ -23,6 +23,12 @@ test "holding T makes one cut" {
   tab.key_down("t")
   for _ in 0..3 { tab.key_repeat("t") }
   expect tab.is_visible("On air: C") and tab.is_visible("Cue 1 of 8")
+  tab.key_up("t")
+
+  tab.focus("Next cue")
+  tab.key_down("enter")
+  for _ in 0..3 { tab.key_repeat("enter") }
+  expect tab.is_visible("Stand by") and tab.is_visible("Cue 2 of 8")
 }
 
 test "the keys don't reach the game from behind a dialog" {

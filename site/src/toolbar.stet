@@ -32,7 +32,7 @@ view FlashButtons() {
     "Flash"
     <small id="flashes-left">"{@game.flashes_left()} left"</small>
   </button>
-  if @game.flashes.size > 1 {
+  if @game.flashes.any(flashed => flashed != @game.layout) {
     <div class="segmented" role="group" aria-label="Flashes so far">
       for index in 0..@game.flashes.size {
         <button
@@ -80,8 +80,8 @@ view RunningOrder() {
   </ol>
 }
 
-// One button runs the whole show, so the focus can stay on it. The second click of a double click
-// would land on the next thing that it does, and is ignored.
+// One button runs the whole show, so the focus can stay on it. A double click or a held key would
+// run on into the next thing that it does, so each counts once.
 view ShowButton() {
   live game = session.game
   live is_ready = @game.pins.placed_count() == monitor_count
@@ -91,6 +91,7 @@ view ShowButton() {
     class.live={@is_ready and @game.phase is :setting_up | :calling}
     class.primary={@game.phase is :performing | :wrapped}
     on.click={if event.click_count < 2 { advance() }}
+    on.keydown={if event.repeat and event.key == "Enter" { event.prevent_default() }}
   >
     match @game.phase {
       :setting_up => "Go live"
