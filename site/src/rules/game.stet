@@ -74,6 +74,10 @@ pub fn Game.plan(self) -> Pins {
 
 // The end of the show settles every pin, as one more check would.
 pub fn Game.standing(self, monitor: Monitor) -> Standing {
+  spec is_right = @pins.guess(monitor) == @studio.rig.cameras[monitor]
+  claim if result == :confirmed { is_right }
+  claim if result is :wrong_mount | :wrong_lens { not is_right }
+
   if @phase == :wrapped { return @pins.standing(monitor, @camera(monitor), [@pins]) }
   @pins.standing(monitor, @camera(monitor), @checks)
 }
