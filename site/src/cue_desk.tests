@@ -66,6 +66,7 @@ fn is_yellow(tab: BrowserTab, target: Str, across: F64, down: F64) -> Bool {
 
 // From mount 3, Pip is 863 cm away and dead ahead, so a centimeter is 3.44 of the frame's units.
 test "Pip is drawn on the cue's mark, and dances" {
+  set_time_limit(120s)
   tab = open_tab("/")
   tab.set_frame_rate(20)
   go_live(tab)

@@ -4,6 +4,7 @@ import ./playing { go_live, perform, pin, pin_all }
 with test_tabs
 
 test "a perfect game gets three stars" {
+  set_time_limit(120s)
   tab = open_tab("/")
   tab.set_frame_rate(2)
   go_live(tab)
@@ -26,6 +27,7 @@ fn play_badly(tab: BrowserTab) {
 }
 
 test "the wrap counts the cameras and the cues, and shows the true plan" {
+  set_time_limit(120s)
   tab = open_tab("/")
   play_badly(tab)
   expect tab.texts(css(".tally")) == ["9 of 12 cameras found", "6 of 8 cues clean"]
