@@ -34,6 +34,7 @@ Everything else is only tested, including that legal moves other than cuts go th
 - The matinee has one ring of mounts, and sketches what each guess would see. The other levels add an outer ring, from which the next lens up makes Pip just the same size.
 - A flash of a layout that you've already flashed is refused, and so is a check with nothing new in it. Neither is spent. A confirmed pin is locked.
 - The show needs all twelve pins, but they needn't be right. There's no clock.
+- The whole performer means through the whole step, which ends in a spin with both wings spread.
 - For the show, three columns and the two poles are set out as scenery. One to three cameras suit each cue, and none suits two cues in a row.
 - Each wrong pin or missed cue is a mistake. None earns three stars, up to four earn two, and up to ten earn one.
 - A save is a level, a number and the moves. So a change to how studios are made would change saved games and shared links.

@@ -28,7 +28,7 @@ pub view CueDesk() {
         if @cut is some(cut) {
           <Outcome cut={cut} good={@game.good_monitors(cue).map(letter)}/>
         } else {
-          <p>"Pip is waiting in the dark, on the mark that the plan shows."</p>
+          <p>"Pip is waiting in the dark. The circle on the plan is Pip's wingspan."</p>
           <p class="muted">"Who can see all of that circle, with nothing in the way?"</p>
         }
       </div>

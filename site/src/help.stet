@@ -50,7 +50,8 @@ view Steps() {
     <li>
       <b>"Cut. "</b>
       "Go live, and the plan shows where Pip will dance each cue. Cut to any camera that has all "
-      "of Pip in frame, feet too, with no scenery in front."
+      "of Pip in frame, with no scenery in front. That includes the feet, and both wings when they're "
+      "spread for the spin."
     </li>
   </ol>
 }
