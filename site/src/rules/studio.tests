@@ -1,3 +1,4 @@
+import crc
 import ./camera { Camera, Lens }
 import ./dance { Cue }
 import ./picture { project, shows_whole }
@@ -48,4 +49,28 @@ test "a number always gives the same studio, and the next number gives another" 
   expect Studio(:evening, 7) == Studio(:evening, 7)
   expect Studio(:evening, 7).rig != Studio(:evening, 8).rig
   expect Studio(:evening, 7).rig != Studio(:premiere, 7).rig
+}
+
+// A studio's cameras, scenery and marks, and the mounts that each cue accepts.
+fn puzzle(studio: Studio) -> Text {
+  cameras = studio.rig.cameras.map(it => "{it.mount} {it.lens.name}")
+  scenery = studio.dance.scenery.map(it => "{it.kind.name} {it.spot.x} {it.spot.y}")
+  cues = studio.dance.cues.map(cue => {
+    accepted = good_cameras(studio, cue).map(it => "{it.mount}")
+    "{cue.step.name} {cue.mark.x} {cue.mark.y} {accepted.join(" ")}"
+  })
+
+  (cameras + scenery + cues).join(", ")
+}
+
+fn checksum(level: Level) -> u32 {
+  var sum: u32 = 0
+  for number in 1..=last_number { sum = crc.crc32(sum, puzzle(Studio(level, number))) }
+  sum
+}
+
+// A save or a link names its studio only by level and number, so these sums must never change.
+test "every studio is the puzzle that it was when the game came out" {
+  set_time_limit(120s)
+  expect Level.all.map(checksum) == [1699871940, 420469768, 1220849630]
 }
