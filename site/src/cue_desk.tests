@@ -1,5 +1,6 @@
 import test_tabs { BrowserTab, css, open_tab, wait }
-import ./playing { cut_to, go_live, pin, pin_all }
+import ./playing { cut_to, go_live, pin, pin_all, skip_to_cue }
+import ./rules/studio { Studio }
 
 with test_tabs
 
@@ -56,6 +57,39 @@ test "a miss says what went wrong, and a wrong pin doesn't spoil a good cut" {
   expect outcome(tab) == ["A clean shot!", "No other camera had it."]
   expect tab.texts(css(".toolbar li")) == ["B", "F", "3", "4", "5", "6", "7", "8"]
   expect tab.texts(css(".toolbar li.missed")) == ["B"]
+}
+
+// On G, Pip is partly outside the frame, and the rest is behind a column. On F, a column reaches
+// just to the frame's edge, which counts as inside.
+test "scenery over Pip is the reason for a miss, even if the frame cuts Pip off too" {
+  set_time_limit(120s)
+  tab = open_tab("/")
+  skip_to_cue(tab, Studio(:matinee, 2), 6)
+  cut_to(tab, "G")
+  expect outcome(tab) == ["The scenery is in the way.", "A had the shot."]
+  tags = tab.texts(css(".tag"))
+  expect tags.join(", ")
+    == "Clean, Blocked, Cut off, Blocked, Cut off, Blocked, Blocked, Blocked, Blocked, Blocked, Blocked, No Pip"
+
+  // The replay gives each cue 3.2 seconds.
+  for _ in 0..2 {
+    tab.click("Next cue")
+    cut_to(tab, "A")
+  }
+
+  tab.click("Wrap up")
+  tab.click("Replay")
+  wait(17.6s)
+  expect tab.is_visible("Replay: G") and tab.texts(css(".tag")) == tags
+}
+
+// On K, the blue pole is over the wing that's outside the frame. On J, a pole is inside it.
+test "scenery that meets Pip only outside the frame isn't the reason for a miss" {
+  tab = open_tab("/")
+  skip_to_cue(tab, Studio(:matinee, 1), 1)
+  cut_to(tab, "K")
+  expect outcome(tab) == ["The frame cuts Pip off.", "C or L had the shot."]
+  expect tab.texts(css(".tag"))[9..] == ["Blocked", "Cut off", "Clean"]
 }
 
 fn is_yellow(tab: BrowserTab, target: Str, across: F64, down: F64) -> Bool {

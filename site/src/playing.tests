@@ -1,6 +1,12 @@
-// Steps that the page tests share. They're all for the first studio of the matinee.
+// Steps that the page tests share.
+import json
 import test_tabs { BrowserTab }
+import ./rules/game { Move }
+import ./rules/record { Record }
+import ./rules/rig { all_monitors }
+import ./rules/studio { Studio }
 
+// These are for the first studio of the matinee, as are `pin_all` and `go_live`.
 pub const answers: List<(Text, Int, Text)> = [
   ("A", 10, "Medium"),
   ("B", 7, "Tight"),
@@ -42,4 +48,21 @@ pub fn perform(tab: BrowserTab, cuts: [Str]) {
     cut_to(tab, monitor)
     tab.click(if index < 7 { "Next cue" } else { "Wrap up" })
   }
+}
+
+// Loads a game in which a cue, counted from 1, is being called. Every pin is right, apart from what
+// the `mistakes` do to it, and the earlier cues went to A.
+pub fn skip_to_cue(tab: BrowserTab, studio: Studio, cue: Int, mistakes: [Move] = []) {
+  var moves = List<Move>()
+  for monitor in all_monitors() {
+    camera = studio.rig.cameras[monitor]
+    moves.extend([:pin(monitor, camera.mount), :set_lens(monitor, camera.lens)])
+  }
+
+  moves.extend(mistakes)
+  moves.push(:go_live)
+  for _ in 1..cue { moves.extend([:cut_to(0), :next_cue]) }
+  tab.set_frame_rate(2)
+  tab.store(:local, "game", json.encode(Record { level: studio.level, number: studio.number, moves }))
+  expect tab.is_visible("Cue {cue} of 8")
 }
