@@ -55,10 +55,22 @@ pub type Verdict = whole | out_of_frame | cut_off | blocked
 pub fn judge(camera: Camera, subject: Shape, scenery: [Figure]) -> Verdict {
   claim (result == :whole) == is_all_seen(camera, subject, scenery)
 
+  // The reason for a miss is one that the monitor shows. A miss that has neither is `:cut_off`.
+  claim (result == :out_of_frame)
+    == not any x: Int, y: Int { covers(subject, x, y) and is_in_frame(x, y) }
+  claim (result == :blocked) == any x: Int, y: Int {
+    covers(subject, x, y) and is_in_frame(x, y) and is_hidden(camera, subject, scenery, x, y)
+  }
+
   // A shape that leaves the frame does so at one of these two corners.
   prove covers(subject, subject.left, subject.top)
     and covers(subject, subject.right, subject.bottom)
   if not subject.reaches_frame() { return :out_of_frame }
+
+  // This point is in both the shape and the frame.
+  spec left = max(subject.left, -half_width)
+  spec top = max(subject.top, -half_height)
+  prove covers(subject, left, top) and is_in_frame(left, top)
   if not subject.fits_frame() { return :cut_off }
   for figure in scenery {
     shape = project(camera, figure)
@@ -83,11 +95,17 @@ pub fn shows_whole(camera: Camera, subject: Figure, scenery: [Figure]) -> Bool {
 pub spec fn is_all_seen(camera: Camera, subject: Shape, scenery: [Figure]) -> Bool {
   every x: Int, y: Int {
     if covers(subject, x, y) {
-      x.abs() <= half_width and y.abs() <= half_height and every figure in scenery {
-        not (project(camera, figure).depth < subject.depth
-          and covers(project(camera, figure), x, y))
-      }
+      is_in_frame(x, y) and not is_hidden(camera, subject, scenery, x, y)
     }
+  }
+}
+
+spec fn is_in_frame(x: Int, y: Int) -> Bool { x.abs() <= half_width and y.abs() <= half_height }
+
+// Whether some scenery that's nearer than `subject` is over this point.
+spec fn is_hidden(camera: Camera, subject: Shape, scenery: [Figure], x: Int, y: Int) -> Bool {
+  any figure in scenery {
+    project(camera, figure).depth < subject.depth and covers(project(camera, figure), x, y)
   }
 }
 
