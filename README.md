@@ -23,6 +23,7 @@ It's written in Stet. **Stet's pages are experimental,** and this one has been t
 | All pictures come from the same geometry, with nearer things hiding farther ones | A picture has one shape for each figure, all from one projection, in order from far to near. | That the projection is a pinhole camera's, and that the canvas is painted from those shapes. |
 | A cue is included only if some camera shows the whole performer | A studio has eight cues. For each, some camera has every point of the dancer's rectangle in frame, with no nearer scenery over it. | That the search for a dance ends. The test makes all 2,997 studios. |
 | Any such camera is accepted | While a cue is being called, a cut to any camera goes through. It's clean exactly when that camera sees the whole rectangle, whatever the pins say. A cut can't be taken back. | That the rectangle is true to the drawing. Pip stays inside it and nearly fills it in every step, and a camera that misses does so by enough to see. |
+| A miss gets the reason that its monitor shows | It's "No Pip" exactly when none of the rectangle is in the frame, and "Blocked" exactly when nearer scenery is over some of it that is. Any other miss is "Cut off". The frame's edge counts as inside. | That the wall, the desk and the replay put those words to it. |
 
 It's also proved that the props stay on the stage and out of each other, that a mount holds one pin at most, that flashes and checks stay within the level's limits, that a refused move changes nothing, and that a check never calls a right pin wrong or a wrong one confirmed.
 
@@ -37,7 +38,7 @@ Everything else is only tested, including that legal moves other than cuts go th
 - The whole performer means through the whole step, which ends in a spin with both wings spread.
 - For the show, three columns and the two poles are set out as scenery. One to three cameras suit each cue, and none suits two cues in a row.
 - Each wrong pin or missed cue is a mistake. None earns three stars, up to four earn two, and up to ten earn one.
-- A save is a level, a number and the moves. So a change to how studios are made would change saved games and shared links.
+- A save is a level, a number and the moves. So a change to how studios are made would change saved games and shared links, and a test holds a checksum of them all.
 
 ## The code
 

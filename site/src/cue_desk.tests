@@ -36,7 +36,7 @@ test "either camera that shows the whole of Pip is accepted" {
     expect tab.texts(css(".monitor.on-air .letter")) == [choice]
     expect tab.name_of(css(".desk canvas")) == tab.name_of(css(".monitor.on-air canvas"))
     expect tab.texts(css(".tag")).join(", ")
-      == "Cut off, No Pip, Clean, No Pip, Cut off, No Pip, Blocked, Cut off, No Pip, Cut off, Cut off, Clean"
+      == "Cut off, No Pip, Clean, No Pip, Cut off, No Pip, Blocked, Cut off, No Pip, Blocked, Cut off, Clean"
   }
 }
 

@@ -1,7 +1,7 @@
 // Makes up the dance: some scenery, and the marks among it where Pip performs.
 import random { Rng }
 import ./camera { Camera }
-import ./picture { Shape, judge, project, shows_whole }
+import ./picture { Shape, is_clean, project, shows_whole }
 import ./rig { Rig }
 import ./stage { Figure, Kind, Spot, stage_radius }
 
@@ -115,5 +115,5 @@ fn fits_at(percent: Int, camera: Camera, dancer: Figure, scenery: [Figure]) -> B
     bottom: shape.bottom + extra,
   }
 
-  judge(camera, resized, scenery) == :whole
+  is_clean(camera, resized, scenery)
 }

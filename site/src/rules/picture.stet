@@ -41,6 +41,17 @@ fn Shape.fits_frame(self) -> Bool {
   @left >= -half_width and @right <= half_width and @top >= -half_height and @bottom <= half_height
 }
 
+fn Shape.part_in_frame(self) -> Shape? {
+  if not @reaches_frame() { return none }
+  Shape {
+    ..self,
+    left: max(@left, -half_width),
+    right: min(@right, half_width),
+    top: max(@top, -half_height),
+    bottom: min(@bottom, half_height),
+  }
+}
+
 fn Shape.hides_part_of(self, other: Shape) -> Bool {
   @depth < other.depth
     and @left <= other.right
@@ -65,29 +76,29 @@ pub fn judge(camera: Camera, subject: Shape, scenery: [Figure]) -> Verdict {
   // A shape that leaves the frame does so at one of these two corners.
   prove covers(subject, subject.left, subject.top)
     and covers(subject, subject.right, subject.bottom)
-  if not subject.reaches_frame() { return :out_of_frame }
-
-  // This point is in both the shape and the frame.
-  spec left = max(subject.left, -half_width)
-  spec top = max(subject.top, -half_height)
-  prove covers(subject, left, top) and is_in_frame(left, top)
-  if not subject.fits_frame() { return :cut_off }
+  framed = subject.part_in_frame() else return :out_of_frame
+  prove covers(subject, framed.left, framed.top) and is_in_frame(framed.left, framed.top)
   for figure in scenery {
     shape = project(camera, figure)
-    if shape.hides_part_of(subject) {
-      // This point is in both of them.
-      spec x = max(shape.left, subject.left)
-      spec y = max(shape.top, subject.top)
-      prove covers(subject, x, y) and covers(shape, x, y)
+    if shape.hides_part_of(framed) {
+      // This point is in both of them, and in the frame.
+      spec x = max(shape.left, framed.left)
+      spec y = max(shape.top, framed.top)
+      prove covers(subject, x, y) and covers(shape, x, y) and is_in_frame(x, y)
       return :blocked
     }
   }
 
-  :whole
+  if subject.fits_frame() { :whole } else { :cut_off }
+}
+
+// The search for a dance asks this often and needs no reason, so the quick test goes first.
+pub fn is_clean(camera: Camera, subject: Shape, scenery: [Figure]) -> Bool {
+  subject.fits_frame() and judge(camera, subject, scenery) == :whole
 }
 
 pub fn shows_whole(camera: Camera, subject: Figure, scenery: [Figure]) -> Bool {
-  judge(camera, project(camera, subject), scenery) == :whole
+  is_clean(camera, project(camera, subject), scenery)
 }
 
 // What "the whole performer" means, a point at a time: each is in the frame, with nothing nearer

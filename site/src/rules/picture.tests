@@ -53,3 +53,14 @@ test "the dancer can be lost at the side of the frame, or at its foot" {
   expect verdict(tight, at(:dancer, 230, 0), []) == :out_of_frame
   expect verdict(tight, at(:dancer, 0, 100), []) == :cut_off
 }
+
+// The dancer's left wing is 40 cm outside the frame, and the right wing is well inside it.
+test "a dancer who is cut off is blocked too only by scenery that's inside the frame" {
+  tight = Camera { mount: 6, lens: :tight }
+  dancer = at(:dancer, -121, 0)
+  expect verdict(tight, dancer, [at(:red_pole, -60, 150)]) == :blocked
+  expect verdict(tight, dancer, [at(:red_pole, -125, 150)]) == :cut_off
+  expect verdict(tight, dancer, [at(:red_pole, -120, -150)]) == :cut_off
+  expect verdict(tight, at(:dancer, 0, 100), [at(:red_pole, 0, 200)]) == :blocked
+  expect verdict(tight, at(:dancer, 230, 0), [at(:column, 150, 150)]) == :out_of_frame
+}
