@@ -2,8 +2,9 @@
 import math { tau }
 import test_tabs { BrowserTab, css, open_tab }
 import ./playing { cut_to, skip_to_cue }
+import ./rules/level { Level }
 import ./rules/stage { Spot }
-import ./rules/studio { Studio }
+import ./rules/studio { Studio, StudioNumber }
 
 with test_tabs
 
@@ -29,4 +30,22 @@ test "the plan points to the one camera that has the shot" {
   expect [7, 1, 8].map(mount => looks_clean(tab, studio, mark, mount)) == [true, false, false]
   cut_to(tab, "A")
   expect tab.texts(css(".verdict, .advice")) == ["A clean shot!", "No other camera had it."]
+}
+
+type CueNumber = Int where 1 <= it <= 8
+
+test "on a phone, the plan agrees with the wall about every camera" (
+  level: Level,
+  number: StudioNumber,
+  cue: CueNumber,
+) {
+  set_time_limit(120s)
+  tab = open_tab("/")
+  tab.resize(360, 740)
+  studio = Studio(level, number)
+  skip_to_cue(tab, studio, cue)
+  cut_to(tab, "A")
+  mark = studio.dance.cues[cue - 1].mark
+  expect studio.rig.cameras.map(camera => looks_clean(tab, studio, mark, camera.mount))
+    == tab.texts(css(".tag")).map(tag => tag == "Clean")
 }
