@@ -101,6 +101,47 @@ pub fn shows_whole(camera: Camera, subject: Figure, scenery: [Figure]) -> Bool {
   is_clean(camera, project(camera, subject), scenery)
 }
 
+// Part of the way across a frame, edges included.
+pub data Stretch { left: Int, right: Int } where left <= right
+
+// The stretches of the subject's width in which the camera misses something, anywhere from head to
+// foot. They may overlap.
+pub fn lost_stretches(camera: Camera, subject: Shape, scenery: [Figure]) -> List<Stretch> {
+  claim result.is_empty() == is_all_seen(camera, subject, scenery)
+
+  (left, right) = (subject.left, subject.right)
+  prove covers(subject, left, subject.top) and covers(subject, right, subject.bottom)
+  if subject.top < -half_height or subject.bottom > half_height { return [Stretch { left, right }] }
+
+  var lost = List<Stretch>()
+  if left < -half_width {
+    lost.push(Stretch { left, right: min(right, -half_width - 1) })
+  }
+
+  if right > half_width {
+    lost.push(Stretch { left: max(left, half_width + 1), right })
+  }
+
+  for at, figure in scenery {
+    invariant lost.is_empty() or not is_all_seen(camera, subject, scenery)
+    invariant if lost.is_empty() {
+      subject.fits_frame()
+        and scenery[..at].all(it => not project(camera, it).hides_part_of(subject))
+    }
+
+    shape = project(camera, figure)
+    if shape.hides_part_of(subject) {
+      // This point is in both of them.
+      spec x = max(shape.left, left)
+      spec y = max(shape.top, subject.top)
+      prove covers(subject, x, y) and is_hidden(camera, subject, scenery, x, y)
+      lost.push(Stretch { left: max(left, shape.left), right: min(right, shape.right) })
+    }
+  }
+
+  lost
+}
+
 // What "the whole performer" means, a point at a time: each is in the frame, with nothing nearer
 // over it.
 pub spec fn is_all_seen(camera: Camera, subject: Shape, scenery: [Figure]) -> Bool {

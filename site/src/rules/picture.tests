@@ -64,3 +64,18 @@ test "a dancer who is cut off is blocked too only by scenery that's inside the f
   expect verdict(tight, at(:dancer, 0, 100), [at(:red_pole, 0, 200)]) == :blocked
   expect verdict(tight, at(:dancer, 230, 0), [at(:column, 150, 150)]) == :out_of_frame
 }
+
+fn lost(camera: Camera, dancer: Figure, scenery: [Figure]) -> List<(Int, Int)> {
+  lost_stretches(camera, project(camera, dancer), scenery).map(it => (it.left, it.right))
+}
+
+// In the middle of the stage, the dancer is 330 wide to the wide lens and 742 to the tight one.
+test "a wing is lost to the frame's side or to scenery, and the whole width with the feet" {
+  tight = Camera { mount: 6, lens: :tight }
+  expect lost(front, at(:dancer, 0, 0), [at(:column, 0, -200)]).is_empty()
+  expect lost(front, at(:dancer, 0, 0), [at(:red_pole, 0, 120)]) == [(-36, 36)]
+  expect lost(front, at(:dancer, 0, 0), [at(:column, 60, 230)]) == [(60, 165)]
+  expect lost(tight, at(:dancer, 100, 0), []) == [(801, 901)]
+  expect lost(tight, at(:dancer, -100, 0), []) == [(-901, -801)]
+  expect lost(front, at(:dancer, 0, 260), []) == [(-308, 308)]
+}

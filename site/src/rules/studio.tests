@@ -1,7 +1,7 @@
 import crc
 import ./camera { Camera, Lens }
 import ./dance { Cue }
-import ./picture { project, shows_whole }
+import ./picture { lost_stretches, project, shows_whole }
 
 fn good_cameras(studio: Studio, cue: Cue) -> List<Camera> {
   studio.rig.cameras.filter(camera => shows_whole(camera, cue.dancer(), studio.dance.scenery))
@@ -19,6 +19,13 @@ fn misses_plainly(studio: Studio, camera: Camera, cue: Cue) -> Bool {
   })
 }
 
+// The longest stretch of Pip's wingspan that the plan would darken, in centimeters.
+fn longest_loss(studio: Studio, camera: Camera, cue: Cue) -> Int {
+  shape = project(camera, cue.dancer())
+  lost = lost_stretches(camera, shape, studio.dance.scenery)
+  lost.map(it => (it.right - it.left + 1) * 140 / (shape.right - shape.left + 1)).max() else 0
+}
+
 fn expect_playable(studio: Studio) {
   for lens in Lens.all {
     expect studio.rig.cameras.count(camera => camera.lens == lens) == 4
@@ -33,6 +40,9 @@ fn expect_playable(studio: Studio) {
     expect studio.dance.scenery.all(figure => figure.is_clear_of(cue.dancer()))
     expect studio.dance.cues[..index].all(earlier => earlier.dancer().is_clear_of(cue.dancer()))
     expect studio.rig.cameras.all(camera => good.has(camera) or misses_plainly(studio, camera, cue))
+    expect studio.rig.cameras.all(
+      camera => good.has(camera) or longest_loss(studio, camera, cue) >= 13
+    )
     last_good = good
   }
 }
