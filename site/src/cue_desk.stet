@@ -28,8 +28,15 @@ pub view CueDesk() {
         if @cut is some(cut) {
           <Outcome cut={cut} good={@game.good_monitors(cue).map(letter)}/>
         } else {
-          <p>"Pip is waiting in the dark. The circle on the plan is Pip's wingspan."</p>
-          <p class="muted">"Who can see all of that circle, with nothing in the way?"</p>
+          <p>"The bar on the plan is Pip's wingspan."</p>
+          <p class="muted">
+            if session.level.has_guides {
+              "Which camera lights the whole bar yellow, with no black in it?"
+            } else {
+              "Which camera lights the whole bar yellow, with no scenery in front? Shadows show "
+              "only after the cut."
+            }
+          </p>
         }
       </div>
     }

@@ -1,23 +1,35 @@
 // Plays cues as the page says to, going by nothing but the colors on the plan.
 import math { tau }
-import test_tabs { BrowserTab, css, open_tab }
+import random
+import test_tabs { BrowserTab, css, open_tab, wait }
 import ./playing { cut_to, skip_to_cue }
 import ./rules/level { Level }
-import ./rules/stage { Spot }
-import ./rules/studio { Studio, StudioNumber }
+import ./rules/studio { Studio, last_number }
 
 with test_tabs
 
-// Selects the monitor that's pinned on `mount`, and looks for light all round the circle at `mark`.
-fn looks_clean(tab: BrowserTab, studio: Studio, mark: Spot, mount: Int) -> Bool {
+type CueNumber = Int where 1 <= it <= 8
+
+const lit = "============"
+const dark = "............"
+
+// Selects the pin on `mount`, and reads Pip's bar every 12 cm from that camera's left to its right.
+// Yellow is "=" and black is ".".
+fn bar(tab: BrowserTab, studio: Studio, cue: CueNumber, mount: Int) -> Text {
   tab.click("Mount {mount}")
+  mark = studio.dance.cues[cue - 1].mark
   span = if studio.level == :matinee { 1344.0 } else { 2016.0 }
   size = tab.bounding_box(css("#plan")).width
-  List.filled_by(12, hour => tau * F64(hour) / 12.0).all(angle => {
-    x = F64(mark.x) + 60.0 * angle.cos()
-    y = F64(mark.y) + 60.0 * angle.sin()
-    tab.color_at(css("#plan canvas"), (x / span + 0.5) * size, (y / span + 0.5) * size).r > 85
-  })
+  angle = tau * F64(mount) / 12.0
+  List
+    .filled_by(12, i => 12.0 * F64(i) - 66.0)
+    .map(along => {
+      x = F64(mark.x) - along * angle.cos()
+      y = F64(mark.y) - along * angle.sin()
+      color = tab.color_at(css("#plan canvas"), (x / span + 0.5) * size, (y / span + 0.5) * size)
+      if color.b > 90 { "?" } else if color.r > 128 { "=" } else { "." }
+    })
+    .join("")
 }
 
 // A is on mount 7. D, on mount 1, has a column over one wing, and C, on 8, is too near for the
@@ -26,26 +38,81 @@ test "the plan points to the one camera that has the shot" {
   tab = open_tab("/")
   studio = Studio(:matinee, 2)
   skip_to_cue(tab, studio, 6)
-  mark = studio.dance.cues[5].mark
-  expect [7, 1, 8].map(mount => looks_clean(tab, studio, mark, mount)) == [true, false, false]
+  expect tab.is_visible("Which camera lights the whole bar yellow, with no black in it?")
+  expect [7, 1, 8].map(mount => bar(tab, studio, 6, mount)) == [lit, "==========..", dark]
+  expect tab.name_of(css("#plan canvas")) == "Floor plan" and tab.count(css(".verdict")) == 0
   cut_to(tab, "A")
   expect tab.texts(css(".verdict, .advice")) == ["A clean shot!", "No other camera had it."]
 }
 
-type CueNumber = Int where 1 <= it <= 8
+test "a wing that's outside the side of the frame is black" {
+  tab = open_tab("/")
+  studio = Studio(:matinee, 3)
+  skip_to_cue(tab, studio, 4)
+  expect [9, 6].map(mount => bar(tab, studio, 4, mount)) == [lit, "..=========="]
+}
 
-test "on a phone, the plan agrees with the wall about every camera" (
-  level: Level,
-  number: StudioNumber,
-  cue: CueNumber,
-) {
+// H is on mount 3, and B on mount 24, with the blue pole in front.
+test "without guides, the scenery darkens the bar only after the cut" {
+  tab = open_tab("/")
+  studio = Studio(:evening, 52)
+  skip_to_cue(tab, studio, 6)
+  expect tab.has_text(css(".story"), "with no scenery in front? Shadows show only after the cut.")
+  expect [3, 24].map(mount => bar(tab, studio, 6, mount)) == [lit, lit]
+  cut_to(tab, "H")
+  expect [3, 24].map(mount => bar(tab, studio, 6, mount)) == [lit, "======...==="]
+}
+
+test "a pin with the wrong lens misleads until the show has wrapped" {
   set_time_limit(120s)
   tab = open_tab("/")
+  studio = Studio(:matinee, 2)
+  skip_to_cue(tab, studio, 6, mistakes: [:set_lens(0, :tight)])
+  expect bar(tab, studio, 6, 7) == dark
+  cut_to(tab, "A")
+  expect tab.is_visible("A clean shot!") and bar(tab, studio, 6, 7) == dark
+
+  for _ in 0..2 {
+    tab.click("Next cue")
+    cut_to(tab, "A")
+  }
+
+  tab.click("Wrap up")
+  tab.click("Replay")
+  wait(17.6s)
+  expect bar(tab, studio, 6, 7) == lit
+}
+
+// A and B are both wide, and are pinned on each other's mounts.
+test "the bar faces a pin's mount, and gives no sign of the real one" {
+  tab = open_tab("/")
+  studio = Studio(:matinee, 2)
+  skip_to_cue(tab, studio, 6)
+  with_right_pins = [7, 10].map(mount => bar(tab, studio, 6, mount))
+  skip_to_cue(tab, studio, 6, mistakes: [:pin(0, 10), :pin(1, 7)])
+  expect [7, 10].map(mount => bar(tab, studio, 6, mount)) == with_right_pins
+  expect tab.is_visible("Cut to A") and with_right_pins == [lit, "=...=======."]
+}
+
+fn expect_agreement_on_phone(studio: Studio, cue: CueNumber) {
+  tab = open_tab("/")
   tab.resize(360, 740)
-  studio = Studio(level, number)
   skip_to_cue(tab, studio, cue)
   cut_to(tab, "A")
-  mark = studio.dance.cues[cue - 1].mark
-  expect studio.rig.cameras.map(camera => looks_clean(tab, studio, mark, camera.mount))
+  expect studio.rig.cameras.map(camera => bar(tab, studio, cue, camera.mount) == lit)
     == tab.texts(css(".tag")).map(tag => tag == "Clean")
+}
+
+// Each run takes seconds, so this draws one studio for each cue of each level.
+test "on a phone, the plan agrees with the wall about every camera" {
+  set_time_limit(120s)
+  level = each(Level.all)
+  cue = each(1..=8)
+  var rng = random.stream(cue, Int(level))
+  expect_agreement_on_phone(Studio(level, 1 + rng.below(last_number)), cue)
+}
+
+test "where two cameras have the shot, the plan shows both" {
+  set_time_limit(120s)
+  expect_agreement_on_phone(Studio(:matinee, 7), 3)
 }

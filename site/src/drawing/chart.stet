@@ -3,7 +3,7 @@ import browser
 import ../rules/camera { Camera, distance }
 import ../rules/level { Level }
 import ../rules/stage { Figure, stage_radius }
-import ./cone { paint_cone, paint_lens }
+import ./cone { paint_cone, paint_lens, paint_wingspan }
 import ./marks { Pen, centered_pen, disc, line, outline, trace_oval }
 import ./puppet { Paint }
 import ./shot { blue, red, white }
@@ -18,6 +18,8 @@ pub data Chart {
   cone: Camera?,
   blockers: List<Figure>,
 }
+
+fn Chart.dancer(self) -> Figure? { @figures.first_where(figure => figure.kind == :dancer) }
 
 // How many centimeters the plan is across.
 pub fn span(level: Level) -> Int { distance(level.last_mount) * 12 / 5 }
@@ -35,6 +37,9 @@ pub fn paint_chart(canvas: HTMLCanvasElement, chart: Chart) {
   for figure in chart.ghosts { paint_figure(pen, figure) }
   pen.global_alpha = 1
   for figure in chart.figures { paint_figure(pen, figure) }
+  if chart.cone is some(camera) and chart.dancer() is some(dancer) {
+    paint_wingspan(pen, camera, dancer, chart.blockers)
+  }
 }
 
 fn paint_floor(pen: Pen, level: Level) {
@@ -57,8 +62,8 @@ fn paint_figure(pen: Pen, figure: Figure) {
   match figure.kind {
     :mascot => paint_pip(pen)
     :dancer => {
-      disc(pen, 0.0, 0.0, F64(figure.kind.radius), "rgb(255 216 61 / 0.15)")
-      outline(pen, 5.0, "#ffd83d")
+      // The dancer is faint, so as not to be taken for a lit part of the bar that goes on top.
+      pen.global_alpha = 0.3
       paint_pip(pen)
     }
     :red_pole => paint_pole(pen, red)

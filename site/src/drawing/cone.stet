@@ -1,7 +1,8 @@
-// Paints a camera on the plan, and the part of the floor that it sees. Each is drawn from where the
-// camera stands, with x along its line of sight and y to its right.
+// Paints a camera on the plan, the part of the floor that it sees, and how much of Pip. Each is drawn
+// from where the camera stands, with x along its line of sight and y to its right.
 import browser
 import ../rules/camera { Camera, distance, fine, half_width, outward }
+import ../rules/picture { lost_stretches, project }
 import ../rules/stage { Figure, stage_radius }
 import ./marks { Pen, fill, trace_oval }
 
@@ -70,4 +71,32 @@ fn paint_shadow(pen: Pen, camera: Camera, figure: Figure, far: F64) {
   radius = F64(figure.kind.radius)
   trace_wedge(pen, (side - radius) / depth, (side + radius) / depth, depth, far)
   fill(pen, "rgb(28 34 58 / 0.9)")
+}
+
+const bar_thickness = 26.0
+const bar_rim = 4.0
+
+// To a camera, the dancer is a flat shape that faces it, which from above is a bar. The bar is lit
+// from the shapes that judge a cut, and not by the light on the floor, whose edge may run along it.
+pub fn paint_wingspan(pen: Pen, camera: Camera, dancer: Figure, blockers: [Figure]) {
+  shape = project(camera, dancer)
+  length = 2.0 * F64(dancer.kind.radius)
+  scale = length / F64(shape.right - shape.left + 1)
+  pen.save()
+  stand_at(pen, camera)
+  pen.translate(
+    F64(shape.depth) / F64(fine) - bar_thickness / 2.0,
+    F64(camera.side(dancer.spot)) / F64(fine) - length / 2.0,
+  )
+  pen.fill_style = "#dbe2f7"
+  pen.fill_rect(-bar_rim, -bar_rim, bar_thickness + 2.0 * bar_rim, length + 2.0 * bar_rim)
+  pen.fill_style = "#ffd83d"
+  pen.fill_rect(0, 0, bar_thickness, length)
+  pen.fill_style = "#000"
+  for lost in lost_stretches(camera, shape, blockers) {
+    from = F64(lost.left - shape.left) * scale
+    pen.fill_rect(0, from, bar_thickness, F64(lost.right - lost.left + 1) * scale)
+  }
+
+  pen.restore()
 }
