@@ -37,7 +37,7 @@ Everything else is only tested, including that legal moves other than cuts go th
 - A flash of a layout that you've already flashed is refused, and so is a check with nothing new in it. Neither is spent. A confirmed pin is locked.
 - The show needs all twelve pins, but they needn't be right. There's no clock.
 - The whole performer means through the whole step, which ends in a spin with both wings spread.
-- On the plan, Pip's wingspan is a bar that faces the selected pin. It's black where that pin would lose a wing to the frame's side or to scenery, and all black if it's too near for the feet. In the evening and the premiere, scenery shades neither the floor nor the bar until the cut is made.
+- On the plan, Pip's wingspan is a bar that faces the selected pin. It's black where that pin would lose a wing to the frame's side or to scenery, and all black if it's too near for the feet. A corner of the plan has a close-up. In the evening and the premiere, scenery shades neither the floor nor the bar until the cut is made.
 - For the show, three columns and the two poles are set out as scenery. One to three cameras suit each cue, and none suits two cues in a row.
 - Each wrong pin or missed cue is a mistake. None earns three stars, up to four earn two, and up to ten earn one.
 - A save is a level, a number and the moves. So a change to how studios are made would change saved games and shared links, and a test holds a checksum of them all.

@@ -28,7 +28,7 @@ pub view CueDesk() {
         if @cut is some(cut) {
           <Outcome cut={cut} good={@game.good_monitors(cue).map(letter)}/>
         } else {
-          <p>"The bar on the plan is Pip's wingspan."</p>
+          <p>"The bar on the plan is Pip's wingspan. The corner has a close-up."</p>
           <p class="muted">
             if session.level.has_guides {
               "Which camera lights the whole bar yellow, with no black in it?"

@@ -13,23 +13,33 @@ type CueNumber = Int where 1 <= it <= 8
 const lit = "============"
 const dark = "............"
 
-// Selects the pin on `mount`, and reads Pip's bar every 12 cm from that camera's left to its right.
-// Yellow is "=" and black is ".".
+// Reads a bar that faces `mount` every 12 cm, from that camera's left to its right. Yellow is "="
+// and black is ".". `middle` and `centimeter` are shares of the plan's width.
+fn read_bar(tab: BrowserTab, mount: Int, middle: (F64, F64), centimeter: F64) -> Text {
+  size = tab.bounding_box(css("#plan")).width
+  angle = tau * F64(mount) / 12.0
+  marks = List.filled_by(12, i => {
+    along = (12.0 * F64(i) - 66.0) * centimeter
+    (x, y) = (middle.0 - along * angle.cos(), middle.1 - along * angle.sin())
+    color = tab.color_at(css("#plan canvas"), x * size, y * size)
+    if color.b > 90 { "?" } else if color.r > 128 { "=" } else { "." }
+  })
+
+  marks.join("")
+}
+
+// Selects the pin on `mount`, and reads the bar on Pip's mark.
 fn bar(tab: BrowserTab, studio: Studio, cue: CueNumber, mount: Int) -> Text {
   tab.click("Mount {mount}")
   mark = studio.dance.cues[cue - 1].mark
   span = if studio.level == :matinee { 1344.0 } else { 2016.0 }
-  size = tab.bounding_box(css("#plan")).width
-  angle = tau * F64(mount) / 12.0
-  List
-    .filled_by(12, i => 12.0 * F64(i) - 66.0)
-    .map(along => {
-      x = F64(mark.x) - along * angle.cos()
-      y = F64(mark.y) - along * angle.sin()
-      color = tab.color_at(css("#plan canvas"), (x / span + 0.5) * size, (y / span + 0.5) * size)
-      if color.b > 90 { "?" } else if color.r > 128 { "=" } else { "." }
-    })
-    .join("")
+  read_bar(tab, mount, (F64(mark.x) / span + 0.5, F64(mark.y) / span + 0.5), 1.0 / span)
+}
+
+// At any level, the close-up's bar is 60 pixels long on a phone.
+fn close_up(tab: BrowserTab, mount: Int) -> Text {
+  tab.click("Mount {mount}")
+  read_bar(tab, mount, (0.118, 0.118), 1.0 / 800.0)
 }
 
 // A is on mount 7. D, on mount 1, has a column over one wing, and C, on 8, is too near for the
@@ -94,13 +104,27 @@ test "the bar faces a pin's mount, and gives no sign of the real one" {
   expect tab.is_visible("Cut to A") and with_right_pins == [lit, "=...=======."]
 }
 
+// From mount 9, the blue pole takes 14 cm of a wing, which is about the least that any miss loses.
+test "the close-up shows the narrowest of misses on a phone, and holds back its shadow too" {
+  tab = open_tab("/")
+  tab.resize(360, 740)
+  skip_to_cue(tab, Studio(:evening, 2), 5)
+  expect close_up(tab, 9) == lit
+  cut_to(tab, "A")
+  expect close_up(tab, 9) == "===========."
+}
+
 fn expect_agreement_on_phone(studio: Studio, cue: CueNumber) {
   tab = open_tab("/")
   tab.resize(360, 740)
   skip_to_cue(tab, studio, cue)
   cut_to(tab, "A")
-  expect studio.rig.cameras.map(camera => bar(tab, studio, cue, camera.mount) == lit)
-    == tab.texts(css(".tag")).map(tag => tag == "Clean")
+  tags = tab.texts(css(".tag"))
+  for monitor, camera in studio.rig.cameras {
+    for reading in [bar(tab, studio, cue, camera.mount), close_up(tab, camera.mount)] {
+      expect if tags[monitor] == "Clean" { reading == lit } else { reading.contains(".") }
+    }
+  }
 }
 
 // Each run takes seconds, so this draws one studio for each cue of each level.

@@ -2,7 +2,7 @@
 import browser
 import ../rules/camera { Camera, distance }
 import ../rules/level { Level }
-import ../rules/stage { Figure, stage_radius }
+import ../rules/stage { Figure, Spot, stage_radius }
 import ./cone { paint_cone, paint_lens, paint_wingspan }
 import ./marks { Pen, centered_pen, disc, line, outline, trace_oval }
 import ./puppet { Paint }
@@ -26,6 +26,30 @@ pub fn span(level: Level) -> Int { distance(level.last_mount) * 12 / 5 }
 
 pub fn paint_chart(canvas: HTMLCanvasElement, chart: Chart) {
   pen = centered_pen(canvas, span(chart.level)) else return
+  paint_scene(pen, chart)
+  if chart.dancer() is some(dancer) { paint_close_up(pen, chart, dancer.spot) }
+}
+
+// How many centimeters the close-up shows on each side of the dancer's mark.
+const close_up_reach = 88.0
+
+// On a phone, a lost wing tip is two pixels of the plan. So the dancer is shown again, larger, in
+// the corner that the mounts leave free.
+fn paint_close_up(pen: Pen, chart: Chart, mark: Spot) {
+  radius = 0.11 * F64(span(chart.level))
+  middle = -0.382 * F64(span(chart.level))
+  pen.save()
+  pen.translate(middle, middle)
+  pen.scale(radius / close_up_reach, radius / close_up_reach)
+  disc(pen, 0.0, 0.0, close_up_reach, "#131727")
+  outline(pen, 5.0, "#8391c4")
+  pen.clip()
+  pen.translate(-mark.x, -mark.y)
+  paint_scene(pen, chart)
+  pen.restore()
+}
+
+fn paint_scene(pen: Pen, chart: Chart) {
   paint_floor(pen, chart.level)
   for camera in chart.cameras { paint_lens(pen, camera, "#66739f") }
   if chart.cone is some(camera) {

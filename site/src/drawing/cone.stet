@@ -1,5 +1,5 @@
-// Paints a camera on the plan, the part of the floor that it sees, and how much of Pip. Each is drawn
-// from where the camera stands, with x along its line of sight and y to its right.
+// Paints a camera on the plan, the part of the floor that it sees, and how much of Pip. Each is
+// drawn from where the camera stands, with x along its line of sight and y to its right.
 import browser
 import ../rules/camera { Camera, distance, fine, half_width, outward }
 import ../rules/picture { lost_stretches, project }
