@@ -1,6 +1,8 @@
 // How to play, with pictures from the game's own cameras.
+import browser
 import widgets/dialog
 import widgets/shortcuts
+import ./drawing/chart { Chart, paint_detail }
 import ./drawing/shot { Shot }
 import ./keys
 import ./rules/camera { Camera, Lens, Mount }
@@ -26,6 +28,7 @@ pub view Help() {
       </header>
       <Steps/>
       <Clues/>
+      <Bars/>
       <h3>"Keys"</h3>
       <p>
         "A to L select a monitor. Tab reaches the mounts and the props, and the arrows move a prop."
@@ -51,7 +54,7 @@ view Steps() {
       <b>"Cut. "</b>
       "Go live, and the plan shows where Pip will dance each cue. Cut to any camera that has all "
       "of Pip in frame, with no scenery in front. That includes the feet, and both wings when they're "
-      "spread for the spin."
+      "spread for the spin. On the plan, look for a camera that lights the whole of Pip's bar yellow."
     </li>
   </ol>
 }
@@ -80,4 +83,50 @@ view Example(mount: Mount, lens: Lens) {
     caption="Mount {mount}, {lens.name}"
     feed={:shot(Shot { camera: Camera { mount, lens }, figures: example })}
   />
+}
+
+view Bars() {
+  <h3>"Who has the shot?"</h3>
+  <p>
+    "At a cue, the bar on the plan is Pip's wingspan, and the corner has a close-up. Select a camera, "
+    "and the bar turns to face it. If the whole bar is yellow, the shot is clean. Any black in it is "
+    "a miss. Each of these pictures has the camera off its bottom edge."
+  </p>
+  <div class="bars">
+    <Bar caption="All yellow: a clean shot" mark={Spot { x: 0, y: 70 }}/>
+    <Bar caption="A wing is outside the frame" mark={Spot { x: 165, y: 70 }}/>
+    <Bar caption="Too near to show the feet" mark={Spot { x: 0, y: 220 }}/>
+    <Bar
+      caption="Scenery is in front"
+      mark={Spot { x: 0, y: 0 }}
+      scenery={[Figure { kind: :column, spot: Spot { x: 60, y: 125 } }]}
+    />
+  </div>
+  <p>
+    "The plan is drawn from your pins, so a wrong pin will mislead you. In the evening and the "
+    "premiere, scenery casts no shadow on the floor or the bar until you've cut, so see for yourself "
+    "that none stands between the camera and the bar."
+  </p>
+}
+
+view Bar(caption: Str, mark: Spot, scenery: List<Figure> = []) {
+  live chart = Chart {
+    level: :matinee,
+    figures: scenery + [Figure { kind: :dancer, spot: mark }],
+    ghosts: [],
+    cameras: [],
+    cone: Camera { mount: 6, lens: :medium },
+    blockers: scenery,
+  }
+
+  <figure>
+    <canvas
+      width="480"
+      height="480"
+      role="img"
+      aria-label="Pip's bar on the plan"
+      on.mount={paint_detail(element, @chart, mark)}
+    ></canvas>
+    <figcaption>{caption}</figcaption>
+  </figure>
 }

@@ -49,6 +49,13 @@ fn paint_close_up(pen: Pen, chart: Chart, mark: Spot) {
   pen.restore()
 }
 
+// The part of the plan that's round `mark`, for the help.
+pub fn paint_detail(canvas: HTMLCanvasElement, chart: Chart, mark: Spot) {
+  pen = centered_pen(canvas, 400) else return
+  pen.translate(-mark.x, -mark.y)
+  paint_scene(pen, chart)
+}
+
 fn paint_scene(pen: Pen, chart: Chart) {
   paint_floor(pen, chart.level)
   for camera in chart.cameras { paint_lens(pen, camera, "#66739f") }
