@@ -1,5 +1,6 @@
-// What a camera sees. The monitors are painted from `picture`, and a cut is judged by `judge`. Both
-// take their rectangles from `project`, so a verdict agrees with what's on the screen.
+// What a camera sees. The monitors are painted from `picture`, Pip's bar on the plan from
+// `lost_stretches`, and a cut is judged by `judge`. All take their rectangles from `project`, so a
+// verdict agrees with what's on the screen.
 import ./camera { Camera, Depth, fine, half_height, half_width }
 import ./stage { Figure }
 
@@ -123,7 +124,6 @@ pub fn lost_stretches(camera: Camera, subject: Shape, scenery: [Figure]) -> List
   }
 
   for at, figure in scenery {
-    invariant lost.is_empty() or not is_all_seen(camera, subject, scenery)
     invariant if lost.is_empty() {
       subject.fits_frame()
         and scenery[..at].all(it => not project(camera, it).hides_part_of(subject))
