@@ -3,7 +3,7 @@ import ./camera { Camera, Lens, Mount }
 import ./dance { Cue }
 import ./layout { Layout, Prop }
 import ./picture { Verdict, is_all_seen, judge, project }
-import ./pins { Pins, Standing }
+import ./pins { Pins, Standing, answer }
 import ./rig { Monitor, all_monitors, monitor_count }
 import ./stage { Spot }
 import ./studio { Studio }
@@ -46,7 +46,7 @@ pub type Game {
   pub readonly shown_flash: Size = 0,
   pub readonly pins: Pins = Pins(),
   // The pins as they were at each check.
-  checks: List<Pins> = [],
+  pub readonly checks: List<Pins> = [],
   // One for each cue that has been performed.
   pub readonly cuts: List<Cut> = [],
 }
@@ -77,12 +77,19 @@ pub fn Game.standing(self, monitor: Monitor) -> Standing {
   spec is_right = @pins.guess(monitor) == @studio.rig.cameras[monitor]
   claim if result == :confirmed { is_right }
   claim if result is :wrong_mount | :wrong_lens { not is_right }
+  claim if @phase == :wrapped {
+    result == answer(@pins.guess(monitor), @studio.rig.cameras[monitor])
+  } else {
+    result == @pins.standing(monitor, @studio.rig.cameras[monitor], @checks)
+  }
 
   if @phase == :wrapped { return @pins.standing(monitor, @camera(monitor), [@pins]) }
   @pins.standing(monitor, @camera(monitor), @checks)
 }
 
 pub fn Game.count_standing(self, standing: Standing) -> Int {
+  claim (result > 0) == any monitor: Monitor { @standing(monitor) == standing }
+
   all_monitors().count(monitor => @standing(monitor) == standing)
 }
 
@@ -120,6 +127,13 @@ pub fn Game.play(edit self, move: Move) {
       and @cuts.last() is some(cut)
       and cut.monitor == monitor
       and (cut.verdict == :whole) == is_all_seen(camera, dancer, @studio.dance.scenery)
+  }
+
+  // A check answers for every pin on the plan.
+  claim if move is :check and succeeds {
+    every monitor: Monitor {
+      @standing(monitor) == answer(@pins.guess(monitor), @studio.rig.cameras[monitor])
+    }
   }
 
   // What has gone out can't be taken back.

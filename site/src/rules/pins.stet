@@ -14,10 +14,16 @@ pub type Pins { all: List<Pin> }
     }
   }
 
-pub fn Pins.new() -> Pins { Pins { all: List.filled(monitor_count, Pin {}) } }
+pub fn Pins.new() -> Pins {
+  claim every monitor: Monitor { result.guess(monitor) is none }
+
+  Pins { all: List.filled(monitor_count, Pin {}) }
+}
 
 // The pins that a perfect player would end with.
 pub fn Pins.of(rig: Rig) -> Pins {
+  claim every monitor: Monitor { result.guess(monitor) == rig.cameras[monitor] }
+
   Pins { all: rig.cameras.map(camera => Pin { mount: camera.mount, lens: camera.lens }) }
 }
 
@@ -28,6 +34,8 @@ pub fn Pins.guess(self, monitor: Monitor) -> Camera? {
 }
 
 pub fn Pins.monitor_on(self, mount: Mount) -> Monitor? {
+  claim every monitor: Monitor { (result == monitor) == (@guess(monitor)?.mount == mount) }
+
   try @all.find_where(pin => pin.mount == mount)
 }
 
@@ -50,12 +58,40 @@ pub fn Pins.set_lens(edit self, monitor: Monitor, lens: Lens) { @all[monitor].le
 // What the checks so far have told the player about a pin as it stands now.
 pub type Standing = unpinned | unchecked | wrong_mount | right_mount | wrong_lens | confirmed
 
+// All that one check says of one pin. It keeps quiet about the lens unless the mount is right.
+pub spec fn answer(guess: Camera?, truth: Camera) -> Standing {
+  pin = guess else return :unpinned
+  if pin == truth {
+    :confirmed
+  } else if pin.mount == truth.mount {
+    :wrong_lens
+  } else {
+    :wrong_mount
+  }
+}
+
 pub fn Pins.standing(self, monitor: Monitor, truth: Camera, checks: [Pins]) -> Standing {
   claim if result == :confirmed { @guess(monitor) == truth }
   claim if result is :wrong_mount | :wrong_lens { @guess(monitor) != truth }
 
   // Nothing is given away that a check hasn't paid for.
   claim if checks.is_empty() { result is :unpinned | :unchecked }
+
+  // A check answers for the mount that a pin was on, and if that's right, for the lens that it had.
+  // No answer is held back or forgotten.
+  claim (result == :unpinned) == (@guess(monitor) is none)
+  claim if @guess(monitor) is some(pin) {
+    spec is_mount_checked = any check in checks { check.guess(monitor)?.mount == pin.mount }
+    spec is_lens_checked = any check in checks { check.guess(monitor) == pin }
+    match result {
+      :unpinned => false
+      :unchecked => not is_mount_checked
+      :wrong_mount => is_mount_checked and pin.mount != truth.mount
+      :right_mount => is_mount_checked and pin.mount == truth.mount and not is_lens_checked
+      :wrong_lens => is_lens_checked and pin.mount == truth.mount and pin.lens != truth.lens
+      :confirmed => is_lens_checked and pin == truth
+    }
+  }
 
   guess = @guess(monitor) else return :unpinned
   if not checks.any(check => check.all[monitor].mount == guess.mount) { return :unchecked }

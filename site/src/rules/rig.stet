@@ -8,7 +8,11 @@ pub const monitor_count = 12
 // A monitor's place on the wall. Each is wired to one camera.
 pub type Monitor = Int where 0 <= it < monitor_count
 
-pub fn all_monitors() -> List<Monitor> { [0, 1, 2, 3, 4, 5, 6, 7, 8, 9, 10, 11] }
+pub fn all_monitors() -> List<Monitor> {
+  claim result == range_list(0, monitor_count)
+
+  [0, 1, 2, 3, 4, 5, 6, 7, 8, 9, 10, 11]
+}
 
 // Monitors go by letters, so that they can't be mistaken for the numbered mounts.
 pub fn letter(monitor: Monitor) -> Text { "{Char(u8('A' + monitor))}" }
