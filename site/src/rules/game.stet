@@ -1,4 +1,6 @@
 // A game from the first flash to the last cue. It changes only by `play`.
+part moves
+
 import ./camera { Camera, Lens, Mount }
 import ./dance { Cue }
 import ./layout { Layout, Prop }
@@ -51,6 +53,15 @@ pub type Game {
   pub readonly cuts: List<Cut> = [],
 }
   claim @flashes.size <= @studio.level.flashes and @checks.size <= @studio.level.checks
+  // Once the lights have flashed, the monitors have a picture.
+  claim @flashes.is_empty() or @shown_flash < @flashes.size
+  // Pins are only on mounts that the plan has, and the show has all twelve.
+  claim every monitor: Monitor {
+    match @pins.guess(monitor) {
+      some(pin) => pin.mount <= @studio.level.last_mount
+      none => @phase == :setting_up
+    }
+  }
   claim match @phase {
     :setting_up => @cuts.is_empty()
     :calling => @cuts.size < @studio.dance.cues.size
@@ -58,7 +69,13 @@ pub type Game {
     :wrapped => @cuts.size == @studio.dance.cues.size
   }
 
-pub fn Game.new(take studio: Studio) -> Game { Game { studio } }
+pub fn Game.new(take studio: Studio) -> Game {
+  claim identical(result.studio, studio) and result.phase == :setting_up
+  claim result.flashes.is_empty() and result.checks.is_empty()
+  claim every monitor: Monitor { result.pins.guess(monitor) is none }
+
+  Game { studio }
+}
 
 pub fn Game.camera(self, monitor: Monitor) -> Camera { @studio.rig.cameras[monitor] }
 pub fn Game.flashes_left(self) -> Int { @studio.level.flashes - @flashes.size }
@@ -117,6 +134,23 @@ pub fn Game.play(edit self, move: Move) {
   // The cameras stay fixed, and so does the dance.
   claim identical(@studio, old @studio)
   claim if fails { identical(self, old self) }
+
+  // A move is refused only for a reason that's true, and otherwise does just what it says.
+  claim succeeds == is_legal(old self, move)
+  claim if fails refusal { is_true_reason(refusal, old self, move) }
+  claim if succeeds { is_done(move, old self, self) }
+
+  // A confirmed pin stays where it is, and stays confirmed.
+  claim every monitor: Monitor {
+    if (old self).standing(monitor) == :confirmed {
+      @pins.guess(monitor) == old @pins.guess(monitor) and @standing(monitor) == :confirmed
+    }
+  }
+
+  // No lock or limit keeps the player from the right answer.
+  claim if move is :pin(monitor, mount) and old @phase == :setting_up {
+    if mount == @studio.rig.cameras[monitor].mount { succeeds or @standing(monitor) == :confirmed }
+  }
 
   // While a cue is being called, any camera can be chosen. It's accepted exactly when it shows the
   // whole performer, wherever the player pinned it.
@@ -191,6 +225,8 @@ fn Game.recall(edit self, flash: Size) {
 }
 
 fn Game.pin(edit self, monitor: Monitor, mount: Mount) {
+  proved require @phase == :setting_up
+
   if mount > @studio.level.last_mount { fail Refusal.no_such_mount }
   @refuse_if_confirmed(monitor)
   if @pins.monitor_on(mount) is some(other) { @refuse_if_confirmed(other) }

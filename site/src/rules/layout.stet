@@ -32,8 +32,20 @@ pub fn Layout.figure(self, prop: Prop) -> Figure { Figure { kind: prop.kind, spo
 
 pub fn Layout.figures(self) -> List<Figure> { Prop.all.map(prop => @figure(prop)) }
 
+pub spec fn Layout.has_room(self, prop: Prop, spot: Spot) -> Bool {
+  figure = Figure { kind: prop.kind, spot }
+  figure.is_on_stage() and every other: Prop { other == prop or figure.is_clear_of(@figure(other)) }
+}
+
 // This is none if the prop doesn't fit there.
 pub fn Layout.moved(self, prop: Prop, spot: Spot) -> Layout? {
+  claim (result is not none) == @has_room(prop, spot)
+  claim if result is some(layout) {
+    every it: Prop {
+      layout.spot(it) == if it == prop { spot } else { @spot(it) }
+    }
+  }
+
   figure = Figure { kind: prop.kind, spot }
   if not figure.is_on_stage() { return none }
   if Prop.all.any(other => other != prop and not figure.is_clear_of(@figure(other))) { return none }

@@ -43,7 +43,11 @@ pub fn Pins.cameras(self) -> List<Camera> {
   @all.filter_map(pin => Camera { mount: try pin.mount, lens: pin.lens })
 }
 
-pub fn Pins.placed_count(self) -> Int { @all.count(pin => pin.mount is not none) }
+pub fn Pins.placed_count(self) -> Int {
+  claim (result < monitor_count) == any monitor: Monitor { @guess(monitor) is none }
+
+  @all.count(pin => pin.mount is not none)
+}
 
 // Any pin that was on the mount comes off the plan.
 pub fn Pins.put(edit self, monitor: Monitor, mount: Mount) {

@@ -1,0 +1,98 @@
+// When each move is allowed, and what it does. `Game.play` is proved to agree. These are kept apart
+// from its helpers, so that one slip can't change both.
+part of game
+
+spec fn is_legal(game: Game, move: Move) -> Bool {
+  every refusal: Refusal { not is_true_reason(refusal, game, move) }
+}
+
+spec fn is_true_reason(refusal: Refusal, game: Game, move: Move) -> Bool {
+  level = game.studio.level
+  match refusal {
+    :not_now => not is_timely(game, move)
+    :no_room => move is :place(prop, spot) and not game.layout.has_room(prop, spot)
+    :no_flashes_left => move is :place(_, _) | :flash and game.flashes.size == level.flashes
+    :same_layout => move is :flash and game.flashes.has(game.layout)
+    :no_such_mount => move is :pin(_, mount) and mount > level.last_mount
+    :already_certain => any monitor: Monitor {
+      touches(move, game.pins, monitor) and game.standing(monitor) == :confirmed
+    }
+    :no_checks_left => move is :check and game.checks.size == level.checks
+    :nothing_to_check => move is :check
+      and every monitor: Monitor { game.standing(monitor) is not :unchecked | :right_mount }
+    :pins_missing => move is :go_live and any monitor: Monitor { game.pins.guess(monitor) is none }
+  }
+}
+
+spec fn is_timely(game: Game, move: Move) -> Bool {
+  match move {
+    :cut_to(_) => game.phase == :calling
+    :next_cue => game.phase == :performing
+    :recall(flash) => game.phase == :setting_up and flash < game.flashes.size
+    else => game.phase == :setting_up
+  }
+}
+
+// Whether a move is about this monitor's pin, or wants its mount.
+spec fn touches(move: Move, pins: Pins, monitor: Monitor) -> Bool {
+  match move {
+    :pin(moved, mount) => moved == monitor or pins.guess(monitor)?.mount == mount
+    :unpin(moved) | :set_lens(moved, _) => moved == monitor
+    else => false
+  }
+}
+
+// Whether `after` is `before` with this move made, and nothing else changed.
+spec fn is_done(move: Move, before: Game, after: Game) -> Bool {
+  after.phase == phase_after(move, before)
+    and (every prop: Prop { after.layout.spot(prop) == spot_after(move, before, prop) })
+    and after.flashes == before.flashes + (if move is :flash { [before.layout] } else { [] })
+    and after.shown_flash == shown_after(move, before)
+    and (every monitor: Monitor {
+      after.pins.guess(monitor)?.mount == mount_after(move, before.pins, monitor)
+        and after.pins.lens(monitor) == lens_after(move, before.pins, monitor)
+    })
+    and after.checks == before.checks + (if move is :check { [before.pins] } else { [] })
+    and after.cuts.map(cut => cut.monitor)
+      == before.cuts.map(cut => cut.monitor)
+        + (if move is :cut_to(monitor) { [monitor] } else { [] })
+}
+
+spec fn phase_after(move: Move, game: Game) -> Phase {
+  match move {
+    :go_live => :calling
+    :cut_to(_) => :performing
+    :next_cue => if game.cuts.size == 8 { :wrapped } else { :calling }
+    else => :setting_up
+  }
+}
+
+spec fn spot_after(move: Move, game: Game, prop: Prop) -> Spot {
+  match move {
+    :place(moved, spot) if moved == prop => spot
+    :recall(flash) if flash < game.flashes.size => game.flashes[flash].spot(prop)
+    else => game.layout.spot(prop)
+  }
+}
+
+spec fn shown_after(move: Move, game: Game) -> Int {
+  match move {
+    :flash => game.flashes.size
+    :recall(flash) => flash
+    else => game.shown_flash
+  }
+}
+
+spec fn mount_after(move: Move, pins: Pins, monitor: Monitor) -> Mount? {
+  was = pins.guess(monitor)?.mount
+  match move {
+    :pin(moved, mount) if moved == monitor => mount
+    :pin(_, mount) if was == mount => none
+    :unpin(moved) if moved == monitor => none
+    else => was
+  }
+}
+
+spec fn lens_after(move: Move, pins: Pins, monitor: Monitor) -> Lens {
+  if move is :set_lens(moved, lens) and moved == monitor { lens } else { pins.lens(monitor) }
+}
