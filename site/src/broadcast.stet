@@ -3,7 +3,7 @@ import ./drawing/choreography { pose_at, step_ms, step_seconds }
 import ./drawing/feed { Feed }
 import ./drawing/shot { Shot }
 import ./rules/camera { Camera }
-import ./rules/dance { Cue }
+import ./rules/dance { Cue, CueIndex }
 import ./rules/rig { Monitor }
 import ./session
 
@@ -11,14 +11,10 @@ import ./session
 var seconds = 0.0
 
 // The position of the cue that the replay has reached.
-var replayed: Int? = none
+pub var replayed: CueIndex? = none
 
 // The position of the cue that's being danced, if one is.
-pub live dancing: Int? = match session.game.phase {
-  :performing => session.game.cue_index()
-  :wrapped => @replayed
-  else => none
-}
+pub live dancing = session.game.dancing(@replayed)
 
 pub live on_air: Monitor? = @dancing.map(index => session.game.cuts[index].monitor)
 

@@ -30,8 +30,8 @@ view WallMonitor(monitor: Monitor) {
     <Screen feed={@feed} width={480}/>
     <span class="strip">
       <b class="letter">{letter(monitor)}</b>
-      if broadcast.dancing is some(index) {
-        <VerdictTag verdict={session.game.verdict(monitor, session.game.studio.dance.cues[index])}/>
+      if session.game.tag(monitor, broadcast.replayed) is some(verdict) {
+        <VerdictTag verdict={verdict}/>
       } else if session.game.pins.guess(monitor) is some(guess) {
         <span class="tag tone-{tone(@standing).name}">
           <ToneIcon of={tone(@standing)}/>

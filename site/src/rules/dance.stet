@@ -16,6 +16,9 @@ pub table Step | title: Str {
   bow          | "The Bow"
 }
 
+// A cue's position in the dance, which has one for each step.
+pub type CueIndex = Int where 0 <= it < Step.all.size
+
 pub data Cue { step: Step, mark: Spot }
 
 pub fn Cue.dancer(self) -> Figure { Figure { kind: :dancer, spot: @mark } }

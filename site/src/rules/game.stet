@@ -2,7 +2,7 @@
 part moves
 
 import ./camera { Camera, Lens, Mount }
-import ./dance { Cue }
+import ./dance { Cue, CueIndex }
 import ./layout { Layout, Prop }
 import ./picture { Verdict, is_all_seen, judge, project }
 import ./pins { Pins, Standing, answer }
@@ -68,6 +68,10 @@ pub type Game {
     :performing => 1 <= @cuts.size <= @studio.dance.cues.size
     :wrapped => @cuts.size == @studio.dance.cues.size
   }
+  // Each cut has the verdict that's true of its own camera and cue, reason and all.
+  claim every index, cut in @cuts {
+    @studio.bears_out(cut.verdict, cut.monitor, @studio.dance.cues[index])
+  }
 
 pub fn Game.new(take studio: Studio) -> Game {
   claim identical(result.studio, studio) and result.phase == :setting_up
@@ -116,16 +120,54 @@ pub fn Game.cue_index(self) -> Int {
 }
 
 pub fn Game.current_cue(self) -> Cue? {
+  claim match @phase {
+    :calling => result == @studio.dance.cues[@cuts.size]
+    :performing => result == @studio.dance.cues[@cuts.size - 1]
+    else => result is none
+  }
+
   if @phase is :calling | :performing { @studio.dance.cues[@cue_index()] } else { none }
+}
+
+// The position of the cue that's being danced, if one is. `replayed` is where a replay has got to.
+pub fn Game.dancing(self, replayed: CueIndex?) -> CueIndex? {
+  // The lights never come up on a cue before its cut is made.
+  claim if result is some(index) { index < @cuts.size }
+  claim if @phase == :performing { result == @cuts.size - 1 }
+  claim if @phase == :calling { result is none }
+  claim if @phase == :wrapped { result == replayed }
+
+  match @phase {
+    :performing => @cue_index()
+    :wrapped => replayed
+    else => none
+  }
+}
+
+// The verdict under a monitor, which has one only while Pip dances.
+pub fn Game.tag(self, monitor: Monitor, replayed: CueIndex?) -> Verdict? {
+  claim (result is none) == (@dancing(replayed) is none)
+  claim if @dancing(replayed) is some(index) and result is some(verdict) {
+    @studio.bears_out(verdict, monitor, @studio.dance.cues[index])
+      and (@cuts[index].monitor != monitor or @cuts[index].verdict == verdict)
+  }
+
+  @verdict(monitor, @studio.dance.cues[try @dancing(replayed)])
 }
 
 pub fn Game.is_found(self, monitor: Monitor) -> Bool { @pins.guess(monitor) == @camera(monitor) }
 
 pub fn Game.good_monitors(self, cue: Cue) -> List<Monitor> {
+  claim every monitor: Monitor {
+    result.has(monitor) == @studio.bears_out(:whole, monitor, cue)
+  }
+
   all_monitors().filter(monitor => @verdict(monitor, cue) == :whole)
 }
 
 pub fn Game.verdict(self, monitor: Monitor, cue: Cue) -> Verdict {
+  claim @studio.bears_out(result, monitor, cue)
+
   camera = @camera(monitor)
   judge(camera, project(camera, cue.dancer()), @studio.dance.scenery)
 }

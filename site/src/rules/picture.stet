@@ -65,14 +65,7 @@ pub type Verdict = whole | out_of_frame | cut_off | blocked
 
 // Whether a camera shows all of `subject`, and why not if it doesn't.
 pub fn judge(camera: Camera, subject: Shape, scenery: [Figure]) -> Verdict {
-  claim (result == :whole) == is_all_seen(camera, subject, scenery)
-
-  // The reason for a miss is one that the monitor shows. A miss that has neither is `:cut_off`.
-  claim (result == :out_of_frame)
-    == not any x: Int, y: Int { covers(subject, x, y) and is_in_frame(x, y) }
-  claim (result == :blocked) == any x: Int, y: Int {
-    covers(subject, x, y) and is_in_frame(x, y) and is_hidden(camera, subject, scenery, x, y)
-  }
+  claim is_true_verdict(result, camera, subject, scenery)
 
   // A shape that leaves the frame does so at one of these two corners.
   prove covers(subject, subject.left, subject.top)
@@ -95,6 +88,11 @@ pub fn judge(camera: Camera, subject: Shape, scenery: [Figure]) -> Verdict {
 
 // The search for a dance asks this often and needs no reason, so the quick test goes first.
 pub fn is_clean(camera: Camera, subject: Shape, scenery: [Figure]) -> Bool {
+  claim result == is_all_seen(camera, subject, scenery)
+
+  // A shape that leaves the frame does so at one of these two corners.
+  prove covers(subject, subject.left, subject.top)
+    and covers(subject, subject.right, subject.bottom)
   subject.fits_frame() and judge(camera, subject, scenery) == :whole
 }
 
@@ -150,6 +148,23 @@ pub spec fn is_all_seen(camera: Camera, subject: Shape, scenery: [Figure]) -> Bo
       is_in_frame(x, y) and not is_hidden(camera, subject, scenery, x, y)
     }
   }
+}
+
+// The reason for a miss is one that the monitor shows. A miss that has neither is `:cut_off`.
+pub spec fn is_true_verdict(
+  verdict: Verdict,
+  camera: Camera,
+  subject: Shape,
+  scenery: [Figure],
+) -> Bool {
+  is_any_framed = any x: Int, y: Int { covers(subject, x, y) and is_in_frame(x, y) }
+  is_any_hidden = any x: Int, y: Int {
+    covers(subject, x, y) and is_in_frame(x, y) and is_hidden(camera, subject, scenery, x, y)
+  }
+
+  (verdict == :whole) == is_all_seen(camera, subject, scenery)
+    and (verdict == :out_of_frame) == not is_any_framed
+    and (verdict == :blocked) == is_any_hidden
 }
 
 spec fn is_in_frame(x: Int, y: Int) -> Bool { x.abs() <= half_width and y.abs() <= half_height }

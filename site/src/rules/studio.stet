@@ -1,8 +1,10 @@
 // One puzzle. Its level and its number decide everything, so friends can play the same one.
 import random
-import ./dance { Dance, Step }
+import ./dance { Cue, Dance, Step }
+import ./picture { Verdict, is_true_verdict, project }
 import ./level { Level }
-import ./rig { Rig }
+import ./stage { Figure }
+import ./rig { Monitor, Rig }
 
 pub const last_number = 999
 
@@ -17,7 +19,9 @@ pub type Studio {
   // Every camera is on a mount that the level's plan has.
   claim every camera in @rig.cameras { camera.mount <= @level.last_mount }
   // A cue is included only if some camera shows the whole performer.
-  claim @dance.can_be_shot(@rig)
+  claim every cue in @dance.cues {
+    any monitor: Monitor { @bears_out(:whole, monitor, cue) }
+  }
   claim @dance.cues.size == Step.all.size
 
 pub fn Studio.new(level: Level, number: StudioNumber) -> Studio {
@@ -25,4 +29,11 @@ pub fn Studio.new(level: Level, number: StudioNumber) -> Studio {
   rig = Rig.random(level, edit rng)
   dance = Dance.random(rig, edit rng)
   Studio { level, number, rig, dance }
+}
+
+// Whether a verdict is true of what this monitor's camera sees during this cue.
+pub spec fn Studio.bears_out(self, verdict: Verdict, monitor: Monitor, cue: Cue) -> Bool {
+  camera = @rig.cameras[monitor]
+  dancer = project(camera, Figure { kind: :dancer, spot: cue.mark })
+  is_true_verdict(verdict, camera, dancer, @dance.scenery)
 }
