@@ -2,7 +2,9 @@
 import math { tau }
 import random
 import test_tabs { BrowserTab, css, open_tab, wait }
+import ./pinhole { sight_of }
 import ./playing { cut_to, skip_to_cue }
+import ./rules/camera { Camera }
 import ./rules/level { Level }
 import ./rules/studio { Studio, last_number }
 
@@ -114,6 +116,25 @@ test "the close-up shows the narrowest of misses on a phone, and holds back its 
   expect close_up(tab, 9) == "===========."
 }
 
+// What `read_bar` should find, by the model. Where rounding could go either way, this has "~".
+fn modeled_bar(studio: Studio, cue: CueNumber, camera: Camera) -> Text {
+  pip = sight_of(camera, studio.dance.cues[cue - 1].dancer())
+  scenery = studio.dance.scenery.map(figure => sight_of(camera, figure))
+  marks = List.filled_by(12, i => {
+    (x, feet) = pip.point(12.0 * F64(i) - 66.0, 0.0)
+
+    // How far into the worst loss this point is. Scenery is taller than Pip, so only sides matter.
+    var loss = max(x.abs() - 800.0, feet - 600.0)
+    for other in scenery {
+      if other.depth < pip.depth { loss = max(loss, other.inset(x)) }
+    }
+
+    if loss.abs() < 3.0 * pip.scale { "~" } else if loss > 0.0 { "." } else { "=" }
+  })
+
+  marks.join("")
+}
+
 fn expect_agreement_on_phone(studio: Studio, cue: CueNumber) {
   tab = open_tab("/")
   tab.resize(360, 740)
@@ -121,14 +142,16 @@ fn expect_agreement_on_phone(studio: Studio, cue: CueNumber) {
   cut_to(tab, "A")
   tags = tab.texts(css(".tag"))
   for monitor, camera in studio.rig.cameras {
+    modeled = modeled_bar(studio, cue, camera)
     for reading in [bar(tab, studio, cue, camera.mount), close_up(tab, camera.mount)] {
       expect if tags[monitor] == "Clean" { reading == lit } else { reading.contains(".") }
+      expect List.filled_by(12, i => modeled[i] == '~' or modeled[i] == reading[i]).all(it => it)
     }
   }
 }
 
 // Each run takes seconds, so this draws one studio for each cue of each level.
-test "on a phone, the plan agrees with the wall about every camera" {
+test "on a phone, the plan agrees with the wall and the model about every camera" {
   set_time_limit(120s)
   level = each(Level.all)
   cue = each(1..=8)

@@ -108,6 +108,13 @@ pub data Stretch { left: Int, right: Int } where left <= right
 pub fn lost_stretches(camera: Camera, subject: Shape, scenery: [Figure]) -> List<Stretch> {
   claim result.is_empty() == is_all_seen(camera, subject, scenery)
 
+  // No stretch runs off the end of the bar, and each part of the bar is in one exactly when the
+  // camera misses something there.
+  claim every lost in result { subject.left <= lost.left and lost.right <= subject.right }
+  claim every x: Int {
+    result.any(lost => lost.left <= x <= lost.right) == is_lost_at(camera, subject, scenery, x)
+  }
+
   (left, right) = (subject.left, subject.right)
   prove covers(subject, left, subject.top) and covers(subject, right, subject.bottom)
   if subject.top < -half_height or subject.bottom > half_height { return [Stretch { left, right }] }
@@ -165,6 +172,13 @@ pub spec fn is_true_verdict(
   (verdict == :whole) == is_all_seen(camera, subject, scenery)
     and (verdict == :out_of_frame) == not is_any_framed
     and (verdict == :blocked) == is_any_hidden
+}
+
+// Whether any of the subject that's this far across is out of the frame, or hidden.
+spec fn is_lost_at(camera: Camera, subject: Shape, scenery: [Figure], x: Int) -> Bool {
+  any y: Int {
+    covers(subject, x, y) and (not is_in_frame(x, y) or is_hidden(camera, subject, scenery, x, y))
+  }
 }
 
 spec fn is_in_frame(x: Int, y: Int) -> Bool { x.abs() <= half_width and y.abs() <= half_height }
