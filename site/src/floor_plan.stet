@@ -2,10 +2,10 @@
 import browser
 import page
 import ./broadcast
-import ./drawing/chart { Chart, paint_chart, span }
+import ./drawing/chart { paint_chart, span }
+import ./drawing/charting { cue_chart, setup_chart }
 import ./focus
 import ./rules/camera { Mount, distance, fine, outward }
-import ./rules/dance { Cue }
 import ./rules/layout { Layout, Prop }
 import ./rules/rig { letter }
 import ./session
@@ -29,34 +29,8 @@ live watched =
 live plan_span = F64(span(session.level))
 
 live drawing = match broadcast.cue {
-  some(cue) => cue_chart(cue)
-  none => setup_chart()
-}
-
-fn setup_chart() -> Chart {
-  level = session.level
-  flashed = (session.game.shown_layout() else @layout).figures()
-  Chart {
-    level,
-    figures: @layout.figures(),
-    ghosts: flashed,
-    cameras: session.game.plan().cameras(),
-    cone: focus.trial,
-    blockers: if level.has_guides { flashed } else { [] },
-  }
-}
-
-// Without guides, the scenery's shadows are shown only once the cut has been made.
-fn cue_chart(cue: Cue) -> Chart {
-  studio = session.game.studio
-  has_shadows = studio.level.has_guides or broadcast.dancing is not none
-  Chart {
-    ..setup_chart(),
-    figures: studio.dance.figures_at(cue),
-    ghosts: [],
-    cone: session.game.plan().guess(@watched),
-    blockers: if has_shadows { studio.dance.scenery } else { [] },
-  }
+  some(cue) => cue_chart(session.game, cue, @watched)
+  none => setup_chart(session.game, @layout, focus.trial)
 }
 
 // A drag ends if the game moves on under it, as when a key flashes the lights.

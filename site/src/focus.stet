@@ -6,14 +6,8 @@ import ./session
 pub var selected: Monitor = 0
 var hovered: Mount? = none
 
-// The camera whose cone is on the plan. Over a mount where a press would pin, it's a preview.
-pub live trial: Camera? = preview() else session.game.plan().guess(@selected)
-
-fn preview() -> Camera? {
-  mount = try @hovered
-  if not would_pin(mount) { return none }
-  Camera { mount, lens: session.game.pins.lens(@selected) }
-}
+// The camera whose cone is on the plan.
+pub live trial: Camera? = session.game.trial(@selected, @hovered)
 
 pub fn select(monitor: Monitor) { @selected = monitor }
 
@@ -25,18 +19,9 @@ pub fn reset() {
 
 pub fn hover(mount: Mount?) { @hovered = mount }
 
-// Only a monitor that has no mount yet takes one from another. Otherwise, a press on a pin is a way
-// to look at it.
-fn would_pin(mount: Mount) -> Bool {
-  game = session.game
-  if game.phase != :setting_up or game.standing(@selected) == :confirmed { return false }
-  other = game.pins.monitor_on(mount) else return true
-  game.standing(@selected) == :unpinned and game.standing(other) != :confirmed
-}
-
 pub fn press_mount(mount: Mount) {
   match session.game.plan().monitor_on(mount) {
-    some(monitor) if not would_pin(mount) => @selected = monitor
+    some(monitor) if not session.game.would_pin(@selected, mount) => @selected = monitor
     else => session.play(:pin(@selected, mount))
   }
 }

@@ -114,6 +114,23 @@ pub fn Game.count_standing(self, standing: Standing) -> Int {
   all_monitors().count(monitor => @standing(monitor) == standing)
 }
 
+// Only a monitor that has no mount yet takes one from another. Otherwise, a press on a pin is a way
+// to look at it.
+pub fn Game.would_pin(self, selected: Monitor, mount: Mount) -> Bool {
+  if @phase != :setting_up or @standing(selected) == :confirmed { return false }
+  other = @pins.monitor_on(mount) else return true
+  @standing(selected) == :unpinned and @standing(other) != :confirmed
+}
+
+// The selected monitor's camera on the plan. Over a mount where a press would pin, it's a preview.
+pub fn Game.trial(self, selected: Monitor, hovered: Mount?) -> Camera? {
+  if hovered is some(mount) and @would_pin(selected, mount) {
+    return Camera { mount, lens: @pins.lens(selected) }
+  }
+
+  @plan().guess(selected)
+}
+
 // The position of the cue that's being called or performed.
 pub fn Game.cue_index(self) -> Int {
   if @phase == :calling { @cuts.size } else { @cuts.size - 1 }
