@@ -9,6 +9,7 @@ import ./keys
 import ./masthead { Masthead }
 import ./new_show { NewShow }
 import ./pin_desk { PinDesk }
+import ./secret
 import ./session
 import ./toolbar { Toolbar }
 import ./wall { Wall }

@@ -1,0 +1,88 @@
+// Proves that the puzzle stays a secret. Each proof takes two games whose real cameras may differ
+// in any way that the checks so far haven't shown, and finds that the player sees no difference.
+// Nothing calls this code.
+import ./drawing/charting { cue_chart, setup_chart }
+import ./rules/camera { Mount }
+import ./rules/dance { Cue }
+import ./rules/game { Game, Move, Refusal }
+import ./rules/layout { Layout }
+import ./rules/pins { Standing, answer }
+import ./rules/rig { Monitor }
+
+// The show hasn't wrapped, the player has done the same in both, and each check gave the same
+// answers.
+spec fn are_alike(a: Game, b: Game) -> Bool {
+  a.phase != :wrapped
+    and a.phase == b.phase
+    and a.studio.level == b.studio.level
+    and a.layout == b.layout
+    and a.flashes == b.flashes
+    and a.shown_flash == b.shown_flash
+    and a.pins == b.pins
+    and a.checks == b.checks
+    and a.cuts.size == b.cuts.size
+    and every check in a.checks {
+      every monitor: Monitor {
+        answer(check.guess(monitor), a.studio.rig.cameras[monitor])
+          == answer(check.guess(monitor), b.studio.rig.cameras[monitor])
+      }
+    }
+}
+
+// A pin's mark, and the counts that the director and the toolbar go by.
+pub proof fn marks_keep_it(a: Game, b: Game, standing: Standing) {
+  require are_alike(a, b)
+
+  claim every monitor: Monitor { a.standing(monitor) == b.standing(monitor) }
+  claim a.count_standing(standing) == b.count_standing(standing)
+}
+
+// The pins on the plan, what a press or a hover would do, and all that's painted.
+pub proof fn plan_keeps_it(
+  a: Game,
+  b: Game,
+  selected: Monitor,
+  mount: Mount,
+  hovered: Mount?,
+  layout: Layout,
+  cue: Cue,
+) {
+  require are_alike(a, b)
+
+  claim a.plan() == a.pins and b.plan() == a.pins
+  claim a.would_pin(selected, mount) == b.would_pin(selected, mount)
+  claim setup_chart(a, layout, a.trial(selected, hovered))
+    == setup_chart(b, layout, b.trial(selected, hovered))
+  claim if a.studio.dance == b.studio.dance {
+    cue_chart(a, cue, selected) == cue_chart(b, cue, selected)
+  }
+
+  marks_keep_it(a, b, :confirmed)
+}
+
+// A move is refused in both games, for the same reason, or in neither. And they're still alike
+// afterward, unless it was a check that went through, or it wrapped the show.
+pub fn moves_keep_it(edit a: Game, edit b: Game, move: Move) -> ProofOnly<Bool> fails nothing {
+  claim result
+
+  spec were_alike = are_alike(a, b)
+  prove if were_alike {
+    every monitor: Monitor { a.standing(monitor) == b.standing(monitor) }
+  } by {
+    marks_keep_it(a, b, :confirmed)
+  }
+
+  in_a = refusal_of(edit a, move)
+  in_b = refusal_of(edit b, move)
+  is_paid_for = move is :check and in_a is none
+  proof_only(
+    if were_alike {
+      in_a == in_b and (are_alike(a, b) or is_paid_for or a.phase == :wrapped)
+    }
+  )
+}
+
+fn refusal_of(edit game: Game, move: Move) -> Refusal? {
+  game.play(move) catch refusal { return refusal }
+  none
+}
