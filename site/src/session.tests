@@ -1,5 +1,6 @@
-import test_tabs { css, open_tab }
-import ./playing { cut_to, go_live, pin }
+import json
+import test_tabs { BrowserTab, css, open_tab }
+import ./playing { cut_to, go_live, pin, pin_all }
 
 with test_tabs
 
@@ -10,6 +11,78 @@ test "a reload in the middle of the show gives no second try at the cue" {
   cut_to(tab, "B")
   tab.reload()
   expect tab.is_visible("On air: B") and tab.is_visible("Pip is out of the frame.")
+}
+
+// Which monitor is selected isn't saved, so this goes back to the first.
+fn state_of(tab: BrowserTab) -> List<Text> {
+  tab.click("Monitor A")
+  monitors = List.filled_by(12, i => {
+    tab.attribute(css(".monitor:nth-child({i + 1})"), "aria-description") else ""
+  })
+
+  place = if tab.is_visible("Move Pip") {
+    tab.attribute("Move Pip", "aria-description")
+  } else {
+    none
+  }
+
+  monitors + [tab.screen(), place else ""]
+}
+
+fn expect_saved(tab: BrowserTab, steps: fn()) {
+  before = state_of(tab)
+  steps()
+  left = state_of(tab)
+  tab.reload()
+  expect state_of(tab) == left and left != before
+}
+
+test "after each kind of move, a reload brings the game back as it was left" {
+  set_time_limit(120s)
+  tab = open_tab("/?level=evening&studio=417")
+  tab.set_frame_rate(2)
+  expect_saved(tab, () => tab.click("Flash the lights"))
+  expect_saved(tab, () => tab.press_in("Move Pip", "up"))
+  expect_saved(tab, () => tab.click("Flash the lights"))
+  expect_saved(tab, () => tab.click("Show flash 1"))
+  expect_saved(tab, () => tab.click("Mount 19"))
+  expect_saved(tab, () => tab.click("Tight"))
+  expect_saved(tab, () => tab.click("Check the pins"))
+  expect_saved(tab, () => tab.click("Unpin"))
+  pin_all(tab)
+  expect_saved(tab, () => {
+    tab.click("Go live")
+    tab.click("Start the show")
+  })
+
+  expect_saved(tab, () => cut_to(tab, "B"))
+  expect_saved(tab, () => tab.click("Next cue"))
+  expect_saved(tab, () => {
+    for _ in 2..8 {
+      cut_to(tab, "C")
+      tab.click("Next cue")
+    }
+
+    cut_to(tab, "D")
+    tab.click("Wrap up")
+  })
+
+  expect tab.is_visible("Evening · Studio 417") and tab.is_visible("Copy result")
+}
+
+// The other tab's move is saved, but this one hasn't heard of it yet.
+test "if two tabs cut at the same moment, the first cut stands" {
+  tab = open_tab("/")
+  tab.set_frame_rate(2)
+  go_live(tab)
+  var record = json.decode<Record>(tab.stored(:local, "game") else "")
+  record.moves.push(:cut_to(1))
+  tab.store(:local, "game", json.encode(record), is_heard: false)
+  cut_to(tab, "C")
+  expect tab.is_visible("On air: B")
+  tab.click("Next cue")
+  tab.reload()
+  expect tab.texts(css(".toolbar li")) == ["B", "2", "3", "4", "5", "6", "7", "8"]
 }
 
 test "two tabs play one game" {

@@ -11,11 +11,36 @@ pub Record is Json
 // A move can be refused here if two tabs made moves at the same moment. It's left out.
 pub fn restore(studio: Studio, moves: [Move]) -> Game {
   claim identical(result.studio, studio)
+  claim identical(result, played_out(studio, moves))
 
   var game = Game(studio)
-  for move in moves {
+  for at, move in moves {
+    invariant identical(game, played_out(studio, moves[..at]))
+
     game.play(move) catch _ { continue }
   }
 
   game
 }
+
+// Where a player is left by trying each of these moves in turn, from the start.
+spec fn played_out(studio: Studio, moves: [Move]) -> Game {
+  last = moves.last() else return Game(studio)
+  after(played_out(studio, moves[..moves.size - 1]), last)
+}
+
+fn after(game: Game, move: Move) -> Game {
+  var next = copy game
+  next.play(move) catch _ { return game }
+  next
+}
+
+// Once a move is added to the record, loading gives the game as that move left it.
+pub proof fn comes_back_as_left(studio: Studio, before: [Move], move: Move, saved: [Move]) {
+  require saved == before + [move]
+
+  claim identical(restore(studio, saved), after(restore(studio, before), move))
+}
+
+// Nothing is lost on the way through JSON.
+pub proof fn reads_back(record: Record) { claim json.decode<Record>(json.encode(record)) == record }

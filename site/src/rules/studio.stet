@@ -25,6 +25,8 @@ pub type Studio {
   claim @dance.cues.size == Step.all.size
 
 pub fn Studio.new(level: Level, number: StudioNumber) -> Studio {
+  claim result.level == level and result.number == number
+
   var rng = random.stream(number, Int(level))
   rig = Rig.random(level, edit rng)
   dance = Dance.random(rig, edit rng)
