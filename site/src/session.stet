@@ -21,8 +21,16 @@ pub live is_under_way = not @saved.value.moves.is_empty() and @game.phase != :wr
 pub fn play(move: Move) {
   var trial = copy @game
   trial.play(move) catch refusal { return toasts.show(refusal.reason) }
-  @saved.change(it => it.moves.push(move))
-  sound.announce(move)
+
+  // Another tab may have started a new show that this one hasn't heard of yet.
+  show = (@level, @number)
+  is_made = @saved.change(it => {
+    if (it.level, it.number) != show { return false }
+    it.moves.push(move)
+    true
+  })
+
+  if is_made { sound.announce(move) }
 }
 
 pub fn start(new_level: Level, new_number: StudioNumber) {

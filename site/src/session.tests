@@ -85,6 +85,13 @@ test "if two tabs cut at the same moment, the first cut stands" {
   expect tab.texts(css(".toolbar li")) == ["B", "2", "3", "4", "5", "6", "7", "8"]
 }
 
+test "a move that was meant for one show isn't made in the one that another tab has just started" {
+  tab = open_tab("/")
+  tab.store(:local, "game", json.encode(Record { level: :premiere, number: 9 }), is_heard: false)
+  tab.click("Flash the lights")
+  expect tab.is_visible("Premiere · Studio 9") and tab.texts(css("#flashes-left")) == ["2 left"]
+}
+
 test "two tabs play one game" {
   first = open_tab("/")
   second = open_tab("/")
