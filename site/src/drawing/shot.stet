@@ -15,17 +15,28 @@ const stripe_count = 10
 pub data Shot { camera: Camera, figures: List<Figure>, pose: Pose = Pose {}, hue: Int = 225 }
 
 pub fn paint_shot(pen: Pen, shot: Shot) {
+  // Each figure is painted once, from far to near, and over the backdrop, the floor and the
+  // shadows.
+  spec in_order = picture(shot.camera, shot.figures)
+  claim before paint_figure(_, _, shape) { in_order.get(paint_figure.calls.size) == shape }
+  claim paint_figure.calls.size == shot.figures.size
+  claim before paint_backdrop { paint_figure never called }
+  claim before paint_floor { paint_figure never called }
+  claim before paint_shadow { paint_figure never called }
+
   paint_backdrop(pen, shot)
   paint_floor(pen, shot)
   shapes = picture(shot.camera, shot.figures)
   for shape in shapes { paint_shadow(pen, shape) }
-  for shape in shapes {
-    match shape.figure.kind {
-      :mascot | :dancer => paint_pip(pen, shot, shape)
-      :red_pole => paint_pole(pen, shape, red)
-      :blue_pole => paint_pole(pen, shape, blue)
-      :column => paint_column(pen, shape)
-    }
+  for shape in shapes { paint_figure(pen, shot, shape) }
+}
+
+fn paint_figure(pen: Pen, shot: Shot, shape: Shape) {
+  match shape.figure.kind {
+    :mascot | :dancer => paint_pip(pen, shot, shape)
+    :red_pole => paint_pole(pen, shape, red)
+    :blue_pole => paint_pole(pen, shape, blue)
+    :column => paint_column(pen, shape)
   }
 }
 
