@@ -5,7 +5,8 @@ import ./rules/camera { Camera }
 import ./rules/stage { Figure, Kind }
 
 // Where a figure is in a frame of 1600 by 1200. `scale` is how much of that a centimeter takes up.
-pub data Sight { kind: Kind, depth: F64, middle: F64, floor: F64, scale: F64 }
+// `to_camera` is the way from the figure to the camera, on the plan.
+pub data Sight { kind: Kind, depth: F64, middle: F64, floor: F64, scale: F64, to_camera: (F64, F64) }
 
 pub fn sight_of(camera: Camera, figure: Figure) -> Sight {
   angle = tau * F64(camera.mount) / 12.0
@@ -21,6 +22,7 @@ pub fn sight_of(camera: Camera, figure: Figure) -> Sight {
     middle: focal_length * bearing.tan(),
     floor: focal_length * (200.0 / depth - 110.0 / range),
     scale: focal_length / depth,
+    to_camera: (-east, -south),
   }
 }
 

@@ -63,11 +63,10 @@ pub fn skip_to_cue(tab: BrowserTab, studio: Studio, cue: Int, mistakes: [Move] =
   moves.push(:go_live)
   for _ in 1..cue { moves.extend([:cut_to(0), :next_cue]) }
   tab.set_frame_rate(2)
-  tab.store(:local, "game", json.encode(Record {
-    level: studio.level,
-    number: studio.number,
-    moves,
-  }))
-
+  load(tab, studio, moves)
   expect tab.is_visible("Cue {cue} of 8")
+}
+
+pub fn load(tab: BrowserTab, studio: Studio, moves: [Move]) {
+  tab.store(:local, "game", json.encode(Record { level: studio.level, number: studio.number, moves }))
 }
