@@ -68,8 +68,6 @@ pub fn moves_keep_it(edit a: Game, edit b: Game, move: Move) -> ProofOnly<Bool> 
   spec were_alike = are_alike(a, b)
   prove if were_alike {
     every monitor: Monitor { a.standing(monitor) == b.standing(monitor) }
-  } by {
-    marks_keep_it(a, b, :confirmed)
   }
 
   in_a = refusal_of(edit a, move)

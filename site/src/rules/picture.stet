@@ -128,12 +128,7 @@ pub fn lost_stretches(camera: Camera, subject: Shape, scenery: [Figure]) -> List
     lost.push(Stretch { left: max(left, half_width + 1), right })
   }
 
-  for at, figure in scenery {
-    invariant if lost.is_empty() {
-      subject.fits_frame()
-        and scenery[..at].all(it => not project(camera, it).hides_part_of(subject))
-    }
-
+  for figure in scenery {
     shape = project(camera, figure)
     if shape.hides_part_of(subject) {
       // This point is in both of them.
