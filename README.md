@@ -19,16 +19,23 @@ It's written in Stet. **Stet's pages are experimental,** and this one has been t
 
 | Rule | Proved | Only tested |
 |-|-|-|
-| Each camera has its own numbered mount, and stays fixed | A studio has twelve cameras on twelve different mounts of its plan. No move changes them, and nor does playing back a saved game. | That each monitor is wired to its own camera. |
-| All pictures come from the same geometry, with nearer things hiding farther ones | A picture has one shape for each figure, all from one projection, in order from far to near. | That the projection is a pinhole camera's, and that the canvas is painted from those shapes. |
+| Each camera has its own numbered mount, and stays fixed | A studio has twelve cameras on twelve different mounts of its plan. No move changes them, and nor does playing back a saved game. | That each monitor shows its own camera's picture. |
+| All pictures come from the same geometry, with nearer things hiding farther ones | A picture has one shape for each figure, all from one projection. Each is handed to its painter once, from far to near, after the floor and the shadows. | That the projection is a pinhole camera's, and that each painter covers its shape. Pixels are read wherever two figures overlap, in twelve layouts of the props and at three moments of each step. |
 | A cue is included only if some camera shows the whole performer | A studio has eight cues. For each, some camera has every point of the dancer's rectangle in frame, with no nearer scenery over it. | That the search for a dance ends. The test makes all 2,997 studios. |
 | Any such camera is accepted | While a cue is being called, a cut to any camera goes through. It's clean exactly when that camera sees the whole rectangle, whatever the pins say. A cut can't be taken back. | That the rectangle is true to the drawing. Pip stays inside it and nearly fills it in every step, and a camera that misses does so by enough to see. |
-| A miss gets the reason that its monitor shows | It's "No Pip" exactly when none of the rectangle is in the frame, and "Blocked" exactly when nearer scenery is over some of it that is. Any other miss is "Cut off". The frame's edge counts as inside. | That the wall, the desk and the replay put those words to it. |
-| With a right pin, the plan agrees with the cut | Given the camera and the scenery, the list of stretches that the plan blackens on Pip's bar is empty exactly when the shot is clean. | That the plan paints those stretches in the right places, from your pin and not the real camera. A camera that's refused loses at least 13 cm of the bar's 140, in every studio. |
+| A miss gets the reason that its monitor shows | It's "No Pip" exactly when none of the rectangle is in the frame, and "Blocked" exactly when nearer scenery is over some of it that is. Any other miss is "Cut off". The frame's edge counts as inside. Every cut has that reason, and so has every monitor's tag, live or in the replay. No tag has a verdict until the cue's cut is made. | That the wall and the desk put those words to it, and that the replay goes through the cues in order. |
+| With a right pin, the plan agrees with the cut | Given the camera and the scenery, the stretches to blacken all lie on Pip's bar, and cover exactly the parts where the camera misses something. So there are none exactly when the shot is clean. Until the wrap, a cue's plan is given your pin as its camera. It's given the scenery too, except before the cut on a level without guides. | That the canvas paints those stretches in the right places, which is compared with a model for 25 cues. A camera that's refused loses at least 13 cm of the bar's 140, in every studio. |
+| The cameras are a secret until the show has wrapped | Take two games in which the player did the same, and every check gave the same answers. Wherever their cameras really are, they have the same marks on their pins, the same things to paint on the plan, and the same refusal for any move. During the show, that's for the same scenery and marks. | That the views add nothing to that. Two studios are played side by side, up to the first cue. |
+| A check says just what it should | It answers for every pin on the plan, with "Wrong mount", "Right mount, wrong lens" or "Confirmed", whichever is true. Later, a pin is "Not checked" exactly when no check had it on that mount, and "Right mount, lens not checked" exactly when one found the mount right and none had that lens. A confirmed pin never changes again. | The words and colors for those marks. |
+| A legal move goes through, and does what it says | A move is refused exactly when one of the game's nine reasons is true, gets a reason that is, and then changes nothing. Otherwise it makes its own change and no other. `moves.stet` lists both. Before the show, a pin can always be put on its right mount, unless it's confirmed there already. | That each button, drag and key makes the right move. |
+| The score counts the right things | It counts the pins that have the right mount and lens, and the cuts whose camera saw all of Pip. The stars follow the rule below, and a finished show has three exactly when it has no mistake. | That the desk and the copied result show those numbers. |
+| A saved game comes back as it was left | A save reads back from JSON unchanged. Adding a move to it and loading it gives the game as that move left it. | That the page saves each move and loads it again, and what happens with two tabs. |
 
-It's also proved that the props stay on the stage and out of each other, that a mount holds one pin at most, that flashes and checks stay within the level's limits, that a refused move changes nothing, and that a check never calls a right pin wrong or a wrong one confirmed.
+It's also proved that the props stay on the stage and out of each other, that a mount holds one pin at most, that the show has all twelve pins, and that flashes and checks stay within the level's limits.
 
-Everything else is only tested, including that legal moves other than cuts go through, the score, saving, and what the page shows. One test finds that a well planned flash tells all 72 pairs of a mount and a lens apart. Nobody has listened to the sound.
+The secret has limits. The monitors' pictures are the clues, and once a cut is made the wall and the desk say which cameras had the shot. After a miss, the desk also says if your pin for that camera is wrong. The dance is chosen to suit the real cameras, so its marks are a faint hint. And anyone who runs the code can work out a studio from its number.
+
+The proofs say nothing of a call that panics or never ends, and no rule here rests on a check at run time. Everything else is only tested, including all that the page shows. One test finds that a well planned flash tells all 72 pairs of a mount and a lens apart. Nobody has listened to the sound.
 
 ## What was decided where the brief is silent
 
@@ -41,11 +48,13 @@ Everything else is only tested, including that legal moves other than cuts go th
 - For the show, three columns and the two poles are set out as scenery. One to three cameras suit each cue, and none suits two cues in a row.
 - Each wrong pin or missed cue is a mistake. None earns three stars, up to four earn two, and up to ten earn one.
 - A save is a level, a number and the moves. So a change to how studios are made would change saved games and shared links, and a test holds a checksum of them all.
+- Tabs share one game. A move is dropped if another tab has just made it illegal, or has started a different studio.
 
 ## The code
 
-- `site/src/rules/` is the game, with no vars or views. It has all of the claims.
+- `site/src/rules/` is the game, with no vars or views. It has most of the claims.
 - `site/src/drawing/` paints the monitors, the plan and Pip.
+- `site/src/secret.stet` has the proofs that the cameras stay secret. A new way to read the game needs a line there.
 - The rest of `site/src/` is the page. Its state is in `session`, `focus` and `broadcast`.
 
 It uses Stet's look, icons, dialog, toasts and shortcuts. It leaves out extra/sortable, since props are dragged to any point and not into an order, and extra/zoomable, since the plan always fits and a drag on it moves a prop. It has no tooltips, because the director's line and the help explain the controls on a touch screen too.
