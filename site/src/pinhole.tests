@@ -6,7 +6,14 @@ import ./rules/stage { Figure, Kind }
 
 // Where a figure is in a frame of 1600 by 1200. `scale` is how much of that a centimeter takes up.
 // `to_camera` is the way from the figure to the camera, on the plan.
-pub data Sight { kind: Kind, depth: F64, middle: F64, floor: F64, scale: F64, to_camera: (F64, F64) }
+pub data Sight {
+  kind: Kind,
+  depth: F64,
+  middle: F64,
+  floor: F64,
+  scale: F64,
+  to_camera: (F64, F64),
+}
 
 pub fn sight_of(camera: Camera, figure: Figure) -> Sight {
   angle = tau * F64(camera.mount) / 12.0

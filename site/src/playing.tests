@@ -68,5 +68,9 @@ pub fn skip_to_cue(tab: BrowserTab, studio: Studio, cue: Int, mistakes: [Move] =
 }
 
 pub fn load(tab: BrowserTab, studio: Studio, moves: [Move]) {
-  tab.store(:local, "game", json.encode(Record { level: studio.level, number: studio.number, moves }))
+  tab.store(:local, "game", json.encode(Record {
+    level: studio.level,
+    number: studio.number,
+    moves,
+  }))
 }
