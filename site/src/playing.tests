@@ -50,15 +50,20 @@ pub fn perform(tab: BrowserTab, cuts: [Str]) {
   }
 }
 
-// Loads a game in which a cue, counted from 1, is being called. Every pin is right, apart from what
-// the `mistakes` do to it, and the earlier cues went to A.
-pub fn skip_to_cue(tab: BrowserTab, studio: Studio, cue: Int, mistakes: [Move] = []) {
+pub fn right_pins(studio: Studio) -> List<Move> {
   var moves = List<Move>()
   for monitor in all_monitors() {
     camera = studio.rig.cameras[monitor]
     moves.extend([:pin(monitor, camera.mount), :set_lens(monitor, camera.lens)])
   }
 
+  moves
+}
+
+// Loads a game in which a cue, counted from 1, is being called. Every pin is right, apart from what
+// the `mistakes` do to it, and the earlier cues went to A.
+pub fn skip_to_cue(tab: BrowserTab, studio: Studio, cue: Int, mistakes: [Move] = []) {
+  var moves = right_pins(studio)
   moves.extend(mistakes)
   moves.push(:go_live)
   for _ in 1..cue { moves.extend([:cut_to(0), :next_cue]) }

@@ -1,6 +1,6 @@
 import json
 import test_tabs { BrowserTab, css, open_tab }
-import ./playing { cut_to, go_live, pin, pin_all }
+import ./playing { cut_to, go_live, load, pin, pin_all, right_pins, skip_to_cue }
 
 with test_tabs
 
@@ -70,14 +70,20 @@ test "after each kind of move, a reload brings the game back as it was left" {
   expect tab.is_visible("Evening · Studio 417") and tab.is_visible("Copy result")
 }
 
-// The other tab's move is saved, but this one hasn't heard of it yet.
+fn saved_in(tab: BrowserTab) -> Record { json.decode<Record>(tab.stored(:local, "game") else "") }
+
+// Another tab saves these moves, and this one doesn't hear of it, as when it's frozen.
+fn miss(tab: BrowserTab, moves: [Move]) {
+  var record = saved_in(tab)
+  record.moves.extend(moves)
+  tab.store(:local, "game", json.encode(record), is_heard: false)
+}
+
 test "if two tabs cut at the same moment, the first cut stands" {
   tab = open_tab("/")
   tab.set_frame_rate(2)
   go_live(tab)
-  var record = json.decode<Record>(tab.stored(:local, "game") else "")
-  record.moves.push(:cut_to(1))
-  tab.store(:local, "game", json.encode(record), is_heard: false)
+  miss(tab, [:cut_to(1)])
   cut_to(tab, "C")
   expect tab.is_visible("On air: B")
   tab.click("Next cue")
@@ -90,6 +96,40 @@ test "a move that was meant for one show isn't made in the one that another tab 
   tab.store(:local, "game", json.encode(Record { level: :premiere, number: 9 }), is_heard: false)
   tab.click("Flash the lights")
   expect tab.is_visible("Premiere · Studio 9") and tab.texts(css("#flashes-left")) == ["2 left"]
+}
+
+test "a cut that was meant for one cue isn't made on the next" {
+  tab = open_tab("/")
+  skip_to_cue(tab, Studio(:matinee, 1), 1)
+  miss(tab, [:cut_to(11), :next_cue])
+  cut_to(tab, "C")
+  expect tab.texts(css(".toolbar li")) == ["L", "2", "3", "4", "5", "6", "7", "8"]
+}
+
+test "a new show doesn't end one that another tab has begun without a warning" {
+  tab = open_tab("/")
+  load(tab, Studio(:matinee, 1), [])
+  miss(tab, [:pin(0, 4)])
+  tab.click("New show")
+  tab.type("Studio", "42")
+  tab.click("Start")
+  expect saved_in(tab) == Record { moves: [:pin(0, 4)] }
+  expect tab.is_visible("This ends the show that you're working on.")
+  tab.click("Start")
+  expect saved_in(tab) == Record { number: 42 }
+}
+
+test "the question about going live doesn't outlast the pins that it was about" {
+  tab = open_tab("/")
+  (asked_about, other) = (Studio(:matinee, 1), Studio(:premiere, 9))
+  load(tab, asked_about, right_pins(asked_about))
+  tab.click("Go live")
+  expect tab.is_visible("Start the show")
+  load(tab, other, right_pins(other))
+  expect not tab.is_visible("Start the show") and not tab.is_visible("Cue 1 of 8")
+  tab.click("Go live")
+  tab.click("Start the show")
+  expect tab.is_visible("Cue 1 of 8")
 }
 
 test "two tabs play one game" {
