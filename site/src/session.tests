@@ -1,6 +1,7 @@
 import json
 import test_tabs { BrowserTab, css, open_tab }
 import ./playing { cut_to, go_live, load, pin, pin_all, right_pins, skip_to_cue }
+import ./rules/stage { Spot }
 
 with test_tabs
 
@@ -130,6 +131,50 @@ test "the question about going live doesn't outlast the pins that it was about" 
   tab.click("Go live")
   tab.click("Start the show")
   expect tab.is_visible("Cue 1 of 8")
+}
+
+// A game, a control that changes it, and what another tab might do that would leave that legal.
+data Race { moves: List<Move>, control: Text, key: Text = "enter", missed: List<Move> }
+
+fn races() -> List<Race> {
+  pins = right_pins(Studio(:matinee, 1))
+  setup = pins + [:flash, :place(:mascot, Spot { x: 0, y: 100 })]
+  moved: List<Move> = [:place(:red_pole, Spot { x: 0, y: -200 })]
+  ["Flash the lights", "Show flash 1", "Wide", "Unpin", "Check the pins", "New show"].map(
+    control => Race { moves: setup, control, missed: moved }
+  )
+    + [
+      Race { moves: setup, control: "Move Pip", key: "up", missed: moved },
+      Race { moves: [:flash], control: "Mount 4", missed: moved },
+      Race { moves: pins + [:check], control: "Go live", missed: moved },
+      Race { moves: pins + [:go_live], control: "Cut to A", missed: [:cut_to(1), :next_cue] },
+      Race {
+        moves: pins + [:go_live, :cut_to(1)],
+        control: "Next cue",
+        missed: [:next_cue, :cut_to(1)],
+      },
+    ]
+}
+
+fn use_control(tab: BrowserTab, race: Race) {
+  tab.press_in(race.control, race.key)
+  if race.control == "New show" { tab.press_in("Start", "enter") }
+}
+
+test "every control changes only a game that its tab has shown, and otherwise says why not" {
+  set_time_limit(120s)
+  race = each(races())
+  tab = open_tab("/")
+  tab.set_frame_rate(2)
+  load(tab, Studio(:matinee, 1), race.moves)
+  use_control(tab, race)
+  expect saved_in(tab) != Record { moves: race.moves }
+
+  load(tab, Studio(:matinee, 1), race.moves)
+  miss(tab, race.missed)
+  use_control(tab, race)
+  expect saved_in(tab) == Record { moves: race.moves + race.missed }
+  expect tab.is_visible("Another tab has changed the game. Take a look, and try again.")
 }
 
 test "two tabs play one game" {
