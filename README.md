@@ -48,7 +48,7 @@ The proofs say nothing of a call that panics or never ends, and no rule here res
 - For the show, three columns and the two poles are set out as scenery. One to three cameras suit each cue, and none suits two cues in a row.
 - Each wrong pin or missed cue is a mistake. None earns three stars, up to four earn two, and up to ten earn one.
 - A save is a level, a number and the moves. So a change to how studios are made would change saved games and shared links, and a test holds a checksum of them all.
-- Tabs share one game. A move is dropped if another tab has just made it illegal, or has started a different studio.
+- Tabs share one game. If a tab has missed another's save, its next move or new show isn't made. It catches up, and says why.
 
 ## The code
 

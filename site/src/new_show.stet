@@ -19,8 +19,8 @@ pub fn open() {
 }
 
 fn start(choice: Choice) {
+  if not session.start(choice.level, choice.number) { return }
   @offer = none
-  session.start(choice.level, choice.number)
   focus.reset()
 }
 

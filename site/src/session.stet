@@ -21,18 +21,27 @@ pub live is_under_way = not @saved.value.moves.is_empty() and @game.phase != :wr
 pub fn play(move: Move) {
   var trial = copy @game
   trial.play(move) catch refusal { return toasts.show(refusal.reason) }
+  if save(Record { ..@saved.value, moves: @saved.value.moves + [move] }) { sound.announce(move) }
+}
 
-  // Another tab may have started a new show that this one hasn't heard of yet.
-  show = (@level, @number)
-  is_made = @saved.change(it => {
-    if (it.level, it.number) != show { return false }
-    it.moves.push(move)
+// Returns whether the show was started.
+pub fn start(new_level: Level, new_number: StudioNumber) -> Bool {
+  save(Record { level: new_level, number: new_number })
+}
+
+// A tab can miss another's saves. What its player chose was then meant for a game that's gone, so
+// the tab only catches up, and this returns false.
+fn save(next: Record) -> Bool {
+  shown = copy @saved.value
+  is_saved = @saved.change(it => {
+    if it != shown { return false }
+    it = copy next
     true
   })
 
-  if is_made { sound.announce(move) }
-}
+  if not is_saved {
+    toasts.show("Another tab has changed the game. Take a look, and try again.")
+  }
 
-pub fn start(new_level: Level, new_number: StudioNumber) {
-  @saved.set(Record { level: new_level, number: new_number })
+  is_saved
 }

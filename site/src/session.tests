@@ -195,6 +195,11 @@ test "the game goes on when nothing can be saved" {
   pin(tab, "A", 4, "Wide")
   pin(tab, "B", 5, "Tight")
   expect tab.texts(css(".tag")) == ["4 Wide", "5 Tight"]
+  tab.press_in("New show", "enter")
+  tab.type("Studio", "42")
+  tab.click("Start")
+  pin(tab, "C", 6, "Wide")
+  expect tab.is_visible("Matinee · Studio 42") and tab.texts(css(".tag")) == ["6 Wide"]
 }
 
 test "a save that can't be read gives a new game" {
@@ -202,4 +207,6 @@ test "a save that can't be read gives a new game" {
   tab.store(:local, "game", `{"level":"evening","number":5000}`)
   tab.reload()
   expect tab.is_visible("Matinee · Studio 1")
+  tab.click("Flash the lights")
+  expect saved_in(tab) == Record { moves: [:flash] }
 }

@@ -117,6 +117,13 @@ pub action advance() {
   }
 }
 
+// If another tab changes the game, the question about going live is no longer about this one.
+task withdraw_question {
+  restart on session.game
+
+  advance.stop()
+}
+
 // There's nothing to ask if the game will refuse anyway, or if the player can learn nothing more.
 fn is_sure_to_go_live() -> Bool {
   game = session.game

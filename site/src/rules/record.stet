@@ -8,7 +8,7 @@ import ./studio { Studio, StudioNumber }
 pub data Record { level: Level = :matinee, number: StudioNumber = 1, moves: List<Move> = [] }
 pub Record is Json
 
-// A move can be refused here if two tabs made moves at the same moment. It's left out.
+// A save that's old, or was written by hand, can have a move that's refused. It's left out.
 pub fn restore(studio: Studio, moves: [Move]) -> Game {
   claim identical(result.studio, studio)
   claim identical(result, played_out(studio, moves))
