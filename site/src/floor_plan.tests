@@ -1,5 +1,7 @@
 import test_tabs { BrowserTab, css, open_tab }
-import ./playing { answers, cut_to, pin }
+import ./playing { answers, cut_to, load, pin }
+import ./rules/stage { Spot }
+import ./rules/studio { Studio }
 
 with test_tabs
 
@@ -68,6 +70,22 @@ test "a touch that's interrupted puts the prop back" {
   expect not is_at(tab, "Pip", 0.0, 0.0)
   tab.cancel_touch()
   expect is_at(tab, "Pip", 0.0, 0.0)
+}
+
+fn place_of(tab: BrowserTab, prop: Prop) -> Text? {
+  tab.attribute("Move {prop.kind.label}", "aria-description")
+}
+
+test "on a phone, a finger on Pip drags Pip, and not the pole alongside" {
+  tab = open_tab("/")
+  tab.resize(360, 1000)
+  load(tab, Studio(:evening, 1), [:place(:blue_pole, Spot { x: 70, y: 0 })])
+  (pip, pole) = (place_of(tab, :mascot), place_of(tab, :blue_pole))
+  middle = tab.bounding_box(css("#plan")).width / 2.0
+  tab.finger_down(css("#plan"), middle, middle)
+  tab.finger_move(css("#plan"), middle, middle + 40.0)
+  tab.finger_up()
+  expect place_of(tab, :blue_pole) == pole and place_of(tab, :mascot) != pip
 }
 
 test "the arrow keys move a prop, until the flashes run out" {
