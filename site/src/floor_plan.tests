@@ -88,6 +88,32 @@ test "on a phone, a finger on Pip drags Pip, and not the pole alongside" {
   expect place_of(tab, :blue_pole) == pole and place_of(tab, :mascot) != pip
 }
 
+// The two stand as close as they may on the evening's plan, where the props are smallest.
+test "a press on any prop takes that prop and no other, for the drag and for the arrow keys" {
+  set_time_limit(120s)
+  width = each(360, 1280)
+  tab = open_tab("/")
+  tab.resize(width, 1000)
+  for prop in Prop.all {
+    for neighbor in Prop.all.filter(it => it != prop) {
+      beside = Spot { x: Int(prop.kind.radius) + neighbor.kind.radius + 10, y: 150 }
+      load(tab, Studio(:evening, 1), [
+        :place(prop, Spot { x: 0, y: 150 }),
+        :place(neighbor, beside),
+      ])
+      before = Prop.all.map(it => place_of(tab, it))
+      size = tab.bounding_box(css("#plan")).width
+      x = (0.8 * F64(prop.kind.radius) / 2016.0 + 0.5) * size
+      tab.point_at(css("#plan"), x, (150.0 / 2016.0 + 0.5) * size)
+      tab.pointer_down()
+      tab.point_at(css("#plan"), x, (280.0 / 2016.0 + 0.5) * size)
+      tab.pointer_up()
+      expect Prop.all.filter(it => place_of(tab, it) != before[Int(it)]) == [prop]
+      expect tab.is_focused("Move {prop.kind.label}")
+    }
+  }
+}
+
 test "the arrow keys move a prop, until the flashes run out" {
   tab = open_tab("/")
   tab.press_in("Move Pip", "right")
