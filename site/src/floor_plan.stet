@@ -48,9 +48,11 @@ fn pointed_at(event: PointerEvent) -> (F64, F64)? {
   (x * @plan_span, y * @plan_span)
 }
 
-fn pick_up(prop: Prop, event: PointerEvent) {
+// Handles are larger than their props and may overlap, so it doesn't matter which one was pressed.
+fn pick_up(event: PointerEvent) {
   if event.button != 0 or @drag is not none { return }
   (x, y) = pointed_at(event) else return
+  prop = @layout.nearest_prop(x, y)
   spot = @layout.spot(prop)
   @drag = Drag {
     prop,
@@ -73,6 +75,7 @@ fn put_down(event: PointerEvent) {
   held = @drag else return
   if event.id != held.pointer { return }
   @drag = none
+  Window.focus("handle-{held.prop.name}")
   spot = held.layout.spot(held.prop)
   if spot != session.game.layout.spot(held.prop) { session.play(:place(held.prop, spot)) }
 }
@@ -149,13 +152,14 @@ view Handle(prop: Prop) {
   live spot = @layout.spot(prop)
 
   <button
+    id="handle-{prop.name}"
     class="plain handle {prop.name}"
     class.held={@drag?.prop == prop}
     style.left="{percent(@spot.x)}%"
     style.top="{percent(@spot.y)}%"
     aria-label="Move {prop.kind.label}"
     aria-description="{@spot.x} cm right and {@spot.y} cm down. The arrow keys move it."
-    on.pointerdown={pick_up(prop, event)}
+    on.pointerdown={pick_up(event)}
     on.pointermove={carry(event)}
     on.pointerup={put_down(event)}
     on.pointercancel={@drag = none}

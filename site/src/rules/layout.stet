@@ -57,6 +57,16 @@ pub fn Layout.moved(self, prop: Prop, spot: Spot) -> Layout? {
   }
 }
 
+// The prop whose edge is nearest to a point of the plan. If the point is on a prop, it's that one.
+pub fn Layout.nearest_prop(self, x: F64, y: F64) -> Prop {
+  nearest = Prop.all.min_by(prop => {
+    spot = @spot(prop)
+    (x - F64(spot.x)).hypot(y - F64(spot.y)) - F64(prop.kind.radius)
+  })
+
+  nearest else panic("there are always three props")
+}
+
 // The nearest spot to a point of the plan at which the prop is still on the stage.
 pub fn Prop.nearest_spot(self, x: F64, y: F64) -> Spot {
   reach = F64(stage_radius - Int(@kind.radius) - 1)
