@@ -40,6 +40,13 @@ test "a monitor shows the props where its camera sees them, with the nearer in f
   expect color_on(tab, 12, 0.0, 0.0) == "blue"
 }
 
+test "a picture's words leave out a pole that's hidden behind the other" {
+  tab = open_tab("/")
+  tab.click("Flash the lights")
+  expect tab.name_of(css(".monitor:nth-child(12) canvas"))
+    == "From the left, with heights: Pip at 70%, the blue pole at 140%"
+}
+
 test "Pip faces the right way, and the stage ends where it should" {
   tab = open_tab("/")
   tab.click("Flash the lights")
