@@ -1,7 +1,7 @@
 // What a monitor can be showing.
 import browser
 import ../rules/camera { half_height, half_width }
-import ../rules/picture { picture }
+import ../rules/picture { picture, shows_any }
 import ./marks { Pen, centered_pen, outline }
 import ./shot { Shot, paint_shot }
 
@@ -59,7 +59,11 @@ fn paint_blackout(pen: Pen) {
 // The picture in words, for someone who can't see it.
 pub fn Feed.description(self) -> Text {
   :shot(shot) = self else return "No picture"
-  shapes = picture(shot.camera, shot.figures).filter(shape => shape.reaches_frame())
+
+  // Pip is too short to hide the whole of anything.
+  solids = shot.figures.filter(figure => figure.kind is not :mascot | :dancer)
+  shapes =
+    picture(shot.camera, shot.figures).filter(shape => shows_any(shot.camera, shape.figure, solids))
   if shapes.is_empty() { return "An empty stage" }
   words = shapes.sorted_by(shape => shape.left + shape.right).map(shape => {
     "{shape.figure.kind.label} at {(shape.bottom - shape.top) * 50 / half_height}%"

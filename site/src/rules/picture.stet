@@ -100,6 +100,16 @@ pub fn shows_whole(camera: Camera, subject: Figure, scenery: [Figure]) -> Bool {
   is_clean(camera, project(camera, subject), scenery)
 }
 
+// Whether any of `figure` is in the frame, with no nearer scenery over it.
+pub fn shows_any(camera: Camera, figure: Figure, scenery: [Figure]) -> Bool {
+  spec subject = project(camera, figure)
+  claim result == any x: Int, y: Int {
+    covers(subject, x, y) and is_in_frame(x, y) and not is_hidden(camera, subject, scenery, x, y)
+  }
+
+  project(camera, figure).reaches_frame()
+}
+
 // Part of the way across a frame, edges included.
 pub data Stretch { left: Int, right: Int } where left <= right
 
