@@ -67,6 +67,7 @@ test "scenery over Pip is the reason for a miss, even if the frame cuts Pip off 
   skip_to_cue(tab, Studio(:matinee, 2), 6)
   cut_to(tab, "G")
   expect outcome(tab) == ["The scenery is in the way.", "A had the shot."]
+  expect not tab.name_of(css(".desk canvas")).contains("Pip")
   tags = tab.texts(css(".tag"))
   expect tags.join(", ")
     == "Clean, Blocked, Cut off, Blocked, Cut off, Blocked, Blocked, Blocked, Blocked, Blocked, Blocked, No Pip"

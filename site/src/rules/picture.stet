@@ -1,7 +1,7 @@
 // What a camera sees. The monitors are painted from `picture`, Pip's bar on the plan from
 // `lost_stretches`, and a cut is judged by `judge`. All take their rectangles from `project`, so a
 // verdict agrees with what's on the screen.
-import ./camera { Camera, Depth, fine, half_height, half_width }
+import ./camera { Camera, Depth, eye_height, fine, half_height, half_width }
 import ./stage { Figure }
 
 // The rectangle that a figure fills in a frame, edges included. It may be outside the frame.
@@ -107,7 +107,40 @@ pub fn shows_any(camera: Camera, figure: Figure, scenery: [Figure]) -> Bool {
     covers(subject, x, y) and is_in_frame(x, y) and not is_hidden(camera, subject, scenery, x, y)
   }
 
-  project(camera, figure).reaches_frame()
+  // A nearer thing reaches lower in the frame, so if anything shows, some of the top edge does.
+  framed = project(camera, figure).part_in_frame() else return false
+  var across = framed.left
+  while across <= framed.right {
+    invariant framed.left <= across
+    invariant every x: Int, y: Int {
+      if covers(framed, x, y) and x < across { is_hidden(camera, subject, scenery, x, y) }
+    }
+
+    prove covers(subject, across, framed.top) and is_in_frame(across, framed.top)
+    point = Shape { ..framed, left: across, right: across, bottom: framed.top }
+    in_front = scenery.first_where(it => project(camera, it).hides_part_of(point)) else return true
+    proof nearer_reaches_lower(camera, in_front, figure)
+    across = project(camera, in_front).right + 1
+  }
+
+  false
+}
+
+proof fn nearer_reaches_lower(camera: Camera, near: Figure, far: Figure) {
+  require project(camera, near).depth < project(camera, far).depth
+
+  claim project(camera, near).bottom >= project(camera, far).bottom
+
+  drop = eye_height * fine * camera.lens.focal_length
+  quotient_shrinks(drop, camera.depth(near.spot), camera.depth(far.spot))
+}
+
+proof fn quotient_shrinks(total: Int, small: Int, large: Int) {
+  require total >= 0 and 0 < small <= large
+
+  claim total / small >= total / large
+
+  prove total / large * small <= total / large * large <= total
 }
 
 // Part of the way across a frame, edges included.
