@@ -1,5 +1,6 @@
 import test_tabs { css, open_tab }
-import ./playing { pin }
+import ./playing { cut_to, pin, skip_to_cue }
+import ./rules/studio { Studio }
 
 with test_tabs
 
@@ -45,4 +46,15 @@ test "a link asks before it ends a game, and a broken one is ignored" {
     tab.visit(link)
     expect tab.texts(css(".tag")) == ["4 Wide"] and not tab.is_visible(ending_notice)
   }
+}
+
+test "a link asks before it throws away a finished show's score and replay" {
+  tab = open_tab("/")
+  skip_to_cue(tab, Studio(:matinee, 1), 8)
+  cut_to(tab, "E")
+  tab.click("Wrap up")
+  tab.visit("/?level=evening&studio=417")
+  expect tab.texts(css("#billing")) == ["Matinee · Studio 1"]
+  tab.click("Cancel")
+  expect tab.is_visible("Copy result")
 }
