@@ -1,5 +1,5 @@
 import test_tabs { css, open_tab }
-import ./playing { cut_to, pin, skip_to_cue }
+import ./playing { cut_to, load, pin, right_pins, skip_to_cue }
 import ./rules/studio { Studio }
 
 with test_tabs
@@ -57,4 +57,21 @@ test "a link asks before it throws away a finished show's score and replay" {
   expect tab.texts(css("#billing")) == ["Matinee · Studio 1"]
   tab.click("Cancel")
   expect tab.is_visible("Copy result")
+}
+
+test "however far a game has got, a link leaves its save alone until the player agrees" {
+  studio = Studio(:matinee, 1)
+  var moves = right_pins(studio) + [:go_live]
+  for _ in 0..8 { moves.extend([:cut_to(0), :next_cue]) }
+
+  // These are the first move, and the last of each phase.
+  made = each(1, 24, 39, 40, 41)
+  tab = open_tab("/")
+  tab.set_frame_rate(2)
+  load(tab, studio, moves[..made])
+  saved = tab.stored(:local, "game")
+  tab.visit("/?level=evening&studio=417")
+  expect tab.stored(:local, "game") == saved
+  tab.click("Start")
+  expect tab.is_visible("Evening · Studio 417")
 }
