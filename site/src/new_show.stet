@@ -41,7 +41,7 @@ task follow_link {
   choice = linked_choice() else return
   router.replace("?")
   if choice.level == session.level and choice.number == session.number { return }
-  if session.is_under_way { @offer = choice } else { start(choice) }
+  if session.has_begun { @offer = choice } else { start(choice) }
 }
 
 table pitch(level: Level) -> Str {

@@ -15,7 +15,8 @@ pub live number = @saved.value.number
 live studio = Studio(@level, @number)
 
 pub live game = restore(@studio, @saved.value.moves)
-pub live is_under_way = not @saved.value.moves.is_empty() and @game.phase != :wrapped
+pub live has_begun = not @saved.value.moves.is_empty()
+pub live is_under_way = @has_begun and @game.phase != :wrapped
 
 // Tells the player why, if the move is refused.
 pub fn play(move: Move) {
