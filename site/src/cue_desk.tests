@@ -1,5 +1,6 @@
 import test_tabs { BrowserTab, css, open_tab, wait }
-import ./playing { cut_to, go_live, pin, pin_all, skip_to_cue }
+import ./playing { cut_to, go_live, load, pin, pin_all, right_pins, skip_to_cue }
+import ./rules/game { Move }
 import ./rules/studio { Studio }
 
 with test_tabs
@@ -19,6 +20,14 @@ test "the show waits for twelve pins, and asks before it starts on unchecked one
   tab.click("Check the pins")
   tab.double_click("Go live")
   expect tab.is_visible("Cue 1 of 8") and tab.is_visible("Stand by")
+}
+
+test "the show asks before it starts with the checks spent and the flashes unused" {
+  tab = open_tab("/")
+  studio = Studio(:premiere, 1)
+  load(tab, studio, [Move.pin(0, 24), :check] + right_pins(studio))
+  tab.press("t")
+  expect tab.is_visible("Go live with 12 pins unconfirmed?")
 }
 
 // The first mark is 3 m to the left of the middle, in line with mount 3 and clear of the scenery
