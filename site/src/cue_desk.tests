@@ -1,6 +1,8 @@
 import test_tabs { BrowserTab, css, open_tab, wait }
 import ./playing { cut_to, go_live, load, pin, pin_all, right_pins, skip_to_cue }
+import ./rules/camera { Lens }
 import ./rules/game { Move }
+import ./rules/stage { Spot }
 import ./rules/studio { Studio }
 
 with test_tabs
@@ -28,6 +30,31 @@ test "the show asks before it starts with the checks spent and the flashes unuse
   load(tab, studio, [Move.pin(0, 24), :check] + right_pins(studio))
   tab.press("t")
   expect tab.is_visible("Go live with 12 pins unconfirmed?")
+}
+
+test "with unconfirmed pins, the show asks unless the player has nothing left to go on" {
+  (has_flash, has_check, has_wrong_mark) = (each(true, false), each(true, false), each(true, false))
+  studio = Studio(:evening, 1)
+  wrong_lens = Lens.all[(Int(studio.rig.cameras[0].lens) + 1) % 3]
+
+  // The first check finds A's lens wrong, and the others try A on mounts that aren't its own.
+  var moves: List<Move> = [:set_lens(0, wrong_lens)]
+  for check in 0..(if has_check { 2 } else { 3 }) {
+    moves.extend([:pin(0, studio.rig.cameras[check].mount), :check])
+  }
+
+  for flash in 0..(if has_flash { 3 } else { 4 }) {
+    moves.extend([:place(:mascot, Spot { x: 0, y: 20 * flash }), :flash])
+  }
+
+  moves.append(right_pins(studio))
+  if has_wrong_mark { moves.push(:set_lens(0, wrong_lens)) }
+  tab = open_tab("/")
+  load(tab, studio, moves)
+  tab.click("Go live")
+  should_ask = has_flash or has_check or has_wrong_mark
+  expect tab.is_visible("Start the show") == should_ask
+  expect tab.is_visible("Cue 1 of 8") == not should_ask
 }
 
 // The first mark is 3 m to the left of the middle, in line with mount 3 and clear of the scenery
