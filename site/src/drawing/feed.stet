@@ -59,8 +59,8 @@ fn paint_blackout(pen: Pen) {
 // The picture in words, for someone who can't see it.
 pub fn Feed.description(self) -> Text {
   :shot(shot) = self else return "No picture"
-  shapes =
-    picture(shot.camera, shot.figures).filter(shape => shows_any(shot.camera, shape.figure, shot.figures))
+  shapes = picture(shot.camera, shot.figures)
+    .filter(shape => shows_any(shot.camera, shape.figure, shot.figures))
   if shapes.is_empty() { return "An empty stage" }
   words = shapes.sorted_by(shape => shape.left + shape.right).map(shape => {
     "{shape.figure.kind.label} at {(shape.bottom - shape.top) * 50 / half_height}%"

@@ -86,7 +86,12 @@ pub fn Game.flashes_left(self) -> Int { @studio.level.flashes - @flashes.size }
 pub fn Game.checks_left(self) -> Int { @studio.level.checks - @checks.size }
 
 // Where the props stood for the frames that are on the monitors.
-pub fn Game.shown_layout(self) -> Layout? { @flashes.get(@shown_flash) }
+pub fn Game.shown_layout(self) -> Layout? {
+  // There's no picture that a flash hasn't paid for.
+  claim if @flashes.is_empty() { result is none } else { result == @flashes[@shown_flash] }
+
+  @flashes.get(@shown_flash)
+}
 
 // The plan shows the player's pins until the show is over, and then the truth.
 pub fn Game.plan(self) -> Pins {
@@ -117,6 +122,11 @@ pub fn Game.count_standing(self, standing: Standing) -> Int {
 // Only a monitor that has no mount yet takes one from another. Otherwise, a press on a pin is a way
 // to look at it.
 pub fn Game.would_pin(self, selected: Monitor, mount: Mount) -> Bool {
+  // A press on a monitor's own mount always pins it, once it's off the plan.
+  claim if @phase == :setting_up and @pins.guess(selected) is none {
+    if mount == @studio.rig.cameras[selected].mount { result }
+  }
+
   if @phase != :setting_up or @standing(selected) == :confirmed { return false }
   other = @pins.monitor_on(mount) else return true
   @standing(selected) == :unpinned and @standing(other) != :confirmed

@@ -28,11 +28,21 @@ pub fn Spot.squared_distance(self, other: Spot) -> Int {
 }
 
 pub fn Figure.is_on_stage(self) -> Bool {
+  // None of the figure hangs over the edge of a stage that's 8 m across.
+  spec room = 400 - Int(@kind.radius)
+  claim result == (@spot.x * @spot.x + @spot.y * @spot.y <= room * room)
+
   reach = stage_radius - Int(@kind.radius)
   @spot.squared_distance(Spot { x: 0, y: 0 }) <= reach * reach
 }
 
 pub fn Figure.is_clear_of(self, other: Figure) -> Bool {
+  // Two figures that are clear of each other don't touch.
+  spec across = @spot.x - other.spot.x
+  spec down = @spot.y - other.spot.y
+  spec touching = Int(@kind.radius) + other.kind.radius
+  claim if result { across * across + down * down > touching * touching }
+
   least = Int(@kind.radius) + other.kind.radius + gap
   @spot.squared_distance(other.spot) >= least * least
 }
