@@ -111,7 +111,6 @@ pub fn shows_any(camera: Camera, figure: Figure, scenery: [Figure]) -> Bool {
   framed = project(camera, figure).part_in_frame() else return false
   var across = framed.left
   while across <= framed.right {
-    invariant framed.left <= across
     invariant every x: Int, y: Int {
       if covers(framed, x, y) and x < across { is_hidden(camera, subject, scenery, x, y) }
     }
@@ -139,8 +138,6 @@ proof fn quotient_shrinks(total: Int, small: Int, large: Int) {
   require total >= 0 and 0 < small <= large
 
   claim total / small >= total / large
-
-  prove total / large * small <= total / large * large <= total
 }
 
 // Part of the way across a frame, edges included.
