@@ -6,7 +6,7 @@ A puzzle in a web page. Minutes before a live show, you have twelve monitors and
 2. **Pin.** From the size, overlap and order of things, work out each camera's mount and lens, and pin it on the plan. A few checks say which pins are right.
 3. **Cut.** Go live. Each of the dance's eight cues is called in the dark, and you choose a camera that will show all of Pip. On the plan, that's one that lights the whole of Pip's bar yellow. Afterward you get a score and a replay.
 
-There are three levels of 999 studios each, and a link such as `?level=evening&studio=417` opens one. The game is saved in the browser at each move. It works with a mouse, a finger or the keyboard, and `?` shows the help.
+There are four levels of 999 studios each, and a link such as `?level=tour&studio=417` opens one. On the last, Tour, most cameras point away from the middle, so you have to go looking for them, and work out each one's aim too. The game is saved in the browser at each move. It works with a mouse, a finger or the keyboard, and `?` shows the help.
 
     stet run --watch    # serves it at http://127.0.0.1:8080
     stet prove          # proves the claims
@@ -37,19 +37,32 @@ The secret has limits. The monitors' pictures are the clues, and once a cut is m
 
 The proofs say nothing of a call that panics or never ends, and no rule here rests on a check at run time. Everything else is only tested, including all that the page shows. One test finds that a well planned flash tells all 72 pairs of a mount and a lens apart. Nobody has listened to the sound.
 
+## On Tour
+
+- Tour has both rings of mounts, three flashes and two checks. It has the matinee's sketches, and like the evening, no shadows on the plan until a cut is made.
+- Each camera has a fixed aim. Middle points at the middle of the stage, and Left and Right are turned 30 degrees from that, as seen from behind the camera. The horizon stays at the same height, and poles stay upright.
+- Four cameras have each aim, dealt apart from the lenses. With the props where they start, at least four monitors show only floor. Two well planned flashes show every camera a prop, and tell them all apart.
+- A pin's aim starts at Middle, is kept when the pin is moved or lifted, and is locked once it's confirmed. The keys 4, 5 and 6 set it.
+- A check of a right mount says whether the lens, the aim or both are wrong. A setting that no check has had on that mount is "not checked", and is new to the next check.
+- A camera is found only if its mount, lens and aim are all right, and a pin is one mistake at most.
+- While a flash is left, the director says what to do about a monitor that shows only floor. That doesn't depend on what the monitors show, so it gives nothing away.
+- The other levels have no aim in their controls, keys, labels or help.
+
 ## What was decided where the brief is silent
 
-- Every camera is 2 m up and points at the middle of the stage. Four are wide, four medium and four tight.
+- Every camera is 2 m up, and except on Tour, points at the middle of the stage. Four are wide, four medium and four tight.
 - The matinee has one ring of mounts, and sketches what each guess would see. The other levels add an outer ring, from which the next lens up makes Pip just the same size.
 - A flash of a layout that you've already flashed is refused, and so is a check with nothing new in it. Neither is spent. A confirmed pin is locked.
 - The show needs all twelve pins, but they needn't be right. It asks before it starts on unconfirmed pins, unless there's no flash or check left and no pin is marked wrong. There's no clock.
 - The whole performer means through the whole step, which ends in a spin with both wings spread.
-- On the plan, Pip's wingspan is a bar that faces the selected pin. It's black where that pin would lose a wing to the frame's side or to scenery, and all black if it's too near for the feet. A corner of the plan has a close-up. In the evening and the premiere, scenery shades neither the floor nor the bar until the cut is made.
+- On the plan, Pip's wingspan is a bar that faces the selected pin. It's black where that pin would lose a wing to the frame's side or to scenery, and all black if it's too near for the feet. A corner of the plan has a close-up. Except in the matinee, scenery shades neither the floor nor the bar until the cut is made.
 - For the show, three columns and the two poles are set out as scenery. One to three cameras suit each cue, and none suits two cues in a row.
 - Each wrong pin or missed cue is a mistake. None earns three stars, up to four earn two, and up to ten earn one.
 - A save is a level, a number and the moves. So a change to how studios are made would change saved games and shared links, and a test holds a checksum of them all.
 - One game is kept. A link to another studio asks before it replaces a game that has any moves, even a finished one.
 - Tabs share one game. If a tab has missed another's save, its next move or new show isn't made. It catches up, and says why.
+
+The owner has settled four questions, all as built. Any overlap counts toward a miss's reason, even one that's too thin to see. The desk says "Your pin for B is wrong" after a miss. The dance may hint at wrong pins, since they're locked by then. The browser's storage is safe enough for the save.
 
 ## The code
 
