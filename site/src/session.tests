@@ -210,3 +210,34 @@ test "a save that can't be read gives a new game" {
   tab.click("Flash the lights")
   expect saved_in(tab) == Record { moves: [:flash] }
 }
+
+// The game wrote this before it had Tour, so it's kept as text. It has every kind of move that
+// there was.
+const save_from_before_tour = """
+  \{"level":"matinee","number":2,"moves":["flash",\{"place":["mascot",\{"x":0,"y":100}]},
+  \{"recall":0},\{"pin":[0,1]},\{"unpin":0},
+  \{"pin":[0,7]},\{"set_lens":[0,"wide"]},\{"pin":[1,10]},\{"set_lens":[1,"wide"]},
+  \{"pin":[2,8]},\{"set_lens":[2,"medium"]},\{"pin":[3,1]},\{"set_lens":[3,"tight"]},
+  \{"pin":[4,9]},\{"set_lens":[4,"medium"]},\{"pin":[5,3]},\{"set_lens":[5,"tight"]},
+  \{"pin":[6,5]},\{"set_lens":[6,"medium"]},\{"pin":[7,4]},\{"set_lens":[7,"tight"]},
+  \{"pin":[8,2]},\{"set_lens":[8,"wide"]},\{"pin":[9,12]},\{"set_lens":[9,"wide"]},
+  \{"pin":[10,6]},\{"set_lens":[10,"medium"]},\{"pin":[11,11]},\{"set_lens":[11,"tight"]},
+  "check","go_live",\{"cut_to":0},"next_cue",\{"cut_to":0},"next_cue",\{"cut_to":0},"next_cue",
+  \{"cut_to":0},"next_cue",\{"cut_to":0},"next_cue"]}
+  """
+
+test "a game that was saved before Tour opens just as it did" {
+  tab = open_tab("/")
+  tab.set_frame_rate(2)
+  tab.store(:local, "game", save_from_before_tour)
+  tab.reload()
+  expect tab.is_visible("Matinee · Studio 2") and tab.is_visible("Cue 6 of 8")
+  expect tab.texts(css(".tag.tone-good")).join(", ")
+    == "7 Wide, 10 Wide, 8 Medium, 1 Tight, 9 Medium, 3 Tight, 5 Medium, 4 Tight, 2 Wide, 12 Wide, "
+      + "6 Medium, 11 Tight"
+  expect tab.attribute("Monitor A", "aria-description") == "Confirmed. No picture."
+  expect tab.attribute("Mount 7", "aria-description") == "Monitor A. Confirmed."
+  expect not tab.screen().lower_ascii().contains("aim")
+  cut_to(tab, "A")
+  expect tab.texts(css(".verdict, .advice")) == ["A clean shot!", "No other camera had it."]
+}
