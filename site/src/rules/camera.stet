@@ -6,7 +6,8 @@ import ./stage { Spot }
 pub const half_width = 800
 pub const half_height = 600
 
-// Every camera is this high, and points at the middle of the stage, at about Pip's chest.
+// Every camera is this high. One that points at the middle of the stage has Pip's chest in the
+// middle of its frame.
 pub const eye_height = 200
 const aim_height = 90
 
@@ -28,7 +29,15 @@ pub table Lens | focal_length: u16 | label: Str {
   tight        | 2970              | "Tight"
 }
 
-pub data Camera { mount: Mount, lens: Lens }
+// How far a camera is turned to its own right from the middle of the stage, in hours of the mounts'
+// clock. An hour is 30 degrees, and its cosine and sine are in thousandths.
+pub table Aim | hours: i8 | cosine: u16 | sine: i16 | label: Str {
+  left        | -1        | 866         | -500      | "Left"
+  middle      | 0         | 1000        | 0         | "Middle"
+  right       | 1         | 866         | 500       | "Right"
+}
+
+pub data Camera { mount: Mount, lens: Lens, aim: Aim = :middle }
 
 type Thousandths = Int where -fine <= it <= fine
 pub data Direction { x: Thousandths, y: Thousandths } where x.abs() + y.abs() <= 1366
@@ -53,19 +62,22 @@ pub fn distance(mount: Mount) -> Int {
   if mount <= 12 { inner_ring } else { outer_ring }
 }
 
+// The way that a camera's back faces. Turning it an hour lines it up with the next mount round.
+pub fn Camera.backward(self) -> Direction { outward((@mount + @aim.hours + 11) % 12 + 1) }
+
 // How far something is in front of a camera, in thousandths of a centimeter. The whole stage is in
-// front of every mount.
+// front of every camera, whatever its aim.
 pub type Depth = Int where 10 * fine <= it <= 1400 * fine
 
 pub fn Camera.depth(self, spot: Spot) -> Depth {
-  direction = outward(@mount)
-  distance(@mount) * fine - (spot.x * direction.x + spot.y * direction.y)
+  direction = @backward()
+  distance(@mount) * @aim.cosine - (spot.x * direction.x + spot.y * direction.y)
 }
 
 // How far a spot is to the right of the camera's line of sight, in thousandths of a centimeter.
 pub fn Camera.side(self, spot: Spot) -> Int {
-  direction = outward(@mount)
-  spot.x * direction.y - spot.y * direction.x
+  direction = @backward()
+  spot.x * direction.y - spot.y * direction.x - distance(@mount) * @aim.sine
 }
 
 // How long a length, in thousandths of a centimeter, looks at this depth.

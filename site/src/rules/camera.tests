@@ -9,7 +9,11 @@ test "the mounts stand round the stage like the hours of a clock" (mount: Mount)
   expect F64(outward(mount).y).is_near(-1000.0 * angle.cos(), 0.5)
 }
 
-test "every camera has Pip's chest in the middle of its frame" (camera: Camera) {
+test "a camera that isn't turned has Pip's chest in the middle of its frame" (
+  mount: Mount,
+  lens: Lens,
+) {
+  camera = Camera { mount, lens, aim: :middle }
   expect camera.side(middle) == 0
   expect camera.row(90, camera.depth(middle)) == 0
 }
@@ -22,6 +26,12 @@ test "left and right are the camera's own" {
   expect Camera { mount: 3, lens: :wide }.side(north) == 100_000
   expect Camera { mount: 3, lens: :wide }.depth(east) == 460_000
   expect Camera { mount: 21, lens: :wide }.depth(east) == 940_000
+}
+
+test "a turned camera has the middle of the stage 30 degrees to its other side" (camera: Camera) {
+  bearing = F64(camera.side(middle)).atan2(F64(camera.depth(middle))) * 360.0 / tau
+  expect bearing.is_near([30.0, 0.0, -30.0][Int(camera.aim)], 0.01)
+  expect camera.horizon() == Camera { ..camera, aim: :middle }.horizon()
 }
 
 test "a far camera with the next lens up matches a near one only in the middle of the stage" {

@@ -1,4 +1,6 @@
 import math { tau }
+import ./camera { Aim, Lens }
+import ./layout { Layout }
 import ./stage { Coordinate, Kind, Spot }
 
 const front = Camera { mount: 6, lens: :wide }
@@ -16,7 +18,8 @@ test "a shape is where a pinhole camera would put it" (camera: Camera, figure: F
   range = if camera.mount <= 12 { 560.0 } else { 840.0 }
   east = F64(figure.spot.x) - range * angle.sin()
   south = F64(figure.spot.y) + range * angle.cos()
-  bearing = east.atan2(-south) - angle - tau / 2.0
+  turn = [-30.0, 0.0, 30.0][Int(camera.aim)].to_radians()
+  bearing = east.atan2(-south) - angle - tau / 2.0 - turn
   focal_length = F64(camera.lens.focal_length)
   scale = focal_length / (east.hypot(south) * bearing.cos())
   floor = 200.0 * scale - 110.0 * focal_length / range
@@ -78,4 +81,46 @@ test "a wing is lost to the frame's side or to scenery, and the whole width with
   expect lost(tight, at(:dancer, 100, 0), []) == [(801, 901)]
   expect lost(tight, at(:dancer, -100, 0), []) == [(-901, -801)]
   expect lost(front, at(:dancer, 0, 260), []) == [(-308, 308)]
+}
+
+fn from_six(lens: Lens, aim: Aim) -> Camera { Camera { mount: 6, lens, aim } }
+
+// The figures that are in view, from the left.
+fn in_view(camera: Camera, figures: [Figure]) -> List<Kind> {
+  picture(camera, figures)
+    .filter(shape => shows_any(camera, shape.figure, figures))
+    .sorted_by(shape => shape.left)
+    .map(shape => shape.figure.kind)
+}
+
+test "a turned camera loses the props in the middle, unless it's wide" {
+  props = Layout().figures()
+  expect in_view(from_six(:tight, :middle), props) == [:red_pole, :mascot, :blue_pole]
+  expect in_view(from_six(:tight, :left), props).is_empty()
+  expect in_view(from_six(:tight, :right), props).is_empty()
+  expect in_view(from_six(:wide, :left), props) == [:red_pole, :mascot]
+  pip = project(from_six(:wide, :left), at(:mascot, 0, 0))
+  expect pip.left < 800 < pip.right
+}
+
+test "a turned camera finds Pip at its own side of the stage" {
+  props = [at(:mascot, -300, 40), at(:red_pole, -120, 0), at(:blue_pole, 120, 0)]
+  expect in_view(from_six(:tight, :left), props) == [:mascot]
+  expect in_view(from_six(:tight, :middle), props) == [:red_pole, :blue_pole]
+  expect in_view(from_six(:tight, :right), props).is_empty()
+  pip = project(from_six(:tight, :left), props[0])
+  expect (pip.left, pip.right) == (-222, 222) and pip.fits_frame()
+}
+
+test "a cue is judged from where the camera points" {
+  dancer = at(:dancer, -300, 40)
+  for lens in [Lens.tight, :wide] {
+    expect verdict(from_six(lens, :left), dancer, []) == :whole
+    expect lost(from_six(lens, :left), dancer, []).is_empty()
+  }
+
+  expect verdict(from_six(:tight, :middle), dancer, []) == :out_of_frame
+  expect verdict(from_six(:wide, :middle), dancer, []) == :cut_off
+  expect verdict(from_six(:wide, :right), dancer, []) == :out_of_frame
+  expect verdict(from_six(:tight, :left), dancer, [at(:column, -225, 170)]) == :blocked
 }
