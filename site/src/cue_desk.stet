@@ -30,7 +30,7 @@ pub view CueDesk() {
         } else {
           <p>"The bar on the plan is Pip's wingspan. The corner has a close-up."</p>
           <p class="muted">
-            if session.level.has_guides {
+            if session.level.has_shadows() {
               "Which camera lights the whole bar yellow, with no black in it?"
             } else {
               "Which camera lights the whole bar yellow, with no scenery in front? Shadows show "

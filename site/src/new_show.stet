@@ -48,6 +48,7 @@ table pitch(level: Level) -> Str {
   :matinee  => "One ring of mounts, and a sketch of what each guess would see."
   :evening  => "Two rings and no sketches. Is it near and wide, or far and zoomed in?"
   :premiere => "Two rings, and hardly any light. Make every flash count."
+  :tour     => "Two rings and sketches, but most cameras point away from the middle. Go and find them."
 }
 
 pub view NewShow() {

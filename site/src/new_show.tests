@@ -25,6 +25,22 @@ test "a new show has its level's mounts, flashes and checks, and none of the old
   expect tab.texts(css("figcaption")) == ["Monitor A"]
 }
 
+test "Tour is offered last, and has two rings, three flashes, two checks and sketches" {
+  tab = open_tab("/")
+  tab.click("New show")
+  expect tab.texts(css(".level b")) == ["Matinee", "Evening", "Premiere", "Tour"]
+  tab.click("Tour")
+  tab.type("Studio", "999")
+  tab.click("Start")
+  expect tab.is_visible("Tour · Studio 999") and tab.count(css(".mount")) == 24
+  expect tab.texts(css("#flashes-left, #checks-left")) == ["3 left", "2 left"]
+
+  tab.click("Flash the lights")
+  tab.click("Mount 20")
+  expect tab.texts(css("figcaption"))[1].starts_with("Sketch from mount 20")
+  expect tab.count(css(".wall canvas[aria-label='An empty stage']")) >= 4
+}
+
 test "a link opens its studio once" {
   tab = open_tab("/?level=evening&studio=417")
   expect tab.is_visible("Evening · Studio 417")

@@ -9,12 +9,12 @@ import ./tone { ToneIcon, tone, words }
 import ./viewer { Viewer }
 
 pub view PinDesk() {
-  <section class="desk" class.show={not session.level.has_guides} aria-label="Desk">
+  <section class="desk" class.show={not session.level.has_sketches()} aria-label="Desk">
     <Viewer
       caption="Monitor {letter(focus.selected)}"
       feed={broadcast.feed(session.game.camera(focus.selected))}
     />
-    if session.level.has_guides { <Sketch/> }
+    if session.level.has_sketches() { <Sketch/> }
     <PinControls/>
   </section>
 }
@@ -72,7 +72,7 @@ view PinControls() {
         <Icon name={icons.arrow_right}/>
       </button>
     </div>
-    if not session.level.has_guides {
+    if not session.level.has_sketches() {
       <p class="tip wide-only">
         "Order and overlap give the side. Rounder floor rings mean the inner mount. Size then gives "
         "the lens."

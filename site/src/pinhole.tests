@@ -15,12 +15,17 @@ pub data Sight {
   to_camera: (F64, F64),
 }
 
+// The way that a camera's back faces, clockwise from the top of the plan.
+pub fn heading(camera: Camera) -> F64 {
+  tau * F64(camera.mount) / 12.0 + [-30.0, 0.0, 30.0][Int(camera.aim)].to_radians()
+}
+
 pub fn sight_of(camera: Camera, figure: Figure) -> Sight {
   angle = tau * F64(camera.mount) / 12.0
   range = if camera.mount <= 12 { 560.0 } else { 840.0 }
   east = F64(figure.spot.x) - range * angle.sin()
   south = F64(figure.spot.y) + range * angle.cos()
-  bearing = east.atan2(-south) - angle - tau / 2.0
+  bearing = east.atan2(-south) - heading(camera) - tau / 2.0
   focal_length = 1320.0 * [1.0, 1.5, 2.25][Int(camera.lens)]
   depth = east.hypot(south) * bearing.cos()
   Sight {

@@ -153,7 +153,7 @@ fn expect_agreement_on_phone(studio: Studio, cue: CueNumber) {
 // Each run takes seconds, so this draws one studio for each cue of each level.
 test "on a phone, the plan agrees with the wall and the model about every camera" {
   set_time_limit(120s)
-  level = each(Level.all)
+  level = each(Level.matinee, :evening, :premiere)
   cue = each(1..=8)
   var rng = random.stream(cue, Int(level))
   expect_agreement_on_phone(Studio(level, 1 + rng.below(last_number)), cue)

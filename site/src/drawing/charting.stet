@@ -17,11 +17,11 @@ pub fn setup_chart(game: Game, layout: Layout, trial: Camera?) -> Chart {
     ghosts: flashed,
     cameras: game.plan().cameras(),
     cone: trial,
-    blockers: if level.has_guides { flashed } else { [] },
+    blockers: if level.has_shadows() { flashed } else { [] },
   }
 }
 
-// Without guides, the scenery's shadows are shown only once the cut has been made.
+// Except in the matinee, the scenery's shadows are shown only once the cut has been made.
 pub fn cue_chart(game: Game, cue: Cue, watched: Monitor) -> Chart {
   claim result.figures == game.studio.dance.scenery + [Figure { kind: :dancer, spot: cue.mark }]
   claim result.cone
@@ -31,14 +31,14 @@ pub fn cue_chart(game: Game, cue: Cue, watched: Monitor) -> Chart {
       game.pins.guess(watched)
     }
 
-  claim if game.phase == :calling and not game.studio.level.has_guides {
+  claim if game.phase == :calling and game.studio.level != :matinee {
     result.blockers.is_empty()
   } else {
     result.blockers == game.studio.dance.scenery
   }
 
   studio = game.studio
-  has_shadows = studio.level.has_guides or game.phase != :calling
+  has_shadows = studio.level.has_shadows() or game.phase != :calling
   Chart {
     level: studio.level,
     figures: studio.dance.figures_at(cue),

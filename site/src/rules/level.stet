@@ -1,11 +1,20 @@
 import ./camera { Mount }
 
-// A level with guides sketches what each pin would see, and shades what's hidden from it.
-pub table Level | title: Str | last_mount: Mount | flashes: u8 | checks: u8 | has_guides: Bool {
-  matinee       | "Matinee"  | 12                | 5           | 3          | true
-  evening       | "Evening"  | 24                | 4           | 3          | false
-  premiere      | "Premiere" | 24                | 2           | 1          | false
+pub table Level | title: Str | last_mount: Mount | flashes: u8 | checks: u8 {
+  matinee       | "Matinee"  | 12                | 5           | 3
+  evening       | "Evening"  | 24                | 4           | 3
+  premiere      | "Premiere" | 24                | 2           | 1
+  tour          | "Tour"     | 24                | 3           | 2
 }
+
+// Whether the desk sketches what each pin would see.
+pub fn Level.has_sketches(self) -> Bool { self is :matinee | :tour }
+
+// Whether the plan shades what's hidden from a pin, even before a cut is made.
+pub fn Level.has_shadows(self) -> Bool { self == :matinee }
+
+// Whether a camera can point away from the middle of the stage.
+pub fn Level.has_aims(self) -> Bool { self == :tour }
 
 pub fn Level.mounts(self) -> List<Mount> {
   claim every mount in result { mount <= @last_mount }

@@ -1,7 +1,9 @@
 // Where the cameras really are, which is what the player has to find out.
 import random { Rng }
-import ./camera { Camera, Lens }
+import ./camera { Aim, Camera, Lens }
+import ./layout { Layout }
 import ./level { Level }
+import ./picture { project }
 
 pub const monitor_count = 12
 
@@ -27,6 +29,7 @@ pub type Rig { pub readonly cameras: List<Camera> }
 // Each lens goes to four of the cameras.
 pub fn Rig.random(level: Level, edit rng: Rng) -> Rig {
   claim every camera in result.cameras { camera.mount <= level.last_mount }
+  claim level.has_aims() or every camera in result.cameras { camera.aim == :middle }
 
   var free = level.mounts(), cameras = List<Camera>()
   while cameras.size < monitor_count {
@@ -38,5 +41,24 @@ pub fn Rig.random(level: Level, edit rng: Rng) -> Rig {
   }
 
   rng.shuffle(edit cameras)
-  Rig { cameras }
+  rig = Rig { cameras }
+  if level.has_aims() { rig.aimed(edit rng) } else { rig }
+}
+
+// With the props where they start, at least this many cameras on Tour see none of them.
+const fewest_empty_frames = 4
+
+// Each aim goes to four of the cameras. They're dealt apart from the lenses, or one would give the
+// other away.
+fn Rig.aimed(self, edit rng: Rng) -> Rig {
+  var aims = List.filled_by(monitor_count, i => Aim.all[i % Aim.all.size])
+  loop {
+    rng.shuffle(edit aims)
+    cameras = List.filled_by(monitor_count, i => Camera { ..@cameras[i], aim: aims[i] })
+    if cameras.count(starts_empty) >= fewest_empty_frames { return Rig { cameras } }
+  }
+}
+
+fn starts_empty(camera: Camera) -> Bool {
+  not Layout().figures().any(figure => project(camera, figure).reaches_frame())
 }

@@ -18,6 +18,8 @@ pub type Studio {
 }
   // Every camera is on a mount that the level's plan has.
   claim every camera in @rig.cameras { camera.mount <= @level.last_mount }
+  // Only on Tour does a camera point away from the middle.
+  claim @level == :tour or every camera in @rig.cameras { camera.aim == :middle }
   // A cue is included only if some camera shows the whole performer.
   claim every cue in @dance.cues {
     any monitor: Monitor { @bears_out(:whole, monitor, cue) }

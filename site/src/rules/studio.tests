@@ -1,6 +1,8 @@
 import crc
-import ./camera { Camera, Lens }
+import ../pinhole { sight_of }
+import ./camera { Aim, Camera, Lens }
 import ./dance { Cue }
+import ./layout { Layout }
 import ./picture { lost_stretches, project, shows_whole }
 
 fn good_cameras(studio: Studio, cue: Cue) -> List<Camera> {
@@ -55,6 +57,28 @@ test "every studio has a dance that needs a cut at each cue" {
   }
 }
 
+// By the model, every prop is outside one side of the frame or the other.
+fn starts_with_no_prop(camera: Camera) -> Bool {
+  Layout().figures().all(figure => {
+    sight = sight_of(camera, figure)
+    sight.inset(sight.middle.clamp(-800.0, 800.0)) < 0.0
+  })
+}
+
+test "every Tour studio has four cameras for each aim, and four or more that start with no prop" {
+  set_time_limit(120s)
+  var seen = Set<Camera>()
+  for number in 1..=last_number {
+    cameras = Studio(:tour, number).rig.cameras
+    expect Aim.all.map(aim => cameras.count(camera => camera.aim == aim)) == [4, 4, 4]
+    expect cameras.count(starts_with_no_prop) >= 4
+    for camera in cameras { seen.add(camera) }
+  }
+
+  // No mount or lens rules out an aim.
+  expect seen.size == 24 * 3 * 3
+}
+
 test "a number always gives the same studio, and the next number gives another" {
   expect Studio(:evening, 7) == Studio(:evening, 7)
   expect Studio(:evening, 7).rig != Studio(:evening, 8).rig
@@ -63,7 +87,10 @@ test "a number always gives the same studio, and the next number gives another" 
 
 // A studio's cameras, scenery and marks, and the mounts that each cue accepts.
 fn puzzle(studio: Studio) -> Text {
-  cameras = studio.rig.cameras.map(it => "{it.mount} {it.lens.name}")
+  cameras = studio.rig.cameras.map(it => {
+    "{it.mount} {it.lens.name}{if it.aim == :middle { "" } else { " {it.aim.name}" }}"
+  })
+
   scenery = studio.dance.scenery.map(it => "{it.kind.name} {it.spot.x} {it.spot.y}")
   cues = studio.dance.cues.map(cue => {
     accepted = good_cameras(studio, cue).map(it => "{it.mount}")
@@ -82,5 +109,5 @@ fn checksum(level: Level) -> u32 {
 // A save or a link names its studio only by level and number, so these sums must never change.
 test "every studio is the puzzle that it was when the game came out" {
   set_time_limit(120s)
-  expect Level.all.map(checksum) == [1699871940, 420469768, 1220849630]
+  expect Level.all.map(checksum) == [1699871940, 420469768, 1220849630, 1146334542]
 }
