@@ -28,7 +28,7 @@
 .tone-blank { --tone: #9aa5c8; }
 .tone-neutral { --tone: #dbe2f7; }
 .tone-good { --tone: #3ddc97; }
-.tone-close { --tone: #ffa94d; }
+.tone-close, .tone-askew { --tone: #ffa94d; }
 .tone-bad { --tone: #ff7b7b; }
 
 html { background: radial-gradient(120% 70% at 50% 0, #181d33, var(--night)) fixed var(--night); }

@@ -16,7 +16,7 @@ fn advice(game: Game) -> Text {
 
 fn setup_advice(game: Game) -> Text {
   unpinned = game.count_standing(:unpinned)
-  wrong = game.count_standing(:wrong_mount) + game.count_standing(:wrong_lens)
+  wrong = game.wrong_count()
   if game.flashes.is_empty() {
     "Twelve monitors and no floor plan! Drag Pip and the poles where you like, then flash the lights."
   } else if game.shown_layout() != game.layout {

@@ -133,7 +133,9 @@ view MountButton(mount: Mount) {
     style.left="{percent(outward(mount).x * distance(mount) / fine)}%"
     style.top="{percent(outward(mount).y * distance(mount) / fine)}%"
     aria-label="Mount {mount}"
-    aria-description={@monitor.map(it => "Monitor {letter(it)}. {words(@standing)}.")}
+    aria-description={@monitor.map(
+      it => "Monitor {letter(it)}. {words(@standing, session.level)}."
+    )}
     disabled={@monitor is none and session.game.phase != :setting_up}
     on.click={focus.press_mount(mount)}
     on.pointerenter={focus.hover(mount)}

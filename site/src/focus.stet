@@ -35,5 +35,6 @@ pub fn select_next() {
 }
 
 fn needs_work(monitor: Monitor) -> Bool {
-  session.game.standing(monitor) is :unpinned | :wrong_mount | :wrong_lens
+  standing = session.game.standing(monitor)
+  standing == :unpinned or standing.is_wrong
 }

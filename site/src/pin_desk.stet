@@ -46,7 +46,7 @@ view PinControls() {
       </h2>
       <p class="standing tone-{tone(@standing).name}">
         <ToneIcon of={tone(@standing)}/>
-        {words(@standing)}
+        {words(@standing, session.level)}
       </p>
     </hgroup>
     <div class="segmented" role="group" aria-label="Lens">

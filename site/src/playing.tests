@@ -55,6 +55,7 @@ pub fn right_pins(studio: Studio) -> List<Move> {
   for monitor in all_monitors() {
     camera = studio.rig.cameras[monitor]
     moves.extend([:pin(monitor, camera.mount), :set_lens(monitor, camera.lens)])
+    if studio.level == :tour { moves.push(:set_aim(monitor, camera.aim)) }
   }
 
   moves

@@ -35,6 +35,7 @@ pub proof fn marks_keep_it(a: Game, b: Game, standing: Standing) {
 
   claim every monitor: Monitor { a.standing(monitor) == b.standing(monitor) }
   claim a.count_standing(standing) == b.count_standing(standing)
+  claim a.wrong_count() == b.wrong_count()
 }
 
 // The pins on the plan, what a press or a hover would do, and all that's painted.

@@ -50,9 +50,9 @@ pub fn announce(move: Move) {
     :flash => note(36, 0.25, bend: -40)
     :pin(_, _) => note(12, 0.08, bend: 5)
     :set_lens(_, lens) => note(7 + 4 * Int(lens), 0.08)
+    :set_aim(_, aim) => note(9, 0.12, bend: 4 * Int(aim.hours))
     :check => {
-      mistakes = game.count_standing(:wrong_mount) + game.count_standing(:wrong_lens)
-      if mistakes == 0 { run_of([12, 16, 19], 0.08) } else { run_of([3, -2], 0.14) }
+      if game.wrong_count() == 0 { run_of([12, 16, 19], 0.08) } else { run_of([3, -2], 0.14) }
     }
     :go_live => run_of([12, 12, 12, 24], 0.22)
     :next_cue if game.phase == :wrapped => run_of([0, 4, 7, 12, 7, 12, 16, 19], 0.09)

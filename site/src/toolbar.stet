@@ -128,9 +128,10 @@ task withdraw_question {
 fn is_sure_to_go_live() -> Bool {
   game = session.game
   doubtful = monitor_count - game.count_standing(:confirmed)
-  known_wrong = game.count_standing(:wrong_mount) + game.count_standing(:wrong_lens)
   if game.pins.placed_count() < monitor_count or doubtful == 0 { return true }
-  if game.flashes_left() == 0 and game.checks_left() == 0 and known_wrong == 0 { return true }
+  if game.flashes_left() == 0 and game.checks_left() == 0 and game.wrong_count() == 0 {
+    return true
+  }
 
   await dialog.confirm(
     "Go live with {doubtful.with_noun("pin", "pins")} unconfirmed?",

@@ -23,7 +23,7 @@ view WallMonitor(monitor: Monitor) {
     class="plain monitor"
     class.on-air={monitor == broadcast.on_air}
     aria-label="Monitor {letter(monitor)}"
-    aria-description="{words(@standing)}. {@feed.description()}."
+    aria-description="{words(@standing, session.level)}. {@feed.description()}."
     aria-pressed={monitor == focus.selected}
     on.click={focus.select(monitor)}
   >

@@ -1,7 +1,7 @@
 // A game from the first flash to the last cue. It changes only by `play`.
 part moves
 
-import ./camera { Camera, Lens, Mount }
+import ./camera { Aim, Camera, Lens, Mount }
 import ./dance { Cue, CueIndex }
 import ./layout { Layout, Prop }
 import ./picture { Verdict, is_all_seen, judge, project }
@@ -20,6 +20,7 @@ pub type Move =
   | pin(monitor: Monitor, mount: Mount)
   | unpin(monitor: Monitor)
   | set_lens(monitor: Monitor, lens: Lens)
+  | set_aim(monitor: Monitor, aim: Aim)
   | check
   | go_live
   | cut_to(monitor: Monitor)
@@ -31,6 +32,7 @@ pub table Refusal  | reason: Str {
   no_flashes_left  | "There are no flashes left, so the props stay where they are."
   same_layout      | "You have these frames already. Move something before you flash again."
   no_such_mount    | "This studio has no such mount."
+  no_turning       | "Every camera in this studio points at the middle."
   already_certain  | "That pin is confirmed, so it stays where it is."
   no_checks_left   | "There are no checks left."
   nothing_to_check | "There's no new pin to check."
@@ -62,6 +64,8 @@ pub type Game {
       none => @phase == :setting_up
     }
   }
+  // Only on Tour can a pin be turned.
+  claim @studio.level == :tour or every monitor: Monitor { @pins.aim(monitor) == :middle }
   claim match @phase {
     :setting_up => @cuts.is_empty()
     :calling => @cuts.size < @studio.dance.cues.size
@@ -76,7 +80,9 @@ pub type Game {
 pub fn Game.new(take studio: Studio) -> Game {
   claim identical(result.studio, studio) and result.phase == :setting_up
   claim result.flashes.is_empty() and result.checks.is_empty()
-  claim every monitor: Monitor { result.pins.guess(monitor) is none }
+  claim every monitor: Monitor {
+    result.pins.guess(monitor) is none and result.pins.aim(monitor) == :middle
+  }
 
   Game { studio }
 }
@@ -102,7 +108,8 @@ pub fn Game.plan(self) -> Pins {
 pub fn Game.standing(self, monitor: Monitor) -> Standing {
   spec is_right = @pins.guess(monitor) == @studio.rig.cameras[monitor]
   claim if result == :confirmed { is_right }
-  claim if result is :wrong_mount | :wrong_lens { not is_right }
+  claim if result.is_wrong { not is_right }
+  claim if result is :wrong_aim | :wrong_lens_and_aim { @studio.level == :tour }
   claim if @phase == :wrapped {
     result == answer(@pins.guess(monitor), @studio.rig.cameras[monitor])
   } else {
@@ -117,6 +124,11 @@ pub fn Game.count_standing(self, standing: Standing) -> Int {
   claim (result > 0) == any monitor: Monitor { @standing(monitor) == standing }
 
   all_monitors().count(monitor => @standing(monitor) == standing)
+}
+
+// How many pins are marked wrong, in any way.
+pub fn Game.wrong_count(self) -> Int {
+  all_monitors().count(monitor => @standing(monitor).is_wrong)
 }
 
 // Only a monitor that has no mount yet takes one from another. Otherwise, a press on a pin is a way
@@ -135,7 +147,7 @@ pub fn Game.would_pin(self, selected: Monitor, mount: Mount) -> Bool {
 // The selected monitor's camera on the plan. Over a mount where a press would pin, it's a preview.
 pub fn Game.trial(self, selected: Monitor, hovered: Mount?) -> Camera? {
   if hovered is some(mount) and @would_pin(selected, mount) {
-    return Camera { mount, lens: @pins.lens(selected) }
+    return Camera { mount, lens: @pins.lens(selected), aim: @pins.aim(selected) }
   }
 
   @plan().guess(selected)
@@ -255,6 +267,11 @@ pub fn Game.play(edit self, move: Move) {
     :set_lens(monitor, lens) => {
       @refuse_if_confirmed(monitor)
       @pins.set_lens(monitor, lens)
+    }
+    :set_aim(monitor, aim) => {
+      if not @studio.level.has_aims() { fail Refusal.no_turning }
+      @refuse_if_confirmed(monitor)
+      @pins.set_aim(monitor, aim)
     }
     :check => @check()
     :go_live => {

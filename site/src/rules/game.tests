@@ -47,6 +47,27 @@ test "the matinee has no outer ring" {
   expect game.play(:pin(0, 13)) fails Refusal.no_such_mount
 }
 
+test "a new aim is new to the next check, an old one has its old answer, and a right one is locked" {
+  var game = Game(Studio(:tour, 270))
+  expect game.camera(0) == Camera { mount: 6, lens: :tight, aim: :left }
+  for move in [Move.pin(0, 6), :set_lens(0, :tight), :check] { game.play(move) }
+  expect game.standing(0) == :wrong_aim and game.wrong_count() == 1
+  game.play(:set_aim(0, :left))
+  expect game.standing(0) == :right_mount and game.wrong_count() == 0
+  game.play(:set_aim(0, :middle))
+  expect game.standing(0) == :wrong_aim
+  expect game.play(:check) fails Refusal.nothing_to_check
+  game.play(:set_aim(0, :left))
+  game.play(:check)
+  expect game.standing(0) == :confirmed
+  expect game.play(:set_aim(0, :right)) fails Refusal.already_certain
+}
+
+test "a pin can be turned only on Tour" {
+  var game = Game(Studio(each(:matinee, :evening, :premiere), 1))
+  expect game.play(:set_aim(0, :left)) fails Refusal.no_turning
+}
+
 test "the show needs twelve pins, and then the plan is closed" {
   var game = evening()
   for monitor in 1..monitor_count { pin_truly(edit game, monitor) }

@@ -14,6 +14,7 @@ spec fn is_true_reason(refusal: Refusal, game: Game, move: Move) -> Bool {
     :no_flashes_left => move is :place(_, _) | :flash and game.flashes.size == level.flashes
     :same_layout => move is :flash and game.flashes.has(game.layout)
     :no_such_mount => move is :pin(_, mount) and mount > level.last_mount
+    :no_turning => move is :set_aim(_, _) and level != :tour
     :already_certain => any monitor: Monitor {
       touches(move, game.pins, monitor) and game.standing(monitor) == :confirmed
     }
@@ -37,7 +38,7 @@ spec fn is_timely(game: Game, move: Move) -> Bool {
 spec fn touches(move: Move, pins: Pins, monitor: Monitor) -> Bool {
   match move {
     :pin(moved, mount) => moved == monitor or pins.guess(monitor)?.mount == mount
-    :unpin(moved) | :set_lens(moved, _) => moved == monitor
+    :unpin(moved) | :set_lens(moved, _) | :set_aim(moved, _) => moved == monitor
     else => false
   }
 }
@@ -51,6 +52,7 @@ spec fn is_done(move: Move, before: Game, after: Game) -> Bool {
     and (every monitor: Monitor {
       after.pins.guess(monitor)?.mount == mount_after(move, before.pins, monitor)
         and after.pins.lens(monitor) == lens_after(move, before.pins, monitor)
+        and after.pins.aim(monitor) == aim_after(move, before.pins, monitor)
     })
     and after.checks == before.checks + (if move is :check { [before.pins] } else { [] })
     and after.cuts.map(cut => cut.monitor)
@@ -95,4 +97,8 @@ spec fn mount_after(move: Move, pins: Pins, monitor: Monitor) -> Mount? {
 
 spec fn lens_after(move: Move, pins: Pins, monitor: Monitor) -> Lens {
   if move is :set_lens(moved, lens) and moved == monitor { lens } else { pins.lens(monitor) }
+}
+
+spec fn aim_after(move: Move, pins: Pins, monitor: Monitor) -> Aim {
+  if move is :set_aim(moved, aim) and moved == monitor { aim } else { pins.aim(monitor) }
 }

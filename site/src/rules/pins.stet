@@ -1,9 +1,9 @@
 // The player's guesses at where the cameras are.
-import ./camera { Camera, Lens, Mount }
+import ./camera { Aim, Camera, Lens, Mount }
 import ./rig { Monitor, Rig, monitor_count }
 
-// A monitor has a lens even while it's off the plan, so the two can be chosen in either order.
-data Pin { mount: Mount? = none, lens: Lens = :medium }
+// A monitor has a lens and an aim even while it's off the plan, so they can be chosen in any order.
+data Pin { mount: Mount? = none, lens: Lens = :medium, aim: Aim = :middle }
 
 pub type Pins { all: List<Pin> }
   claim @all.size == monitor_count
@@ -15,7 +15,9 @@ pub type Pins { all: List<Pin> }
   }
 
 pub fn Pins.new() -> Pins {
-  claim every monitor: Monitor { result.guess(monitor) is none }
+  claim every monitor: Monitor {
+    result.guess(monitor) is none and result.aim(monitor) == :middle
+  }
 
   Pins { all: List.filled(monitor_count, Pin {}) }
 }
@@ -24,13 +26,16 @@ pub fn Pins.new() -> Pins {
 pub fn Pins.of(rig: Rig) -> Pins {
   claim every monitor: Monitor { result.guess(monitor) == rig.cameras[monitor] }
 
-  Pins { all: rig.cameras.map(camera => Pin { mount: camera.mount, lens: camera.lens }) }
+  Pins {
+    all: rig.cameras.map(camera => Pin { mount: camera.mount, lens: camera.lens, aim: camera.aim }),
+  }
 }
 
 pub fn Pins.lens(self, monitor: Monitor) -> Lens { @all[monitor].lens }
+pub fn Pins.aim(self, monitor: Monitor) -> Aim { @all[monitor].aim }
 
 pub fn Pins.guess(self, monitor: Monitor) -> Camera? {
-  Camera { mount: try @all[monitor].mount, lens: @all[monitor].lens }
+  Camera { mount: try @all[monitor].mount, lens: @lens(monitor), aim: @aim(monitor) }
 }
 
 pub fn Pins.monitor_on(self, mount: Mount) -> Monitor? {
@@ -40,7 +45,7 @@ pub fn Pins.monitor_on(self, mount: Mount) -> Monitor? {
 }
 
 pub fn Pins.cameras(self) -> List<Camera> {
-  @all.filter_map(pin => Camera { mount: try pin.mount, lens: pin.lens })
+  @all.filter_map(pin => Camera { mount: try pin.mount, lens: pin.lens, aim: pin.aim })
 }
 
 pub fn Pins.placed_count(self) -> Int {
@@ -58,42 +63,60 @@ pub fn Pins.put(edit self, monitor: Monitor, mount: Mount) {
 pub fn Pins.lift(edit self, monitor: Monitor) { @all[monitor].mount = none }
 
 pub fn Pins.set_lens(edit self, monitor: Monitor, lens: Lens) { @all[monitor].lens = lens }
+pub fn Pins.set_aim(edit self, monitor: Monitor, aim: Aim) { @all[monitor].aim = aim }
 
 // What the checks so far have told the player about a pin as it stands now.
-pub type Standing = unpinned | unchecked | wrong_mount | right_mount | wrong_lens | confirmed
+pub table Standing   | is_wrong: Bool {
+  unpinned           | false
+  unchecked          | false
+  wrong_mount        | true
+  right_mount        | false
+  wrong_lens         | true
+  wrong_aim          | true
+  wrong_lens_and_aim | true
+  confirmed          | false
+}
 
-// All that one check says of one pin. It keeps quiet about the lens unless the mount is right.
+// All that one check says of one pin. It keeps quiet about the lens and the aim unless the mount is
+// right.
 pub spec fn answer(guess: Camera?, truth: Camera) -> Standing {
   pin = guess else return :unpinned
   if pin == truth {
     :confirmed
-  } else if pin.mount == truth.mount {
-    :wrong_lens
-  } else {
+  } else if pin.mount != truth.mount {
     :wrong_mount
+  } else if pin.aim == truth.aim {
+    :wrong_lens
+  } else if pin.lens == truth.lens {
+    :wrong_aim
+  } else {
+    :wrong_lens_and_aim
   }
 }
 
 pub fn Pins.standing(self, monitor: Monitor, truth: Camera, checks: [Pins]) -> Standing {
   claim if result == :confirmed { @guess(monitor) == truth }
-  claim if result is :wrong_mount | :wrong_lens { @guess(monitor) != truth }
+  claim if result.is_wrong { @guess(monitor) != truth }
 
   // Nothing is given away that a check hasn't paid for.
   claim if checks.is_empty() { result is :unpinned | :unchecked }
 
-  // A check answers for the mount that a pin was on, and if that's right, for the lens that it had.
-  // No answer is held back or forgotten.
+  // A check answers for the mount that a pin was on, and if that's right, for the lens and the aim
+  // that it had together. No answer is held back or forgotten.
   claim (result == :unpinned) == (@guess(monitor) is none)
   claim if @guess(monitor) is some(pin) {
     spec is_mount_checked = any check in checks { check.guess(monitor)?.mount == pin.mount }
-    spec is_lens_checked = any check in checks { check.guess(monitor) == pin }
+    spec is_setting_checked = any check in checks { check.guess(monitor) == pin }
     match result {
       :unpinned => false
       :unchecked => not is_mount_checked
       :wrong_mount => is_mount_checked and pin.mount != truth.mount
-      :right_mount => is_mount_checked and pin.mount == truth.mount and not is_lens_checked
-      :wrong_lens => is_lens_checked and pin.mount == truth.mount and pin.lens != truth.lens
-      :confirmed => is_lens_checked and pin == truth
+      :right_mount => is_mount_checked and pin.mount == truth.mount and not is_setting_checked
+      :wrong_lens | :wrong_aim | :wrong_lens_and_aim => is_setting_checked
+        and pin.mount == truth.mount
+        and (pin.lens == truth.lens) == (result == :wrong_aim)
+        and (pin.aim == truth.aim) == (result == :wrong_lens)
+      :confirmed => is_setting_checked and pin == truth
     }
   }
 
@@ -101,5 +124,10 @@ pub fn Pins.standing(self, monitor: Monitor, truth: Camera, checks: [Pins]) -> S
   if not checks.any(check => check.all[monitor].mount == guess.mount) { return :unchecked }
   if guess.mount != truth.mount { return :wrong_mount }
   if not checks.any(check => check.guess(monitor) == guess) { return :right_mount }
-  if guess.lens == truth.lens { :confirmed } else { :wrong_lens }
+  match (guess.lens == truth.lens, guess.aim == truth.aim) {
+    (true, true) => :confirmed
+    (false, true) => :wrong_lens
+    (true, false) => :wrong_aim
+    (false, false) => :wrong_lens_and_aim
+  }
 }

@@ -2,7 +2,7 @@
 import ./game { Game }
 import ./rig { Monitor, all_monitors, monitor_count }
 
-// A camera is found if its pin has both the right mount and the right lens.
+// A camera is found if its pin has the right mount, lens and aim.
 pub data Score { cameras_found: Int, clean_cues: Int, cue_count: Int }
 
 pub fn Score.of(game: Game) -> Score {
