@@ -1,5 +1,6 @@
 import test_tabs { BrowserTab, css, open_tab }
 import ./playing { answers, cut_to, load, pin }
+import ./rules/camera { Aim }
 import ./rules/stage { Spot }
 import ./rules/studio { Studio }
 
@@ -171,4 +172,16 @@ test "without guides, the scenery casts no shadows until the cut is made" {
   expect redness(tab, 2016.0, -87.0, 150.0) > 80
   cut_to(tab, "I")
   expect redness(tab, 2016.0, -87.0, 150.0) < 50 and redness(tab, 2016.0, 87.0, 150.0) > 80
+}
+
+// From mount 6, a tight lens that's aimed left has (-300, 40) straight ahead, and Pip stands
+// between the mount and (0, -200).
+test "a pin's cone follows its aim, and stops at the edge of the stage" {
+  aim = each(Aim.all)
+  tab = open_tab("/")
+  load(tab, Studio(:tour, 1), [:flash, :pin(0, 6), :set_lens(0, :tight), :set_aim(0, aim)])
+  expect [(-330.0, 40.0), (0.0, -250.0), (330.0, 40.0)].map(
+    ((x, y)) => redness(tab, 2016.0, x, y) > 80
+  ) == Aim.all.map(it => it == aim)
+  expect redness(tab, 2016.0, -410.0, -150.0) < 50 and redness(tab, 2016.0, 410.0, -150.0) < 50
 }

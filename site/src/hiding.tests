@@ -135,10 +135,12 @@ fn expect_nearer_in_front(
 
 test "wherever the props stand, a flash shows the nearer of two in front" {
   set_time_limit(120s)
+  is_tour = each(false, true)
   tab = open_tab("/")
   var rng = random.new(1), pairs = Set<(Kind, Kind)>()
   for _ in 0..12 {
-    studio = Studio(Level.all[rng.below(3)], 1 + rng.below(last_number))
+    studio =
+      Studio(if is_tour { :tour } else { Level.all[rng.below(3)] }, 1 + rng.below(last_number))
     var moves = List<Move>()
     for prop in Prop.all {
       moves.push(:place(prop, Spot { x: rng.below(301) - 150, y: rng.below(301) - 150 }))
@@ -161,7 +163,10 @@ test "all through each step, Pip hides the scenery behind and is hidden by the s
   set_time_limit(120s)
   cue = each(1..=8)
   var rng = random.new(cue)
-  studio = Studio(Level.all[cue % 3], 1 + rng.below(last_number))
+
+  // Fewer cameras see Pip on Tour, so its studio is chosen to have both overlaps at every cue.
+  (level, number) = each((Level.all[cue % 3], 1 + rng.below(last_number)), (:tour, 8))
+  studio = Studio(level, number)
   (step, mark) = (studio.dance.cues[cue - 1].step, studio.dance.cues[cue - 1].mark)
   figures = studio.dance.scenery + [Figure { kind: :dancer, spot: mark }]
   tab = open_tab("/")

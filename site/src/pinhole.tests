@@ -38,6 +38,20 @@ pub fn sight_of(camera: Camera, figure: Figure) -> Sight {
   }
 }
 
+// How far from the middle of the stage the floor is at a point of the frame. There's none above the
+// horizon.
+pub fn floor_under(camera: Camera, x: F64, y: F64) -> F64? {
+  angle = tau * F64(camera.mount) / 12.0
+  range = if camera.mount <= 12 { 560.0 } else { 840.0 }
+  focal_length = 1320.0 * [1.0, 1.5, 2.25][Int(camera.lens)]
+  drop = y / focal_length + 110.0 / range
+  if drop <= 0.0 { return none }
+  bearing = (x / focal_length).atan()
+  reach = 200.0 / drop / bearing.cos()
+  way = heading(camera) + bearing
+  (range * angle.sin() - reach * way.sin()).hypot(range * angle.cos() - reach * way.cos())
+}
+
 // The point of the frame that's this many centimeters to the right of the figure's foot, and up.
 pub fn Sight.point(self, right: F64, up: F64) -> (F64, F64) {
   (@middle + right * @scale, @floor - up * @scale)

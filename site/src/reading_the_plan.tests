@@ -1,10 +1,9 @@
 // Plays cues as the page says to, going by nothing but the colors on the plan.
-import math { tau }
 import random
 import test_tabs { BrowserTab, css, open_tab, wait }
-import ./pinhole { sight_of }
+import ./pinhole { heading, sight_of }
 import ./playing { cut_to, skip_to_cue }
-import ./rules/camera { Camera }
+import ./rules/camera { Aim, Camera, Mount }
 import ./rules/level { Level }
 import ./rules/studio { Studio, last_number }
 
@@ -15,11 +14,11 @@ type CueNumber = Int where 1 <= it <= 8
 const lit = "============"
 const dark = "............"
 
-// Reads a bar that faces `mount` every 12 cm, from that camera's left to its right. Yellow is "="
-// and black is ".". `middle` and `centimeter` are shares of the plan's width.
-fn read_bar(tab: BrowserTab, mount: Int, middle: (F64, F64), centimeter: F64) -> Text {
+// Reads a bar that's square to a camera with this mount and aim every 12 cm, from its left to its
+// right. Yellow is "=" and black is ".". `middle` and `centimeter` are shares of the plan's width.
+fn read_bar(tab: BrowserTab, mount: Mount, aim: Aim, middle: (F64, F64), centimeter: F64) -> Text {
   size = tab.bounding_box(css("#plan")).width
-  angle = tau * F64(mount) / 12.0
+  angle = heading(Camera { mount, lens: :wide, aim })
   marks = List.filled_by(12, i => {
     along = (12.0 * F64(i) - 66.0) * centimeter
     (x, y) = (middle.0 - along * angle.cos(), middle.1 - along * angle.sin())
@@ -31,17 +30,17 @@ fn read_bar(tab: BrowserTab, mount: Int, middle: (F64, F64), centimeter: F64) ->
 }
 
 // Selects the pin on `mount`, and reads the bar on Pip's mark.
-fn bar(tab: BrowserTab, studio: Studio, cue: CueNumber, mount: Int) -> Text {
+fn bar(tab: BrowserTab, studio: Studio, cue: CueNumber, mount: Mount, aim: Aim = :middle) -> Text {
   tab.click("Mount {mount}")
   mark = studio.dance.cues[cue - 1].mark
   span = if studio.level == :matinee { 1344.0 } else { 2016.0 }
-  read_bar(tab, mount, (F64(mark.x) / span + 0.5, F64(mark.y) / span + 0.5), 1.0 / span)
+  read_bar(tab, mount, aim, (F64(mark.x) / span + 0.5, F64(mark.y) / span + 0.5), 1.0 / span)
 }
 
 // At any level, the close-up's bar is 60 pixels long on a phone.
-fn close_up(tab: BrowserTab, mount: Int) -> Text {
+fn close_up(tab: BrowserTab, mount: Mount, aim: Aim = :middle) -> Text {
   tab.click("Mount {mount}")
-  read_bar(tab, mount, (0.118, 0.118), 1.0 / 800.0)
+  read_bar(tab, mount, aim, (0.118, 0.118), 1.0 / 800.0)
 }
 
 // A is on mount 7. D, on mount 1, has a column over one wing, and C, on 8, is too near for the
@@ -143,7 +142,8 @@ fn expect_agreement_on_phone(studio: Studio, cue: CueNumber) {
   tags = tab.texts(css(".tag"))
   for monitor, camera in studio.rig.cameras {
     modeled = modeled_bar(studio, cue, camera)
-    for reading in [bar(tab, studio, cue, camera.mount), close_up(tab, camera.mount)] {
+    Camera { mount, aim, .. } = camera
+    for reading in [bar(tab, studio, cue, mount, aim: aim), close_up(tab, mount, aim: aim)] {
       expect if tags[monitor] == "Clean" { reading == lit } else { reading.contains(".") }
       expect List.filled_by(12, i => modeled[i] == '~' or modeled[i] == reading[i]).all(it => it)
     }
@@ -153,7 +153,7 @@ fn expect_agreement_on_phone(studio: Studio, cue: CueNumber) {
 // Each run takes seconds, so this draws one studio for each cue of each level.
 test "on a phone, the plan agrees with the wall and the model about every camera" {
   set_time_limit(120s)
-  level = each(Level.matinee, :evening, :premiere)
+  level = each(Level.all)
   cue = each(1..=8)
   var rng = random.stream(cue, Int(level))
   expect_agreement_on_phone(Studio(level, 1 + rng.below(last_number)), cue)

@@ -1,5 +1,7 @@
 import test_tabs { BrowserTab, TestColor, css, open_tab }
-import ./playing { cut_to, go_live }
+import ./pinhole { floor_under }
+import ./playing { cut_to, go_live, load }
+import ./rules/studio { Studio }
 
 with test_tabs
 
@@ -69,4 +71,31 @@ test "a live picture has all of the scenery" {
   expect tab.name_of(css(".monitor:nth-child(3) canvas"))
     == "From the left, with heights: a column at 53%, a column at 113%, the blue pole at 35%, "
       + "a column at 37%, the red pole at 54%, Pip at 31%"
+}
+
+// The backdrop's red is under 45, and the floor's is over 55. Points near the stage's edge, and any
+// monitor that has a prop, are left out.
+test "a monitor that shows no prop still shows the floor, just where its camera sees it" {
+  set_time_limit(120s)
+  studio = Studio(:tour, each(270, 417))
+  tab = open_tab("/")
+  load(tab, studio, [:flash])
+  var empty_count = 0
+  for monitor, camera in studio.rig.cameras {
+    if tab.name_of(css(".monitor:nth-child({monitor + 1}) canvas")) != "An empty stage" { continue }
+    empty_count += 1
+    var floor_count = 0
+    for x in [-700.0, -450.0, -150.0, 150.0, 450.0, 700.0] {
+      for y in [-300.0, -100.0, 100.0, 250.0, 400.0, 550.0] {
+        radius = floor_under(camera, x, y) else 9999.0
+        if radius.is_near(400.0, 25.0) { continue }
+        expect (pixel_on(tab, monitor + 1, x, y).r > 50) == (radius < 400.0)
+        if radius < 400.0 { floor_count += 1 }
+      }
+    }
+
+    expect floor_count >= 3
+  }
+
+  expect empty_count >= 4
 }

@@ -3,13 +3,14 @@
 import browser
 import ../rules/camera { Camera, distance, fine, half_width, outward }
 import ../rules/picture { lost_stretches, project }
-import ../rules/stage { Figure, stage_radius }
+import ../rules/stage { Figure, stage_middle, stage_radius }
 import ./marks { Pen, fill, trace_oval }
 
 fn stand_at(pen: Pen, camera: Camera) {
   direction = outward(camera.mount)
   pen.rotate(F64(-direction.y).atan2(F64(-direction.x)))
   pen.translate(-distance(camera.mount), 0)
+  pen.rotate(F64(camera.aim.sine).atan2(F64(camera.aim.cosine)))
 }
 
 // How far the frame reaches to each side, for each centimeter of depth.
@@ -40,7 +41,8 @@ pub fn paint_lens(pen: Pen, camera: Camera, color: Str) {
 
 // The floor that's in the frame is lit, apart from what's behind any of the `blockers`.
 pub fn paint_cone(pen: Pen, camera: Camera, blockers: [Figure]) {
-  range = F64(distance(camera.mount))
+  range = F64(camera.depth(stage_middle)) / F64(fine)
+  aside = F64(camera.side(stage_middle)) / F64(fine)
   far = range + F64(stage_radius)
   pen.save()
   stand_at(pen, camera)
@@ -55,7 +57,7 @@ pub fn paint_cone(pen: Pen, camera: Camera, blockers: [Figure]) {
     pen.stroke()
   }
 
-  trace_oval(pen, range, 0.0, F64(stage_radius), F64(stage_radius))
+  trace_oval(pen, range, aside, F64(stage_radius), F64(stage_radius))
   pen.clip()
   trace_view(pen, camera, F64(camera.nearest_floor()), far)
   fill(pen, "rgb(175 198 255 / 0.42)")

@@ -2,7 +2,7 @@
 import browser
 import ../rules/camera { Camera, distance, eye_height, fine, half_height, half_width, outward }
 import ../rules/picture { Shape, picture }
-import ../rules/stage { Figure, stage_radius }
+import ../rules/stage { Figure, stage_middle, stage_radius }
 import ./marks { Pen, fill, line, outline, trace_oval }
 import ./puppet { Pose }
 
@@ -40,7 +40,7 @@ fn paint_figure(pen: Pen, shot: Shot, shape: Shape) {
   }
 }
 
-// The backdrop and the floor look the same from every side, so only the props give a camera away.
+// The backdrop and the floor look the same from every side, so only the props give a mount away.
 fn paint_backdrop(pen: Pen, shot: Shot) {
   glow = pen.create_radial_gradient(0, -100, 0, 0, -100, 1100)
   glow.add_color_stop(0, "hsl({shot.hue} 42% 24%)")
@@ -63,13 +63,18 @@ fn paint_floor(pen: Pen, shot: Shot) {
   }
 }
 
-// A circle round the middle of the stage looks like an ellipse.
+// A circle round the middle of the stage looks like an ellipse. If the camera is turned, each row of
+// it moves to the side by more the nearer it is, so the ellipse leans.
 fn trace_ring(pen: Pen, camera: Camera, radius: Int) {
-  range = distance(camera.mount)
-  near = F64(camera.row(0, (range - radius) * fine))
-  far = F64(camera.row(0, (range + radius) * fine))
-  reach = F64(radius * camera.lens.focal_length) / F64(range * range - radius * radius).sqrt()
+  range = camera.depth(stage_middle)
+  (front, back) = (range - radius * fine, range + radius * fine)
+  (near, far) = (F64(camera.row(0, front)), F64(camera.row(0, back)))
+  reach = F64(radius * fine * camera.lens.focal_length) / F64(front * back).sqrt()
+  lean = F64(camera.side(stage_middle)) / F64(eye_height * fine)
+  pen.save()
+  pen.transform(1, 0, lean, 1, -lean * F64(camera.horizon()), 0)
   trace_oval(pen, 0.0, (near + far) / 2.0, reach, (near - far) / 2.0)
+  pen.restore()
 }
 
 fn paint_shadow(pen: Pen, shape: Shape) {

@@ -8,6 +8,8 @@ pub type Coordinate = Int where -stage_radius <= it <= stage_radius
 // y runs down, toward the audience.
 pub data Spot { x: Coordinate, y: Coordinate }
 
+pub const stage_middle = Spot { x: 0, y: 0 }
+
 // Each thing takes up an upright cylinder. The dancer is the mascot with room to spread its wings
 // and jump.
 pub table Kind | radius: u8 | height: u16 | label: Str {
@@ -33,7 +35,7 @@ pub fn Figure.is_on_stage(self) -> Bool {
   claim result == (@spot.x * @spot.x + @spot.y * @spot.y <= room * room)
 
   reach = stage_radius - Int(@kind.radius)
-  @spot.squared_distance(Spot { x: 0, y: 0 }) <= reach * reach
+  @spot.squared_distance(stage_middle) <= reach * reach
 }
 
 pub fn Figure.is_clear_of(self, other: Figure) -> Bool {
