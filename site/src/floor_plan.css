@@ -62,3 +62,20 @@
   line-height: 1.5;
   text-align: center;
 }
+
+/* An arrow from the pin's rim. Before it's turned it points down, as it would from mount 12. */
+.pointer { position: absolute; inset: 0; filter: drop-shadow(0 0 1px #000); pointer-events: none; }
+
+.pointer::before {
+  content: "";
+  position: absolute;
+  inset: 100% 24% -50%;
+  background: var(--tone);
+  clip-path: polygon(31% 0, 69% 0, 69% 36%, 100% 36%, 50% 100%, 0 36%, 31% 36%);
+}
+
+/* The number moves round to the pin's side, where no arrow reaches. */
+.pointer ~ small {
+  inset: calc(50% + 62% * sin(var(--hour))) auto auto calc(50% + 62% * cos(var(--hour)));
+  translate: -50% -50%;
+}

@@ -10,6 +10,7 @@ import ./rules/layout { Layout, Prop }
 import ./rules/rig { letter }
 import ./session
 import ./tone { tone, words }
+import ./wording { spoken_aim }
 
 // How far an arrow key moves a prop, in centimeters.
 const nudge = 20.0
@@ -124,6 +125,7 @@ pub view FloorPlan() {
 
 view MountButton(mount: Mount) {
   live monitor = session.game.plan().monitor_on(mount)
+  live pin = if @monitor is some(monitor) { session.game.plan().guess(monitor) } else { none }
   live standing = @monitor.map(it => session.game.standing(it)) else :unpinned
 
   <button
@@ -132,15 +134,19 @@ view MountButton(mount: Mount) {
     class.selected={@monitor == @watched}
     style.left="{percent(outward(mount).x * distance(mount) / fine)}%"
     style.top="{percent(outward(mount).y * distance(mount) / fine)}%"
+    style.--hour="{mount * 30}deg"
     aria-label="Mount {mount}"
     aria-description={@monitor.map(
-      it => "Monitor {letter(it)}. {words(@standing, session.level)}."
+      it => "Monitor {letter(it)}. {words(@standing, session.level)}.{spoken_aim(@pin)}"
     )}
     disabled={@monitor is none and session.game.phase != :setting_up}
     on.click={focus.press_mount(mount)}
     on.pointerenter={focus.hover(mount)}
     on.pointerleave={focus.hover(none)}
   >
+    if @pin is some(pin) and session.level.has_aims() {
+      <span class="pointer" style.rotate="{(mount + pin.aim.hours) * 30}deg"></span>
+    }
     if @monitor is some(monitor) {
       <b>{letter(monitor)}</b>
       <small>"{mount}"</small>

@@ -1,5 +1,5 @@
 // The monitor that the player is working on, and what a press on the plan does with it.
-import ./rules/camera { Camera, Lens, Mount }
+import ./rules/camera { Aim, Camera, Lens, Mount }
 import ./rules/rig { Monitor, monitor_count }
 import ./session
 
@@ -27,6 +27,7 @@ pub fn press_mount(mount: Mount) {
 }
 
 pub fn set_lens(lens: Lens) { session.play(:set_lens(@selected, lens)) }
+pub fn set_aim(aim: Aim) { session.play(:set_aim(@selected, aim)) }
 
 // Goes to the next monitor that needs work, or if none does, to the one beside this.
 pub fn select_next() {

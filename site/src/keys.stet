@@ -2,17 +2,35 @@
 import widgets/shortcuts { Command }
 import ./focus
 import ./help
-import ./rules/camera { Lens }
+import ./rules/camera { Aim, Lens }
 import ./rules/rig { Monitor, all_monitors, letter }
 import ./session
 import ./toolbar
 
-pub type Shortcut = select(Monitor) | lens(Lens) | next | unpin | flash | check | advance | help
+pub type Shortcut =
+  | select(Monitor)
+  | lens(Lens)
+  | aim(Aim)
+  | next
+  | unpin
+  | flash
+  | check
+  | advance
+  | help
 
-const setup_commands: List<Command<Shortcut>> = [
+const lens_commands: List<Command<Shortcut>> = [
   Command { id: :lens(:wide), label: "Wide lens", keys: "1" },
   Command { id: :lens(:medium), label: "Medium lens", keys: "2" },
   Command { id: :lens(:tight), label: "Tight lens", keys: "3" },
+]
+
+const aim_commands: List<Command<Shortcut>> = [
+  Command { id: :aim(:left), label: "Aim left", keys: "4" },
+  Command { id: :aim(:middle), label: "Aim at the middle", keys: "5" },
+  Command { id: :aim(:right), label: "Aim right", keys: "6" },
+]
+
+const setup_commands: List<Command<Shortcut>> = [
   Command { id: :next, label: "Next monitor", keys: "n" },
   Command { id: :unpin, label: "Unpin", keys: "u" },
   Command { id: :flash, label: "Flash the lights", keys: "shift+f" },
@@ -25,10 +43,13 @@ const general_commands: List<Command<Shortcut>> = [
 ]
 
 // The monitors' letters would make the list too long, so the help explains those in a sentence.
-pub const listed = setup_commands + general_commands
+pub live listed = lens_commands
+  + (if session.level.has_aims() { aim_commands } else { [] })
+  + setup_commands
+  + general_commands
 
 live commands = monitor_commands()
-  + if session.game.phase == :setting_up { listed } else { general_commands }
+  + if session.game.phase == :setting_up { @listed } else { general_commands }
 
 fn monitor_commands() -> List<Command<Shortcut>> {
   all_monitors().filter_map(monitor => Command {
@@ -47,6 +68,7 @@ pub fn press(event: KeyEvent) {
   match shortcut {
     :select(monitor) => focus.select(monitor)
     :lens(lens) => focus.set_lens(lens)
+    :aim(aim) => focus.set_aim(aim)
     :next => focus.select_next()
     :unpin => session.play(:unpin(focus.selected))
     :flash => session.play(:flash)

@@ -15,6 +15,21 @@ test "a monitor can be pinned and checked from the keyboard" {
   expect tab.texts(css("#flashes-left, #checks-left")) == ["4 left", "2 left"]
 }
 
+test "4, 5 and 6 set the aim on Tour, and do nothing on another level" {
+  tab = open_tab("/?level=tour&studio=1")
+  tab.press_in("Mount 1", "enter")
+  for (key, aim) in [("4", "Left"), ("6", "Right"), ("5", "Middle")] {
+    tab.press(key)
+    expect tab.texts(css(".tag")) == ["1 Medium {aim}"]
+  }
+
+  other = open_tab("/?level=evening&studio=1", browser: "another")
+  other.press_in("Mount 1", "enter")
+  before = other.screen()
+  other.press("4")
+  expect other.screen() == before
+}
+
 test "a key that's held down makes one cut" {
   tab = open_tab("/")
   tab.set_frame_rate(2)

@@ -2,14 +2,20 @@
 import icons { Icon }
 import ./broadcast
 import ./focus
-import ./rules/camera { Camera, Lens }
+import ./rules/camera { Aim, Lens }
 import ./rules/rig { letter }
 import ./session
 import ./tone { ToneIcon, tone, words }
 import ./viewer { Viewer }
+import ./wording { place }
 
 pub view PinDesk() {
-  <section class="desk" class.show={not session.level.has_sketches()} aria-label="Desk">
+  <section
+    class="desk"
+    class.with-aim={session.level.has_aims()}
+    class.show={not session.level.has_sketches()}
+    aria-label="Desk"
+  >
     <Viewer
       caption="Monitor {letter(focus.selected)}"
       feed={broadcast.feed(session.game.camera(focus.selected))}
@@ -18,8 +24,6 @@ pub view PinDesk() {
     <PinControls/>
   </section>
 }
-
-fn place(camera: Camera) -> Text { "mount {camera.mount}, {camera.lens.name}" }
 
 // What the camera would see if the player's guess were right.
 view Sketch() {
@@ -60,6 +64,19 @@ view PinControls() {
         </button>
       }
     </div>
+    if session.level.has_aims() {
+      <div class="segmented" role="group" aria-label="Aim">
+        for aim in Aim.all {
+          <button
+            aria-pressed={aim == session.game.pins.aim(@monitor)}
+            disabled={@standing == :confirmed}
+            on.click={focus.set_aim(aim)}
+          >
+            {aim.label}
+          </button>
+        }
+      </div>
+    }
     <div class="pair">
       <button
         disabled={@standing is :unpinned | :confirmed}

@@ -28,6 +28,11 @@ pub fn pin(tab: BrowserTab, monitor: Str, mount: Int, lens: Str) {
   tab.click(lens)
 }
 
+pub fn pin_aimed(tab: BrowserTab, monitor: Str, mount: Int, lens: Str, aim: Str) {
+  pin(tab, monitor, mount, lens)
+  tab.click(aim)
+}
+
 pub fn pin_all(tab: BrowserTab) {
   for (monitor, mount, lens) in answers { pin(tab, monitor, mount, lens) }
 }

@@ -94,6 +94,23 @@ test "a pin with the wrong lens misleads until the show has wrapped" {
   expect bar(tab, studio, 6, 7) == lit
 }
 
+// A is on mount 6, tight, and aimed left, and the mark is near (-300, 40). B, on mount 4, has the blue
+// pole in front.
+test "on Tour, the bar follows the pin's aim, and the scenery darkens it only after the cut" {
+  tab = open_tab("/")
+  studio = Studio(:tour, 270)
+  skip_to_cue(tab, studio, 2, mistakes: [:set_aim(0, :middle)])
+  expect bar(tab, studio, 2, 6) == dark
+  cut_to(tab, "A")
+  expect tab.is_visible("A clean shot!")
+
+  skip_to_cue(tab, studio, 2)
+  expect tab.has_text(css(".story"), "Shadows show only after the cut.")
+  expect bar(tab, studio, 2, 6, aim: :left) == lit and bar(tab, studio, 2, 4) == lit
+  cut_to(tab, "A")
+  expect bar(tab, studio, 2, 6, aim: :left) == lit and bar(tab, studio, 2, 4).contains(".")
+}
+
 // A and B are both wide, and are pinned on each other's mounts.
 test "the bar faces a pin's mount, and gives no sign of the real one" {
   tab = open_tab("/")

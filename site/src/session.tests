@@ -1,6 +1,6 @@
 import json
 import test_tabs { BrowserTab, css, open_tab }
-import ./playing { cut_to, go_live, load, pin, pin_all, right_pins, skip_to_cue }
+import ./playing { cut_to, go_live, load, pin, pin_aimed, pin_all, right_pins, skip_to_cue }
 import ./rules/stage { Spot }
 
 with test_tabs
@@ -69,6 +69,17 @@ test "after each kind of move, a reload brings the game back as it was left" {
   })
 
   expect tab.is_visible("Evening · Studio 417") and tab.is_visible("Copy result")
+}
+
+test "on Tour, a reload brings back each pin's aim, on the plan or off it" {
+  set_time_limit(120s)
+  tab = open_tab("/?level=tour&studio=417")
+  tab.click("Flash the lights")
+  expect_saved(tab, () => tab.click("Left"))
+  expect_saved(tab, () => tab.click("Mount 19"))
+  expect_saved(tab, () => pin_aimed(tab, "B", 2, "Wide", "Right"))
+  expect_saved(tab, () => tab.click("Check the pins"))
+  expect tab.texts(css(".tag")) == ["19 Medium Left", "2 Wide Right"]
 }
 
 fn saved_in(tab: BrowserTab) -> Record { json.decode<Record>(tab.stored(:local, "game") else "") }
@@ -174,6 +185,15 @@ test "every control changes only a game that its tab has shown, and otherwise sa
   miss(tab, race.missed)
   use_control(tab, race)
   expect saved_in(tab) == Record { moves: race.moves + race.missed }
+  expect tab.is_visible("Another tab has changed the game. Take a look, and try again.")
+}
+
+test "an aim isn't set in a game that its tab hasn't shown" {
+  tab = open_tab("/")
+  load(tab, Studio(:tour, 1), [:pin(0, 4)])
+  miss(tab, [:pin(0, 5)])
+  tab.click("Left")
+  expect tab.texts(css(".tag")) == ["5 Medium Middle"]
   expect tab.is_visible("Another tab has changed the game. Take a look, and try again.")
 }
 

@@ -32,6 +32,18 @@
 .letter { min-width: 1.7em; text-align: center; }
 .tag { display: flex; align-items: center; gap: 2px; padding-right: 0.45em; color: var(--tone); }
 
+/* With an aim, the label is sized to fit its monitor. On a small one, it takes two lines. */
+.with-aim { container-type: inline-size; }
+.with-aim .strip { font-size: clamp(0.66rem, 8.3cqw, 0.9rem); min-height: 1.8em; }
+.with-aim .letter { min-width: 1.5em; align-content: center; }
+.with-aim .tag { flex-wrap: wrap; justify-content: end; align-content: center; gap: 0 2px; }
+.aim { margin-left: 0.1em; }
+
+@container (width < 127px) {
+  .with-aim .strip { min-height: 2.8em; line-height: 1.25; }
+  .with-aim .place { order: -1; width: 100%; text-align: right; }
+}
+
 /* The wall goes white for a moment at each flash. */
 .flare {
   position: absolute;

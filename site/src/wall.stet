@@ -5,6 +5,7 @@ import ./rules/rig { Monitor, letter, monitor_count }
 import ./screen { Screen }
 import ./session
 import ./tone { ToneIcon, tone, words }
+import ./wording { spoken_aim }
 
 pub view Wall() {
   <section class="wall" aria-label="Monitors">
@@ -17,13 +18,15 @@ pub view Wall() {
 
 view WallMonitor(monitor: Monitor) {
   live standing = session.game.standing(monitor)
+  live guess = session.game.pins.guess(monitor)
   live feed = broadcast.feed(session.game.camera(monitor))
 
   <button
     class="plain monitor"
+    class.with-aim={session.level.has_aims()}
     class.on-air={monitor == broadcast.on_air}
     aria-label="Monitor {letter(monitor)}"
-    aria-description="{words(@standing, session.level)}. {@feed.description()}."
+    aria-description="{words(@standing, session.level)}.{spoken_aim(@guess)} {@feed.description()}."
     aria-pressed={monitor == focus.selected}
     on.click={focus.select(monitor)}
   >
@@ -32,10 +35,11 @@ view WallMonitor(monitor: Monitor) {
       <b class="letter">{letter(monitor)}</b>
       if session.game.tag(monitor, broadcast.replayed) is some(verdict) {
         <VerdictTag verdict={verdict}/>
-      } else if session.game.pins.guess(monitor) is some(guess) {
+      } else if @guess is some(guess) {
         <span class="tag tone-{tone(@standing).name}">
           <ToneIcon of={tone(@standing)}/>
-          "{guess.mount} {guess.lens.label}"
+          <span class="place">"{guess.mount} {guess.lens.label}"</span>
+          if session.level.has_aims() { <span class="aim">" {guess.aim.label}"</span> }
         </span>
       }
     </span>

@@ -8,6 +8,7 @@ import ./rules/rig { letter, monitor_count }
 import ./rules/score { Score, Stars, star_row }
 import ./session
 import ./viewer { Viewer }
+import ./wording { place }
 
 live result = Score.of(session.game)
 
@@ -51,7 +52,7 @@ pub view WrapDesk() {
     } else {
       camera = session.game.camera(focus.selected)
       <Viewer
-        caption="{letter(focus.selected)} was on mount {camera.mount}, {camera.lens.name}"
+        caption="{letter(focus.selected)} was on {place(camera)}"
         feed={broadcast.feed(camera)}
       />
     }

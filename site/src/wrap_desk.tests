@@ -1,5 +1,8 @@
 import test_tabs { BrowserTab, css, open_tab, wait }
-import ./playing { go_live, perform, pin, pin_all }
+import ./playing { go_live, load, perform, pin, pin_all, right_pins }
+import ./rules/camera { Lens }
+import ./rules/game { Move }
+import ./rules/studio { Studio }
 
 with test_tabs
 
@@ -58,4 +61,27 @@ test "the replay shows each cut in turn, and can be stopped" {
   tab.click("Stop")
   wait(4s)
   expect tab.count(css(".on-air")) == 0
+}
+
+// A is really on mount 6, tight, and aimed left. It's cut to twice, and is clean both times.
+test "on Tour, a pin with the wrong aim is one mistake, whatever its lens, and the wrap gives the aim" {
+  set_time_limit(120s)
+  studio = Studio(:tour, 270)
+  lens = each(Lens.wide, :tight)
+  tab = open_tab("/")
+  tab.set_frame_rate(2)
+  load(tab, studio, right_pins(studio) + [Move.set_lens(0, lens), :set_aim(0, :right), :go_live])
+  perform(tab, ["J", "A", "H", "B", "F", "B", "A", "I"])
+  tab.reload()
+  expect tab.texts(css(".stars, .tally")) == ["★★☆", "11 of 12 cameras found", "8 of 8 cues clean"]
+  expect tab.is_visible("A was on mount 6, tight, left")
+  expect (tab.attribute("Mount 6", "aria-description") else "").ends_with("aim. Aimed left.")
+  expect tab.attribute(css("[aria-label='Mount 6'] .pointer"), "style") == "rotate: {180 - 30}deg;"
+  expect tab.texts(css(".tag"))[0] == "6 {lens.label} Right"
+
+  tab.click("Copy result")
+  lines = (tab.copied() else panic("nothing was copied")).lines()
+  expect lines[..2] == ["Where Are the Cameras: Tour, studio 270", "★★☆ 11 of 12 cameras found"]
+  friend = open_tab("/?{lines[3].cut('?').1 else ""}", browser: "friend")
+  expect friend.is_visible("Tour · Studio 270")
 }

@@ -63,8 +63,8 @@ fn paint_floor(pen: Pen, shot: Shot) {
   }
 }
 
-// A circle round the middle of the stage looks like an ellipse. If the camera is turned, each row of
-// it moves to the side by more the nearer it is, so the ellipse leans.
+// A circle round the middle of the stage looks like an ellipse. If the camera is turned, each row
+// of it moves to the side by more the nearer it is, so the ellipse leans.
 fn trace_ring(pen: Pen, camera: Camera, radius: Int) {
   range = camera.depth(stage_middle)
   (front, back) = (range - radius * fine, range + radius * fine)
