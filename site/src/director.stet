@@ -22,7 +22,8 @@ fn setup_advice(game: Game) -> Text {
   } else if game.shown_layout() != game.layout {
     "The monitors still show the last flash. Flash again, or press its number to put the props back."
   } else if unpinned == monitor_count {
-    "Select a monitor, work out where its camera stands, and press that mount. Then choose its lens."
+    setting = if game.studio.level.has_aims() { "lens and aim" } else { "lens" }
+    "Select a monitor, work out where its camera stands, and press that mount. Then choose its {setting}."
   } else if wrong > 0 {
     "{wrong.with_noun("pin is", "pins are")} wrong. Look again at which prop is nearest, and how big Pip is."
   } else if unpinned > 0 {
@@ -36,9 +37,22 @@ fn setup_advice(game: Game) -> Text {
   }
 }
 
+// This doesn't go by what the monitors show, so that the director knows nothing of the cameras.
+fn can_search(game: Game) -> Bool {
+  game.studio.level.has_aims()
+    and game.phase == :setting_up
+    and game.flashes_left() > 0
+    and game.count_standing(:confirmed) < monitor_count
+}
+
 pub view Director() {
   <div class="director">
     <Icon name={icons.headset}/>
-    <p id="director" role="status">{advice(session.game)}</p>
+    <p id="director" role="status">
+      {advice(session.game)}
+      if can_search(session.game) {
+        <small>" Only floor on a monitor? Move props to the edge and flash again."</small>
+      }
+    </p>
   </div>
 }

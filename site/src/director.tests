@@ -9,6 +9,7 @@ test "the director follows the setup, and counts what's left" {
   expect tab.has_text(director, "then flash the lights")
   tab.click("Flash the lights")
   expect tab.has_text(director, "Select a monitor")
+  expect tab.texts(director)[0].ends_with("Then choose its lens.")
   tab.press_in("Move Pip", "up")
   expect tab.has_text(director, "still show the last flash")
   tab.click("Show flash 1")
@@ -20,4 +21,22 @@ test "the director follows the setup, and counts what's left" {
   expect tab.has_text(director, "They're all pinned.")
   tab.click("Check the pins")
   expect tab.has_text(director, "all twelve confirmed")
+}
+
+test "on Tour, the director says what to do about an empty monitor, until the flashes run out" {
+  tab = open_tab("/?level=tour&studio=270")
+  tip = "Only floor on a monitor? Move props to the edge and flash again."
+  director = css("#director")
+  tab.click("Flash the lights")
+  expect tab.has_text(director, tip) and tab.has_text(director, "Then choose its lens and aim.")
+  pin(tab, "A", 6, "Tight")
+  tab.click("Check the pins")
+  expect tab.has_text(director, tip) and tab.has_text(director, "1 pin is wrong.")
+  for _ in 0..2 {
+    tab.press_in("Move Pip", "up")
+    expect tab.has_text(director, tip)
+    tab.click("Flash the lights")
+  }
+
+  expect not tab.has_text(director, "floor")
 }

@@ -5,8 +5,9 @@ import widgets/shortcuts
 import ./drawing/chart { Chart, paint_detail }
 import ./drawing/shot { Shot }
 import ./keys
-import ./rules/camera { Camera, Lens, Mount }
+import ./rules/camera { Aim, Camera, Lens, Mount }
 import ./rules/stage { Figure, Spot }
+import ./session
 import ./viewer { Viewer }
 
 var is_open = false
@@ -27,6 +28,7 @@ pub view Help() {
         <button on.click={@is_open = false}>"Close"</button>
       </header>
       <Steps/>
+      if session.level.has_aims() { <Aims/> }
       <Clues/>
       <Bars/>
       <h3>"Keys"</h3>
@@ -47,8 +49,14 @@ view Steps() {
     </li>
     <li>
       <b>"Pin. "</b>
-      "Each camera has a mount to itself, and points at the middle of the stage. Four are wide, "
-      "four medium and four tight. Select a monitor, press its mount, and choose its lens."
+      if session.level.has_aims() {
+        "Each camera has a mount to itself. Four are wide, four medium and four tight. Four aim left, "
+        "four at the middle and four right. Select a monitor, press its mount, and choose its lens "
+        "and its aim."
+      } else {
+        "Each camera has a mount to itself, and points at the middle of the stage. Four are wide, "
+        "four medium and four tight. Select a monitor, press its mount, and choose its lens."
+      }
     </li>
     <li>
       <b>"Cut. "</b>
@@ -57,6 +65,21 @@ view Steps() {
       "spread for the spin. On the plan, look for a camera that lights the whole of Pip's bar yellow."
     </li>
   </ol>
+}
+
+view Aims() {
+  <h3>"Which way does it point?"</h3>
+  <p>
+    "Left and Right are turned 30 degrees from the middle of the stage, as seen from behind the "
+    "camera. So if a camera aims left, the stage slides to the right of its picture. If a monitor "
+    "shows only floor, move the props toward the stage's edge and flash again."
+  </p>
+  <div class="examples aims">
+    for aim in Aim.all {
+      camera = Camera { mount: 6, lens: :wide, aim }
+      <Viewer caption="Mount 6, wide, {aim.name}" feed={:shot(Shot { camera, figures: example })}/>
+    }
+  </div>
 }
 
 view Clues() {
@@ -89,7 +112,12 @@ view Bars() {
   <h3>"Who has the shot?"</h3>
   <p>
     "At a cue, the bar on the plan is Pip's wingspan, and the corner has a close-up. Select a camera, "
-    "and the bar turns to face it. If the whole bar is yellow, the shot is clean. Any black in it is "
+    if session.level.has_aims() {
+      "and the bar turns square to its pin's aim. "
+    } else {
+      "and the bar turns to face it. "
+    }
+    "If the whole bar is yellow, the shot is clean. Any black in it is "
     "a miss. Each of these pictures has the camera off its bottom edge."
   </p>
   <div class="bars">
@@ -103,8 +131,8 @@ view Bars() {
     />
   </div>
   <p>
-    "The plan is drawn from your pins, so a wrong pin will mislead you. In the evening and the "
-    "premiere, scenery casts no shadow on the floor or the bar until you've cut, so see for yourself "
+    "The plan is drawn from your pins, so a wrong pin will mislead you. Except in the matinee, "
+    "scenery casts no shadow on the floor or the bar until you've cut, so see for yourself "
     "that none stands between the camera and the bar."
   </p>
 }

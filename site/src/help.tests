@@ -33,3 +33,23 @@ test "the help has a picture of a clean shot's bar, and of each way to miss" {
     == ["yellow yellow yellow", "yellow yellow black", "black black black", "yellow yellow black"]
   expect not tab.overflows_horizontally(css(".help"))
 }
+
+test "on Tour, the help shows one mount's three aims, and lists their keys" {
+  tab = open_tab("/?level=tour&studio=1")
+  tab.resize(375, 667)
+  tab.click("How to play")
+  expect tab.texts(css(".aims figcaption"))
+    == ["Mount 6, wide, left", "Mount 6, wide, middle", "Mount 6, wide, right"]
+  expect [1, 2, 3].map(it => tab.name_of(css(".aims figure:nth-child({it}) canvas"))) == [
+    "From the left, with heights: the red pole at 72%, Pip at 36%",
+    "From the left, with heights: the red pole at 68%, Pip at 31%, the blue pole at 36%",
+    "From the left, with heights: Pip at 36%, the blue pole at 38%",
+  ]
+  expect tab.is_visible("Aim left") and not tab.overflows_horizontally(css(".help"))
+}
+
+test "on another level, the help says nothing of aims" {
+  tab = open_tab("/?level={each("matinee", "evening", "premiere")}&studio=2")
+  tab.click("How to play")
+  expect tab.is_visible("Wide lens") and not tab.screen().lower_ascii().contains("aim")
+}
