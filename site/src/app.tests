@@ -34,6 +34,14 @@ fn fits_phone(tab: BrowserTab) -> Bool {
   not tab.overflows_horizontally(css("html")) and button.y + button.height <= 740.0
 }
 
+test "pressing things at random breaks nothing on Tour" {
+  set_time_limit(120s)
+  tab = open_tab("/?level=tour&studio=417")
+  tab.set_frame_rate(2)
+  tab.click("Flash the lights")
+  tab.run_random_steps(80)
+}
+
 test "pressing things at random breaks nothing, before or during the show" {
   set_time_limit(120s)
   tab = open_tab("/")

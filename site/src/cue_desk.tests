@@ -57,6 +57,23 @@ test "with unconfirmed pins, the show asks unless the player has nothing left to
   expect tab.is_visible("Cue 1 of 8") == not should_ask
 }
 
+test "on Tour, a wrong aim is reason enough to ask before the show, and is named after a miss" {
+  studio = Studio(:tour, 270)
+  var moves = right_pins(studio) + [Move.set_aim(0, :middle), :check, :set_aim(0, :right), :check]
+  for flash in 0..3 {
+    moves.extend([:place(:mascot, Spot { x: 0, y: 20 * flash }), :flash])
+  }
+
+  tab = open_tab("/")
+  tab.set_frame_rate(2)
+  load(tab, studio, moves)
+  tab.click("Go live")
+  tab.click("Start the show")
+  cut_to(tab, "A")
+  expect outcome(tab)
+    == ["Pip is out of the frame.", "J or L had the shot. Your pin for A is wrong."]
+}
+
 // The first mark is 3 m to the left of the middle, in line with mount 3 and clear of the scenery
 // from mount 1.
 test "either camera that shows the whole of Pip is accepted" {

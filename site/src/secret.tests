@@ -10,14 +10,18 @@ with test_tabs
 fn words_and_marks(tab: BrowserTab) -> List<Text> {
   var seen = tab.screen().lines().map(line => Text(line))
   seen.retain(line => not line.contains("· Studio") and not line.starts_with("(From the left"))
+  seen.retain(line => not line.starts_with("(An empty stage"))
   for position in 1..=12 {
     mount = "Mount {position}"
     monitor = tab.attribute(css(".monitor:nth-child({position})"), "aria-description") else ""
-    seen.push(monitor.cut('.').0)
+    seen.push(monitor.cut_text(" From the left").0.replace(" An empty stage.", ""))
     seen.extend(["class", "aria-description"].map(name => tab.attribute(mount, name) else ""))
   }
 
-  for tone in ["neutral", "good", "close", "bad"] { seen.extend(tab.texts(css(".tone-{tone}"))) }
+  for tone in ["neutral", "good", "close", "askew", "bad"] {
+    seen.extend(tab.texts(css(".tone-{tone}")))
+  }
+
   seen
 }
 
@@ -80,4 +84,22 @@ test "twelve right pins look like a guess, even once the show has started" {
   // From here on the plans differ, since each has its own scenery and marks.
   for tab in tabs { tab.click("Start the show") }
   expect tabs[0].is_visible("Cue 1 of 8") and words_and_marks(tabs[0]) == words_and_marks(tabs[1])
+}
+
+// A is on mount 6 and tight in both, and is aimed left in the first and right in the other.
+test "two Tour studios look alike until a check tells their aims apart" {
+  set_time_limit(120s)
+  tabs = [270, 102].map(number => open_tab("/?level=tour&studio={number}", browser: "{number}"))
+  expect_alike_after(tabs, tab => tab.click("Flash the lights"))
+  expect_alike_after(tabs, tab => pin(tab, "A", 6, "Tight"))
+  expect_alike_after(tabs, tab => tab.click("Check the pins"))
+  expect tabs[1].is_visible("Right mount, wrong aim")
+  for aim in ["Right", "Left"] {
+    expect_alike_after(tabs, tab => tab.click(aim))
+    expect tabs[0].attribute(css(".pointer"), "style")
+      == tabs[1].attribute(css(".pointer"), "style")
+  }
+
+  for tab in tabs { tab.click("Check the pins") }
+  expect tabs.map(tab => tab.texts(css(".standing"))[0]) == ["Confirmed", "Right mount, wrong aim"]
 }
