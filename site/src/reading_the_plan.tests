@@ -94,8 +94,8 @@ test "a pin with the wrong lens misleads until the show has wrapped" {
   expect bar(tab, studio, 6, 7) == lit
 }
 
-// A is on mount 6, tight, and aimed left, and the mark is near (-300, 40). B, on mount 4, has the blue
-// pole in front.
+// A is on mount 6, tight, and aimed left, and the mark is near (-300, 40). B, on mount 4, has the
+// blue pole in front.
 test "on Tour, the bar follows the pin's aim, and the scenery darkens it only after the cut" {
   tab = open_tab("/")
   studio = Studio(:tour, 270)

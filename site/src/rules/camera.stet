@@ -1,6 +1,6 @@
 // Where a camera can stand, and where a point of the stage falls in its frame. It's all whole
 // numbers, so every browser draws the same pictures and gives the same verdicts.
-import ./stage { Spot }
+import ./stage { Spot, StageSpot }
 
 // A frame is 1600 by 1200. Its coordinates start from the middle, and y runs down.
 pub const half_width = 800
@@ -69,7 +69,9 @@ pub fn Camera.backward(self) -> Direction { outward((@mount + @aim.hours + 11) %
 // front of every camera, whatever its aim.
 pub type Depth = Int where 10 * fine <= it <= 1400 * fine
 
-pub fn Camera.depth(self, spot: Spot) -> Depth {
+pub fn Camera.depth(self, spot: StageSpot) -> Depth {
+  claim never panics
+
   direction = @backward()
   distance(@mount) * @aim.cosine - (spot.x * direction.x + spot.y * direction.y)
 }

@@ -3,7 +3,7 @@ import random { Rng }
 import ./camera { Camera }
 import ./picture { Shape, is_clean, project, shows_whole }
 import ./rig { Rig }
-import ./stage { Figure, Kind, Spot, stage_radius }
+import ./stage { Figure, Kind, Spot, StageSpot, stage_radius }
 
 pub table Step | title: Str {
   strut        | "The Strut"
@@ -19,7 +19,7 @@ pub table Step | title: Str {
 // A cue's position in the dance, which has one for each step.
 pub type CueIndex = Int where 0 <= it < Step.all.size
 
-pub data Cue { step: Step, mark: Spot }
+pub data Cue { step: Step, mark: StageSpot }
 
 pub fn Cue.dancer(self) -> Figure { Figure { kind: :dancer, spot: @mark } }
 
@@ -49,10 +49,11 @@ pub fn Dance.random(rig: Rig, edit rng: Rng) -> Dance {
   }
 }
 
-fn random_spot(edit rng: Rng) -> Spot {
+// This is none if it falls off the stage.
+fn random_spot(edit rng: Rng) -> StageSpot? {
   x = rng.below(2 * stage_radius + 1) - stage_radius
   y = rng.below(2 * stage_radius + 1) - stage_radius
-  Spot { x, y }
+  StageSpot.of(Spot { x, y })
 }
 
 fn has_room(figure: Figure, scenery: [Figure]) -> Bool {
@@ -62,7 +63,8 @@ fn has_room(figure: Figure, scenery: [Figure]) -> Bool {
 fn random_scenery(edit rng: Rng) -> List<Figure> {
   var scenery = List<Figure>()
   while scenery.size < scenery_kinds.size {
-    figure = Figure { kind: scenery_kinds[scenery.size], spot: random_spot(edit rng) }
+    spot = random_spot(edit rng) else continue
+    figure = Figure { kind: scenery_kinds[scenery.size], spot }
     if has_room(figure, scenery) { scenery.push(figure) }
   }
 
@@ -80,7 +82,8 @@ fn random_cues(rig: Rig, scenery: [Figure], edit rng: Rng) -> List<Cue>? {
 
 fn random_cue(step: Step, rig: Rig, scenery: [Figure], earlier: [Cue], edit rng: Rng) -> Cue? {
   for _ in 0..tries_for_a_mark {
-    cue = Cue { step, mark: random_spot(edit rng) }
+    mark = random_spot(edit rng) else continue
+    cue = Cue { step, mark }
     dancer = cue.dancer()
     if not has_room(dancer, scenery) or not is_fresh(dancer, rig, scenery, earlier) { continue }
 

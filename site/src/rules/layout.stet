@@ -1,5 +1,5 @@
 // Where the player has put the mascot and the two poles.
-import ./stage { Figure, Kind, Spot, stage_radius }
+import ./stage { Figure, Kind, Spot, StageSpot, stage_radius }
 
 pub table Prop | kind: Kind {
   mascot       | :mascot
@@ -7,7 +7,7 @@ pub table Prop | kind: Kind {
   blue_pole    | :blue_pole
 }
 
-pub type Layout { mascot: Spot, red_pole: Spot, blue_pole: Spot }
+pub type Layout { mascot: StageSpot, red_pole: StageSpot, blue_pole: StageSpot }
   // The props are on the stage, and never inside each other.
   claim every prop: Prop { @figure(prop).is_on_stage() }
   claim every a: Prop, b: Prop { a == b or @figure(a).is_clear_of(@figure(b)) }
@@ -20,7 +20,7 @@ pub fn Layout.new() -> Layout {
   }
 }
 
-pub fn Layout.spot(self, prop: Prop) -> Spot {
+pub fn Layout.spot(self, prop: Prop) -> StageSpot {
   match prop {
     :mascot => @mascot
     :red_pole => @red_pole
@@ -33,7 +33,8 @@ pub fn Layout.figure(self, prop: Prop) -> Figure { Figure { kind: prop.kind, spo
 pub fn Layout.figures(self) -> List<Figure> { Prop.all.map(prop => @figure(prop)) }
 
 pub spec fn Layout.has_room(self, prop: Prop, spot: Spot) -> Bool {
-  figure = Figure { kind: prop.kind, spot }
+  inside = StageSpot.of(spot) else return false
+  figure = Figure { kind: prop.kind, spot: inside }
   figure.is_on_stage() and every other: Prop { other == prop or figure.is_clear_of(@figure(other)) }
 }
 
@@ -46,7 +47,7 @@ pub fn Layout.moved(self, prop: Prop, spot: Spot) -> Layout? {
     }
   }
 
-  figure = Figure { kind: prop.kind, spot }
+  figure = Figure { kind: prop.kind, spot: try StageSpot.of(spot) }
   if not figure.is_on_stage() { return none }
   if Prop.all.any(other => other != prop and not figure.is_clear_of(@figure(other))) { return none }
 

@@ -8,7 +8,10 @@ pub type Coordinate = Int where -stage_radius <= it <= stage_radius
 // y runs down, toward the audience.
 pub data Spot { x: Coordinate, y: Coordinate }
 
-pub const stage_middle = Spot { x: 0, y: 0 }
+// A spot that's inside the stage's edge. Only these are sure to be in front of a turned camera.
+pub type StageSpot = Spot where it.x * it.x + it.y * it.y <= stage_radius * stage_radius
+
+pub const stage_middle: StageSpot = Spot { x: 0, y: 0 }
 
 // Each thing takes up an upright cylinder. The dancer is the mascot with room to spread its wings
 // and jump.
@@ -20,7 +23,7 @@ pub table Kind | radius: u8 | height: u16 | label: Str {
   dancer       | 70         | 200         | "Pip"
 }
 
-pub data Figure { kind: Kind, spot: Spot }
+pub data Figure { kind: Kind, spot: StageSpot }
 
 // The least room that's left between two figures.
 const gap = 10
