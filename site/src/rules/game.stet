@@ -109,6 +109,7 @@ pub fn Game.standing(self, monitor: Monitor) -> Standing {
   spec is_right = @pins.guess(monitor) == @studio.rig.cameras[monitor]
   claim if result == :confirmed { is_right }
   claim if result.is_wrong { not is_right }
+  claim if @phase == :wrapped { result.is_wrong == not is_right }
   claim if result is :wrong_aim | :wrong_lens_and_aim { @studio.level == :tour }
   claim if @phase == :wrapped {
     result == answer(@pins.guess(monitor), @studio.rig.cameras[monitor])
@@ -128,6 +129,10 @@ pub fn Game.count_standing(self, standing: Standing) -> Int {
 
 // How many pins are marked wrong, in any way.
 pub fn Game.wrong_count(self) -> Int {
+  claim (result > 0) == any monitor: Monitor {
+    @standing(monitor) is :wrong_mount | :wrong_lens | :wrong_aim | :wrong_lens_and_aim
+  }
+
   all_monitors().count(monitor => @standing(monitor).is_wrong)
 }
 
@@ -146,6 +151,13 @@ pub fn Game.would_pin(self, selected: Monitor, mount: Mount) -> Bool {
 
 // The selected monitor's camera on the plan. Over a mount where a press would pin, it's a preview.
 pub fn Game.trial(self, selected: Monitor, hovered: Mount?) -> Camera? {
+  // A preview changes only the mount.
+  claim if @phase != :wrapped and result is some(camera) {
+    camera.lens == @pins.lens(selected) and camera.aim == @pins.aim(selected)
+  }
+
+  claim if @phase == :wrapped { result == @studio.rig.cameras[selected] }
+
   if hovered is some(mount) and @would_pin(selected, mount) {
     return Camera { mount, lens: @pins.lens(selected), aim: @pins.aim(selected) }
   }

@@ -45,6 +45,10 @@ pub fn Pins.monitor_on(self, mount: Mount) -> Monitor? {
 }
 
 pub fn Pins.cameras(self) -> List<Camera> {
+  claim every camera: Camera {
+    result.has(camera) == any monitor: Monitor { @guess(monitor) == camera }
+  }
+
   @all.filter_map(pin => Camera { mount: try pin.mount, lens: pin.lens, aim: pin.aim })
 }
 
