@@ -52,13 +52,15 @@ const tour_flashes = [
 ]
 
 // What can be seen of a prop: its left, right, top and bottom, after the frame and any nearer prop
-// have cut it.
+// have cut it. Pip doesn't fill the whole rectangle, so only the body counts, which is 70 cm of
+// its 90.
 fn visible_box(camera: Camera, figure: Figure, props: [Figure]) -> List<Int>? {
   if not shows_any(camera, figure, props) { return none }
   shape = project(camera, figure)
   nearer = props.map(it => project(camera, it)).filter(it => it.depth < shape.depth)
   var open = List<Int>()
-  for x in max(shape.left, -800)..=min(shape.right, 800) {
+  inset = if figure.kind == :mascot { (shape.right - shape.left) / 9 } else { 0 }
+  for x in max(shape.left + inset, -800)..=min(shape.right - inset, 800) {
     if not nearer.any(it => it.left <= x <= it.right) { open.push(x) }
   }
 
@@ -85,6 +87,9 @@ test "on Tour, two well planned flashes show each camera a prop, and tell it fro
   }))
 
   expect views.size == 216
+  expect tour_flashes.all(
+    layout => Prop.all.all(prop => layout.moved(prop, layout.spot(prop)) == layout)
+  )
   for i, a in views {
     expect a.any(box => looks_different(box, none))
     for b in views[..i] {
