@@ -174,8 +174,8 @@ test "without guides, the scenery casts no shadows until the cut is made" {
   expect redness(tab, 2016.0, -87.0, 150.0) < 50 and redness(tab, 2016.0, 87.0, 150.0) > 80
 }
 
-// From mount 6, a tight lens that's aimed left has (-300, 40) straight ahead, and Pip stands
-// between the mount and (0, -200).
+// From mount 6, a tight lens that's aimed left has (-300, 40) straight ahead. (0, -250) is behind
+// Pip, who casts no shadow on Tour.
 test "a pin's cone follows its aim, and stops at the edge of the stage" {
   aim = each(Aim.all)
   tab = open_tab("/")
