@@ -47,7 +47,17 @@ The proofs say nothing of a call that panics or never ends, and no rule here res
 - A check of a right mount says whether the lens, the aim or both are wrong. A setting that no check has had on that mount is "not checked", and is new to the next check.
 - A camera is found only if its mount, lens and aim are all right, and a pin is one mistake at most.
 - While a flash is left and a pin is unconfirmed, the director says what to do about a monitor that shows only floor. That doesn't depend on what the monitors show, so it gives nothing away.
+- A monitor's label has the check's mark just before the mount's number, even where the aim takes a second line.
 - The other levels have no aim in their controls, keys, labels or help.
+
+## Undo
+
+- Before the show, on every level, Undo or Z takes back the latest change to a pin: its mount, its lens or its aim. If that change knocked another pin off, both go back. It selects the monitor that the change was made to, and a screen reader is told.
+- Each further press takes back the change before, and there's no redo. Selecting a monitor isn't a change, and nor is a press that was refused or that altered nothing.
+- It puts back just what that one change altered. It costs nothing, and leaves props, flashes and checks as they are. With nothing to take back, the button is disabled and Z does nothing.
+- A reload keeps the changes that are still to undo. A game that was saved before Undo has its changes to undo too.
+- **A confirmed pin stays locked, even against Undo.** The ticket doesn't say what happens there, so this is for the owner to confirm. Undo passes over a change if taking it back would alter a confirmed pin, would need a mount that another pin now holds, or would alter nothing. It goes on to the change before, and never comes back to the one that it passed.
+- A change goes back whole or not at all. So if B knocked A off, and A has since been confirmed elsewhere, Undo leaves B where it is.
 
 ## What was decided where the brief is silent
 
