@@ -39,9 +39,14 @@
 .with-aim .tag { flex-wrap: wrap; justify-content: end; align-content: center; gap: 0 2px; }
 .aim { margin-left: 0.1em; }
 
+/* The mark stays with the mount, since beside the aim a cross would read as "✗ Right". */
 @container (width < 127px) {
-  .with-aim .strip { min-height: 2.8em; line-height: 1.25; }
-  .with-aim .place { order: -1; width: 100%; text-align: right; }
+  .with-aim .strip { min-height: 2.8em; font-size: min(0.66rem, 12.4cqw); line-height: 1.25; }
+  .with-aim .letter { min-width: 1.3em; }
+  .with-aim .tag { display: grid; grid-auto-flow: column; gap: 0 1px; padding-right: 0.3em; }
+  .with-aim .tag :global(svg) { width: 1em; height: 1em; }
+  .with-aim .place { grid-area: 1 / 2; }
+  .aim { grid-area: 2 / 2; text-align: right; }
 }
 
 /* The wall goes white for a moment at each flash. */

@@ -1,6 +1,6 @@
 import test_tabs { BrowserTab, TestColor, css, open_tab }
 import ./pinhole { floor_under }
-import ./playing { cut_to, go_live, load }
+import ./playing { cut_to, go_live, load, pin_aimed }
 import ./rules/studio { Studio }
 
 with test_tabs
@@ -98,4 +98,27 @@ test "a monitor that shows no prop still shows the floor, just where its camera 
   }
 
   expect empty_count >= 4
+}
+
+// With mount 24, Medium and Middle, this is the longest label that there is.
+test "on a phone, a Tour label has the check's mark just before the mount, and all of it shows" {
+  (width, mount, aim) = each((375, 4, "Right"), (375, 24, "Middle"), (320, 24, "Middle"))
+  tab = open_tab("/?level=tour&studio=417")
+  pin_aimed(tab, "A", mount, "Medium", aim)
+  tab.click("Check the pins")
+  tab.resize(width, 667)
+  expect tab.texts(css(".tag, .standing")) == ["{mount} Medium {aim}", "Wrong mount"]
+
+  boxes = ["svg", ".place", ".aim", ".letter", ".strip"].map(
+    part => tab.bounding_box(css(".monitor:nth-child(1) {part}"))
+  )
+  [cross, number, second_line, initial, strip] = boxes else panic("a part is missing")
+  expect (cross.y + cross.height / 2.0).is_near(number.y + number.height / 2.0, 1.0)
+  expect 0.0 <= number.x - (cross.x + cross.width) <= 4.0
+  expect second_line.y >= cross.y + cross.height
+  for part in [cross, number, second_line] {
+    expect initial.x + initial.width <= part.x and part.x + part.width <= strip.x + strip.width
+  }
+
+  expect strip.height.is_near(tab.bounding_box(css(".monitor:nth-child(12) .strip")).height, 0.5)
 }
