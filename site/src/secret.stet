@@ -19,6 +19,7 @@ spec fn are_alike(a: Game, b: Game) -> Bool {
     and a.flashes == b.flashes
     and a.shown_flash == b.shown_flash
     and a.pins == b.pins
+    and a.changes == b.changes
     and a.checks == b.checks
     and a.cuts.size == b.cuts.size
     and every check in a.checks {
@@ -57,6 +58,15 @@ pub proof fn plan_keeps_it(
   claim if a.studio.dance == b.studio.dance {
     cue_chart(a, cue, selected) == cue_chart(b, cue, selected)
   }
+
+  marks_keep_it(a, b, :confirmed)
+}
+
+// Whether Undo is disabled, and which monitor it would select.
+pub proof fn undo_keeps_it(a: Game, b: Game) {
+  require are_alike(a, b)
+
+  claim a.monitor_to_undo() == b.monitor_to_undo()
 
   marks_keep_it(a, b, :confirmed)
 }

@@ -5,7 +5,7 @@ import ./camera { Aim, Camera, Lens, Mount }
 import ./dance { Cue, CueIndex }
 import ./layout { Layout, Prop }
 import ./picture { Verdict, is_all_seen, judge, project }
-import ./pins { Pins, Standing, answer }
+import ./pins { Change, Pins, Standing, answer }
 import ./rig { Monitor, all_monitors, monitor_count }
 import ./stage { Spot }
 import ./studio { Studio }
@@ -21,6 +21,7 @@ pub type Move =
   | unpin(monitor: Monitor)
   | set_lens(monitor: Monitor, lens: Lens)
   | set_aim(monitor: Monitor, aim: Aim)
+  | undo
   | check
   | go_live
   | cut_to(monitor: Monitor)
@@ -34,6 +35,7 @@ pub table Refusal  | reason: Str {
   no_such_mount    | "This studio has no such mount."
   no_turning       | "Every camera in this studio points at the middle."
   already_certain  | "That pin is confirmed, so it stays where it is."
+  nothing_to_undo  | "There's nothing to undo."
   no_checks_left   | "There are no checks left."
   nothing_to_check | "There's no new pin to check."
   pins_missing     | "Pin all twelve monitors before you go live."
@@ -49,6 +51,8 @@ pub type Game {
   pub readonly flashes: List<Layout> = [],
   pub readonly shown_flash: Size = 0,
   pub readonly pins: Pins = Pins(),
+  // The changes to pins that Undo hasn't reached, with the latest last.
+  pub readonly changes: List<Change> = [],
   // The pins as they were at each check.
   pub readonly checks: List<Pins> = [],
   // One for each cue that has been performed.
@@ -66,6 +70,13 @@ pub type Game {
   }
   // Only on Tour can a pin be turned.
   claim @studio.level == :tour or every monitor: Monitor { @pins.aim(monitor) == :middle }
+  // The same goes for any pin that Undo could bring back.
+  claim every change in @changes {
+    every monitor: Monitor {
+      (if change.before.guess(monitor) is some(pin) { pin.mount <= @studio.level.last_mount })
+        and (@studio.level == :tour or change.before.aim(monitor) == :middle)
+    }
+  }
   claim match @phase {
     :setting_up => @cuts.is_empty()
     :calling => @cuts.size < @studio.dance.cues.size
@@ -79,7 +90,7 @@ pub type Game {
 
 pub fn Game.new(take studio: Studio) -> Game {
   claim identical(result.studio, studio) and result.phase == :setting_up
-  claim result.flashes.is_empty() and result.checks.is_empty()
+  claim result.flashes.is_empty() and result.checks.is_empty() and result.changes.is_empty()
   claim every monitor: Monitor {
     result.pins.guess(monitor) is none and result.pins.aim(monitor) == :middle
   }
@@ -163,6 +174,30 @@ pub fn Game.trial(self, selected: Monitor, hovered: Mount?) -> Camera? {
   }
 
   @plan().guess(selected)
+}
+
+// The monitor whose change the next Undo would take back, if there's one that it can.
+pub fn Game.monitor_to_undo(self) -> Monitor? {
+  claim (result is not none) == is_legal(self, :undo)
+  claim if result is some(monitor) { monitor == undone_change(self)?.monitor }
+
+  if @phase != :setting_up { return none }
+  @changes[try @undo_index()].monitor
+}
+
+fn Game.undo_index(self) -> Int? {
+  @changes.find_last_where(change => @pins_without(change) is not none)
+}
+
+// The pins once a change is taken back, or none if Undo has to pass over it. A confirmed pin is
+// locked, so its changes stay, and so do any that they stand in the way of.
+fn Game.pins_without(self, change: Change) -> Pins? {
+  claim (result is not none) == can_take_back(self, change)
+
+  pins = try @pins.without(change)
+  keeps_locks = all_monitors()
+    .all(monitor => pins.guess(monitor) == @pins.guess(monitor) or @standing(monitor) != :confirmed)
+  if keeps_locks and pins != @pins { pins } else { none }
 }
 
 // The position of the cue that's being called or performed.
@@ -267,6 +302,7 @@ pub fn Game.play(edit self, move: Move) {
   claim @cuts.size >= old @cuts.size and @cuts[..old @cuts.size] == old @cuts
 
   if @phase != phase_for(move) { fail Refusal.not_now }
+  before = copy @pins
   match move {
     :place(prop, spot) => @place(prop, spot)
     :flash => @flash()
@@ -285,6 +321,7 @@ pub fn Game.play(edit self, move: Move) {
       @refuse_if_confirmed(monitor)
       @pins.set_aim(monitor, aim)
     }
+    :undo => @undo()
     :check => @check()
     :go_live => {
       if @pins.placed_count() < monitor_count { fail Refusal.pins_missing }
@@ -295,6 +332,10 @@ pub fn Game.play(edit self, move: Move) {
       @phase = :performing
     }
     :next_cue => @phase = if @cuts.size < @studio.dance.cues.size { :calling } else { :wrapped }
+  }
+
+  if move is :pin(monitor, _) | :unpin(monitor) | :set_lens(monitor, _) | :set_aim(monitor, _) {
+    if @pins != before { @changes.push(Change { monitor, before, after: @pins }) }
   }
 }
 
@@ -329,6 +370,15 @@ fn Game.pin(edit self, monitor: Monitor, mount: Mount) {
   @refuse_if_confirmed(monitor)
   if @pins.monitor_on(mount) is some(other) { @refuse_if_confirmed(other) }
   @pins.put(monitor, mount)
+}
+
+// The changes that were passed over go too, or a later Undo could reach them out of order.
+fn Game.undo(edit self) {
+  proved require @phase == :setting_up
+
+  index = @undo_index() else fail Refusal.nothing_to_undo
+  @pins = @pins_without(@changes[index]) else panic("this change was found to be free to undo")
+  @changes.truncate(index)
 }
 
 fn Game.refuse_if_confirmed(self, monitor: Monitor) {

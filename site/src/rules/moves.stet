@@ -18,6 +18,7 @@ spec fn is_true_reason(refusal: Refusal, game: Game, move: Move) -> Bool {
     :already_certain => any monitor: Monitor {
       touches(move, game.pins, monitor) and game.standing(monitor) == :confirmed
     }
+    :nothing_to_undo => move is :undo and undone_change(game) is none
     :no_checks_left => move is :check and game.checks.size == level.checks
     :nothing_to_check => move is :check
       and every monitor: Monitor { game.standing(monitor) is not :unchecked | :right_mount }
@@ -50,10 +51,11 @@ spec fn is_done(move: Move, before: Game, after: Game) -> Bool {
     and after.flashes == before.flashes + (if move is :flash { [before.layout] } else { [] })
     and after.shown_flash == shown_after(move, before)
     and (every monitor: Monitor {
-      after.pins.guess(monitor)?.mount == mount_after(move, before.pins, monitor)
-        and after.pins.lens(monitor) == lens_after(move, before.pins, monitor)
-        and after.pins.aim(monitor) == aim_after(move, before.pins, monitor)
+      after.pins.guess(monitor)?.mount == mount_after(move, before, monitor)
+        and after.pins.lens(monitor) == lens_after(move, before, monitor)
+        and after.pins.aim(monitor) == aim_after(move, before, monitor)
     })
+    and after.changes == changes_after(move, before, after.pins)
     and after.checks == before.checks + (if move is :check { [before.pins] } else { [] })
     and after.cuts.map(cut => cut.monitor)
       == before.cuts.map(cut => cut.monitor)
@@ -85,20 +87,83 @@ spec fn shown_after(move: Move, game: Game) -> Int {
   }
 }
 
-spec fn mount_after(move: Move, pins: Pins, monitor: Monitor) -> Mount? {
-  was = pins.guess(monitor)?.mount
+spec fn mount_after(move: Move, game: Game, monitor: Monitor) -> Mount? {
+  was = game.pins.guess(monitor)?.mount
   match move {
     :pin(moved, mount) if moved == monitor => mount
     :pin(_, mount) if was == mount => none
     :unpin(moved) if moved == monitor => none
+    :undo if undone_change(game) is some(change) => mount_put_back(change, game.pins, monitor)
     else => was
   }
 }
 
-spec fn lens_after(move: Move, pins: Pins, monitor: Monitor) -> Lens {
-  if move is :set_lens(moved, lens) and moved == monitor { lens } else { pins.lens(monitor) }
+spec fn lens_after(move: Move, game: Game, monitor: Monitor) -> Lens {
+  match move {
+    :set_lens(moved, lens) if moved == monitor => lens
+    :undo if undone_change(game) is some(change) => lens_put_back(change, game.pins, monitor)
+    else => game.pins.lens(monitor)
+  }
 }
 
-spec fn aim_after(move: Move, pins: Pins, monitor: Monitor) -> Aim {
-  if move is :set_aim(moved, aim) and moved == monitor { aim } else { pins.aim(monitor) }
+spec fn aim_after(move: Move, game: Game, monitor: Monitor) -> Aim {
+  match move {
+    :set_aim(moved, aim) if moved == monitor => aim
+    :undo if undone_change(game) is some(change) => aim_put_back(change, game.pins, monitor)
+    else => game.pins.aim(monitor)
+  }
+}
+
+// A move is a change only if it alters a pin, and an Undo is never one.
+spec fn changes_after(move: Move, game: Game, pins: Pins) -> [Change] {
+  match move {
+    :pin(monitor, _) | :unpin(monitor) | :set_lens(monitor, _) | :set_aim(monitor, _)
+      if pins != game.pins => game.changes + [Change { monitor, before: game.pins, after: pins }]
+    :undo if undone_index(game) is some(index) => game.changes[..index]
+    else => game.changes
+  }
+}
+
+// Undo takes back the latest change that it can.
+spec fn undone_index(game: Game) -> Int? {
+  game.changes.find_last_where(change => can_take_back(game, change))
+}
+
+spec fn undone_change(game: Game) -> Change? { game.changes[try undone_index(game)] }
+
+// That has to alter some pin, but no confirmed one, and leave each mount with one pin at most.
+spec fn can_take_back(game: Game, change: Change) -> Bool {
+  (any monitor: Monitor { would_alter(change, game.pins, monitor) })
+    and (every monitor: Monitor {
+      if would_alter(change, game.pins, monitor) { game.standing(monitor) != :confirmed }
+    })
+    and every a: Monitor {
+      every b: Monitor {
+        a == b
+          or mount_put_back(change, game.pins, a) is none
+          or mount_put_back(change, game.pins, a) != mount_put_back(change, game.pins, b)
+      }
+    }
+}
+
+spec fn would_alter(change: Change, pins: Pins, monitor: Monitor) -> Bool {
+  mount_put_back(change, pins, monitor) != pins.guess(monitor)?.mount
+    or lens_put_back(change, pins, monitor) != pins.lens(monitor)
+    or aim_put_back(change, pins, monitor) != pins.aim(monitor)
+}
+
+// What a change altered goes back to what it was, and the rest stays as it is now.
+spec fn mount_put_back(change: Change, pins: Pins, monitor: Monitor) -> Mount? {
+  was = change.before.guess(monitor)?.mount
+  if was != change.after.guess(monitor)?.mount { was } else { pins.guess(monitor)?.mount }
+}
+
+spec fn lens_put_back(change: Change, pins: Pins, monitor: Monitor) -> Lens {
+  was = change.before.lens(monitor)
+  if was != change.after.lens(monitor) { was } else { pins.lens(monitor) }
+}
+
+spec fn aim_put_back(change: Change, pins: Pins, monitor: Monitor) -> Aim {
+  was = change.before.aim(monitor)
+  if was != change.after.aim(monitor) { was } else { pins.aim(monitor) }
 }

@@ -69,6 +69,28 @@ pub fn Pins.lift(edit self, monitor: Monitor) { @all[monitor].mount = none }
 pub fn Pins.set_lens(edit self, monitor: Monitor, lens: Lens) { @all[monitor].lens = lens }
 pub fn Pins.set_aim(edit self, monitor: Monitor, aim: Aim) { @all[monitor].aim = aim }
 
+// A change that the player made to one monitor's pin, which may have knocked another off its mount.
+pub data Change { monitor: Monitor, before: Pins, after: Pins }
+
+// These pins with all that a change altered put back, or none if two would then share a mount.
+pub fn Pins.without(self, change: Change) -> Pins? {
+  all = List.filled_by(monitor_count, monitor => {
+    (now, before, after) = (@all[monitor], change.before.all[monitor], change.after.all[monitor])
+    Pin {
+      mount: if before.mount == after.mount { now.mount } else { before.mount },
+      lens: if before.lens == after.lens { now.lens } else { before.lens },
+      aim: if before.aim == after.aim { now.aim } else { before.aim },
+    }
+  })
+
+  for later in 0..monitor_count {
+    mount = all[later].mount else continue
+    if all[..later].any(pin => pin.mount == mount) { return none }
+  }
+
+  Pins { all }
+}
+
 // What the checks so far have told the player about a pin as it stands now.
 pub table Standing   | is_wrong: Bool {
   unpinned           | false
