@@ -57,6 +57,8 @@ view Steps() {
         "Each camera has a mount to itself, and points at the middle of the stage. Four are wide, "
         "four medium and four tight. Select a monitor, press its mount, and choose its lens."
       }
+      " After a slip, Undo takes back your changes to the pins, one at a time. It's free, and leaves "
+      "confirmed pins alone."
     </li>
     <li>
       <b>"Cut. "</b>

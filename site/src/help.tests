@@ -53,3 +53,10 @@ test "on another level, the help says nothing of aims" {
   tab.click("How to play")
   expect tab.is_visible("Wide lens") and not tab.screen().lower_ascii().contains("aim")
 }
+
+test "the help lists Undo and its key, on every level" {
+  tab = open_tab("/?level={each("matinee", "evening", "premiere", "tour")}&studio=2")
+  tab.click("How to play")
+  expect tab.has_text(css(".help ol"), "Undo takes back your changes to the pins")
+  expect tab.texts(css(".help dl > *")).join(" ").contains("Undo Z")
+}

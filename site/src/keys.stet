@@ -6,6 +6,7 @@ import ./rules/camera { Aim, Lens }
 import ./rules/rig { Monitor, all_monitors, letter }
 import ./session
 import ./toolbar
+import ./undo
 
 pub type Shortcut =
   | select(Monitor)
@@ -13,6 +14,7 @@ pub type Shortcut =
   | aim(Aim)
   | next
   | unpin
+  | undo
   | flash
   | check
   | advance
@@ -33,6 +35,7 @@ const aim_commands: List<Command<Shortcut>> = [
 const setup_commands: List<Command<Shortcut>> = [
   Command { id: :next, label: "Next monitor", keys: "n" },
   Command { id: :unpin, label: "Unpin", keys: "u" },
+  Command { id: :undo, label: "Undo", keys: "z" },
   Command { id: :flash, label: "Flash the lights", keys: "shift+f" },
   Command { id: :check, label: "Check the pins", keys: "shift+c" },
 ]
@@ -71,6 +74,7 @@ pub fn press(event: KeyEvent) {
     :aim(aim) => focus.set_aim(aim)
     :next => focus.select_next()
     :unpin => session.play(:unpin(focus.selected))
+    :undo => undo.take_back()
     :flash => session.play(:flash)
     :check => session.play(:check)
     :advance => toolbar.advance()

@@ -19,10 +19,19 @@ pub live has_begun = not @saved.value.moves.is_empty()
 pub live is_under_way = @has_begun and @game.phase != :wrapped
 
 // Tells the player why, if the move is refused.
-pub fn play(move: Move) {
+pub fn play(move: Move) { _ = attempt(move) }
+
+// Plays a move, and returns whether it was made.
+pub fn attempt(move: Move) -> Bool {
   var trial = copy @game
-  trial.play(move) catch refusal { return toasts.show(refusal.reason) }
-  if save(Record { ..@saved.value, moves: @saved.value.moves + [move] }) { sound.announce(move) }
+  trial.play(move) catch refusal {
+    toasts.show(refusal.reason)
+    return false
+  }
+
+  is_made = save(Record { ..@saved.value, moves: @saved.value.moves + [move] })
+  if is_made { sound.announce(move) }
+  is_made
 }
 
 // Returns whether the show was started.

@@ -151,7 +151,7 @@ fn races() -> List<Race> {
   pins = right_pins(Studio(:matinee, 1))
   setup = pins + [:flash, :place(:mascot, Spot { x: 0, y: 100 })]
   moved: List<Move> = [:place(:red_pole, Spot { x: 0, y: -200 })]
-  ["Flash the lights", "Show flash 1", "Wide", "Unpin", "Check the pins", "New show"].map(
+  ["Flash the lights", "Show flash 1", "Wide", "Unpin", "Undo", "Check the pins", "New show"].map(
     control => Race { moves: setup, control, missed: moved }
   )
     + [
@@ -195,6 +195,14 @@ test "an aim isn't set in a game that its tab hasn't shown" {
   tab.click("Left")
   expect tab.texts(css(".tag")) == ["5 Medium Middle"]
   expect tab.is_visible("Another tab has changed the game. Take a look, and try again.")
+}
+
+test "Undo doesn't take back a change that its tab hasn't shown, or select anything" {
+  tab = open_tab("/")
+  load(tab, Studio(:matinee, 1), [:pin(2, 4)])
+  miss(tab, [:pin(1, 5)])
+  tab.press("z")
+  expect tab.texts(css(".tag")) == ["5 Medium", "4 Medium"] and tab.is_visible("Where is A?")
 }
 
 test "two tabs play one game" {
@@ -260,4 +268,20 @@ test "a game that was saved before Tour opens just as it did" {
   expect not tab.screen().lower_ascii().contains("aim")
   cut_to(tab, "A")
   expect tab.texts(css(".verdict, .advice")) == ["A clean shot!", "No other camera had it."]
+}
+
+// This is in the format from before Undo. Its second aim altered nothing.
+const save_from_before_undo = """
+  \{"level":"tour","number":417,"moves":["flash",\{"pin":[0,4]},\{"set_aim":[0,"right"]},"check",
+  \{"pin":[1,4]},\{"set_aim":[1,"middle"]}]}
+  """
+
+test "a game that was saved before Undo opens just as it did, with its changes to undo" {
+  tab = open_tab("/")
+  tab.store(:local, "game", save_from_before_undo)
+  tab.reload()
+  shown = css(".tag, .mount b, #flashes-left, #checks-left")
+  expect tab.texts(shown) == ["4 Medium Middle", "B", "2 left", "1 left"]
+  tab.click("Undo")
+  expect tab.texts(shown) == ["4 Medium Right", "A", "2 left", "1 left"]
 }

@@ -1,4 +1,4 @@
-.toolbar { display: flex; flex-wrap: wrap; align-items: center; gap: 8px; }
+.toolbar { position: relative; display: flex; flex-wrap: wrap; align-items: center; gap: 8px; }
 .toolbar small { color: inherit; font-weight: 400; opacity: 0.8; }
 .segmented button { padding-inline: 9px; }
 
@@ -34,5 +34,6 @@ li.missed { text-decoration: line-through; }
     background: #0b0d16f0;
   }
 
+  .with-undo { min-height: 60px; padding-left: 68px; }
   .show-button { flex: 1; }
 }

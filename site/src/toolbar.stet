@@ -5,10 +5,12 @@ import ./focus
 import ./new_show
 import ./rules/rig { letter, monitor_count }
 import ./session
+import ./undo { UndoButton }
 
 pub view Toolbar() {
-  <div class="toolbar">
+  <div class="toolbar" class.with-undo={session.game.phase == :setting_up}>
     if session.game.phase == :setting_up {
+      <UndoButton/>
       <FlashButtons/>
       <CheckButton/>
     } else {

@@ -1,0 +1,203 @@
+import test_tabs { BrowserTab, css, open_blank_tab, open_tab }
+import ./playing { go_live, load, pin, pin_aimed }
+import ./rules/game { Move }
+import ./rules/level { Level }
+import ./rules/stage { Spot }
+import ./rules/studio { Studio }
+
+with test_tabs
+
+const matinee = "/?level=matinee&studio=2"
+const tour = "/?level=tour&studio=417"
+
+// Each monitor that's on the plan, with its label.
+fn labels(tab: BrowserTab) -> List<Text> {
+  tab.texts(css(".monitor:has(.tag) :is(.letter, .tag)")).chunks(2).map(it => it.join(" "))
+}
+
+fn selected(tab: BrowserTab) -> Text {
+  tab.texts(css(".monitor[aria-pressed='true'] .letter")).join("")
+}
+
+fn put(tab: BrowserTab, monitor: Str, mount: Int) {
+  tab.click("Monitor {monitor}")
+  tab.click("Mount {mount}")
+}
+
+fn after_undo(tab: BrowserTab) -> List<Text> {
+  tab.click("Undo")
+  labels(tab)
+}
+
+test "Undo takes back a move, a lens and a pin in turn, and then Z changes nothing" {
+  tab = open_tab(matinee)
+  expect tab.is_disabled("Undo")
+  pin(tab, "A", 7, "Wide")
+  tab.click("Mount 3")
+  expect after_undo(tab) == ["A 7 Wide"]
+  expect after_undo(tab) == ["A 7 Medium"]
+  expect after_undo(tab) == [] and tab.is_disabled("Undo")
+
+  // The keys still work, though the button was disabled while it had the focus.
+  tab.press("e")
+  before = (tab.screen(), tab.stored(:local, "game"))
+  tab.press("z")
+  expect (tab.screen(), tab.stored(:local, "game")) == before and selected(tab) == "E"
+}
+
+test "one Z puts back a pin that was knocked off, and selects the one that did it" {
+  tab = open_tab(tour)
+  pin_aimed(tab, "A", 4, "Tight", "Right")
+  put(tab, "B", 4)
+  expect labels(tab) == ["B 4 Medium Middle"]
+  tab.click("Monitor E")
+  tab.press("z")
+  expect labels(tab) == ["A 4 Tight Right"] and selected(tab) == "B"
+}
+
+test "a press that alters nothing isn't a change, and nor is selecting, but Unpin is" {
+  tab = open_tab(tour)
+  put(tab, "C", 7)
+  for control in ["Left", "Left", "Left", "Monitor D", "Monitor C"] { tab.click(control) }
+  expect after_undo(tab) == ["C 7 Medium Middle"]
+  tab.click("Unpin")
+  expect after_undo(tab) == ["C 7 Medium Middle"]
+}
+
+test "a change that's undone stays undone" {
+  tab = open_tab(matinee)
+  put(tab, "A", 7)
+  put(tab, "B", 10)
+  tab.click("Undo")
+  put(tab, "C", 8)
+  expect after_undo(tab) == ["A 7 Medium"]
+  expect after_undo(tab) == [] and tab.is_disabled("Undo")
+}
+
+fn frames(tab: BrowserTab) -> List<Text> {
+  List.filled_by(12, i => tab.name_of(css(".monitor:nth-child({i + 1}) canvas")))
+}
+
+test "Undo leaves a moved prop and a flash as they are" {
+  tab = open_tab("/?level=evening&studio=52")
+  put(tab, "A", 1)
+  start = tab.attribute("Move Pip", "aria-description")
+  tab.drag("Move Pip", "Mount 6")
+  tab.click("Flash the lights")
+  (dragged, flashed) = (tab.attribute("Move Pip", "aria-description"), frames(tab))
+  expect dragged != start and not flashed.has("No picture")
+  expect after_undo(tab) == []
+  expect tab.attribute("Move Pip", "aria-description") == dragged and frames(tab) == flashed
+  expect tab.texts(css("#flashes-left")) == ["3 left"]
+}
+
+test "Undo leaves a check spent, and its answer known" {
+  tab = open_tab(tour)
+  status = css(".standing, #checks-left")
+  put(tab, "A", 4)
+  tab.click("Check the pins")
+  expect tab.texts(status) == ["Wrong mount", "1 left"]
+  tab.click("Mount 15")
+  expect tab.texts(status) == ["Not checked", "1 left"]
+  expect after_undo(tab) == ["A 4 Medium Middle"] and tab.texts(status) == ["Wrong mount", "1 left"]
+  expect after_undo(tab) == [] and tab.texts(css("#checks-left")) == ["1 left"]
+  tab.click("Mount 4")
+  expect tab.texts(status) == ["Wrong mount", "1 left"]
+}
+
+test "a reload keeps the changes that are still to undo" {
+  tab = open_tab(matinee)
+  for (monitor, mount) in [("A", 7), ("B", 10), ("C", 8)] { put(tab, monitor, mount) }
+  tab.click("Undo")
+  tab.reload()
+  expect labels(tab) == ["A 7 Medium", "B 10 Medium"]
+  expect after_undo(tab) == ["A 7 Medium"] and selected(tab) == "B"
+}
+
+test "Undo passes over a confirmed pin and a refused press, and is disabled once only they are left" {
+  tab = open_tab(matinee)
+  put(tab, "B", 1)
+  pin(tab, "A", 7, "Wide")
+  tab.click("Check the pins")
+  tab.press("3")
+  expect tab.is_visible("That pin is confirmed, so it stays where it is.")
+  expect after_undo(tab) == ["A 7 Wide"] and selected(tab) == "B" and tab.is_disabled("Undo")
+}
+
+test "Undo ends with the start of the show, and a new show has nothing to undo" {
+  tab = open_tab("/")
+  tab.set_frame_rate(2)
+  tab.click("Mount 1")
+  tab.click("New show")
+  tab.type("Studio", "1")
+  tab.click("Start")
+  expect tab.is_disabled("Undo")
+  go_live(tab)
+  before = tab.screen()
+  tab.press("z")
+  expect tab.screen() == before and not tab.is_visible("Undo")
+}
+
+test "two tabs share the changes to undo" {
+  (first, second) = (open_tab("/"), open_tab("/"))
+  put(first, "A", 1)
+  put(second, "B", 2)
+  expect after_undo(first) == ["A 1 Medium"] and selected(first) == "B"
+  expect after_undo(second) == [] and first.is_disabled("Undo")
+}
+
+// The space between Undo and another control, which is negative if they overlap.
+fn gap_to(tab: BrowserTab, control: Str) -> F64 {
+  (a, b) = (tab.bounding_box("Undo"), tab.bounding_box(control))
+  across = max(b.x - a.x - a.width, a.x - b.x - b.width)
+  max(across, max(b.y - a.y - a.height, a.y - b.y - b.height))
+}
+
+fn open_touch_tab(address: Str) -> BrowserTab {
+  tab = open_blank_tab()
+  tab.add_touch_screen()
+  tab.visit(address)
+  tab
+}
+
+// Each flash adds a button to the row.
+fn flashes(count: Int) -> List<Move> {
+  var moves = List<Move>()
+  for i in 0..count {
+    moves.extend([:place(:mascot, Spot { x: 0, y: 100 + 20 * i }), :flash])
+  }
+
+  moves
+}
+
+test "on a phone, Undo is large, in reach and clear of the other buttons, and stays under the finger" {
+  (level, flash_count) = each((Level.tour, 0), (:tour, 3), (:matinee, 5))
+  tab = open_touch_tab("/")
+  tab.resize(each(375, 360), 667)
+  load(tab, Studio(level, 1), flashes(flash_count) + [:pin(0, 4), :pin(0, 5)])
+  button = tab.bounding_box("Undo")
+  expect button.width >= 44.0 and button.height >= 44.0 and button.y + button.height <= 667.0
+  for other in ["Flash the lights", "Check the pins", "Go live"] {
+    expect gap_to(tab, other) >= 8.0 and tab.bounding_box(other).width >= 88.0
+  }
+
+  // The others take two rows at most.
+  expect tab.bounding_box(css(".toolbar")).height < 3.0 * tab.bounding_box("Go live").height
+  expect not tab.overflows_horizontally(css("html"))
+
+  for left in [1, 0] {
+    tab.tap("Undo")
+    expect labels(tab).size == left
+
+    // A pressed button shrinks a little, so this goes by its middle.
+    now = tab.bounding_box("Undo")
+    expect (now.x + now.width / 2.0).is_near(button.x + button.width / 2.0, 0.1)
+    expect (now.y + now.height / 2.0).is_near(button.y + button.height / 2.0, 0.1)
+  }
+}
+
+test "on a wider screen, Undo is clear of the nearest mounts, even at a finger's size" {
+  tab = open_touch_tab(tour)
+  tab.resize(each(861, 1440), 800)
+  for other in ["Mount 19", "Mount 20", "Flash the lights"] { expect gap_to(tab, other) >= 8.0 }
+}
