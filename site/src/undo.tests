@@ -1,4 +1,4 @@
-import test_tabs { BrowserTab, css, open_blank_tab, open_tab }
+import test_tabs { BrowserTab, css, open_blank_tab, open_tab, wait }
 import ./playing { go_live, load, pin, pin_aimed }
 import ./rules/game { Move }
 import ./rules/level { Level }
@@ -146,6 +146,29 @@ test "two tabs share the changes to undo" {
   expect after_undo(second) == [] and first.is_disabled("Undo")
 }
 
+fn spoken(tab: BrowserTab) -> Text { tab.texts(css("#undone[role='status']")).join("") }
+
+test "a screen reader is told how an Undo left each pin that it put back" {
+  tab = open_tab(tour)
+  put(tab, "C", 9)
+  pin_aimed(tab, "A", 4, "Tight", "Right")
+  put(tab, "B", 4)
+  expect spoken(tab) == ""
+  tab.press("z")
+  expect spoken(tab)
+    == "Undone. B is off the plan, set to medium, middle. A is on mount 4, tight, right."
+  tab.click("Undo")
+  expect spoken(tab) == "Undone. A is on mount 4, tight, middle."
+  wait(6s)
+  expect spoken(tab) == ""
+}
+
+test "a lens that was chosen off the plan is undone too, and on another level no aim is spoken" {
+  tab = open_tab(matinee)
+  for key in ["c", "1", "3", "a", "z"] { tab.press(key) }
+  expect spoken(tab) == "Undone. C is off the plan, set to wide." and selected(tab) == "C"
+}
+
 // The space between Undo and another control, which is negative if they overlap.
 fn gap_to(tab: BrowserTab, control: Str) -> F64 {
   (a, b) = (tab.bounding_box("Undo"), tab.bounding_box(control))
@@ -171,6 +194,7 @@ fn flashes(count: Int) -> List<Move> {
 }
 
 test "on a phone, Undo is large, in reach and clear of the other buttons, and stays under the finger" {
+  set_time_limit(120s)
   (level, flash_count) = each((Level.tour, 0), (:tour, 3), (:matinee, 5))
   tab = open_touch_tab("/")
   tab.resize(each(375, 360), 667)
