@@ -4,7 +4,7 @@
 import ./drawing/charting { cue_chart, setup_chart }
 import ./rules/camera { Mount }
 import ./rules/dance { Cue }
-import ./rules/game { Game, Move, Refusal }
+import ./rules/game { Game, Move, Refusal, can_take_back, undone_index }
 import ./rules/layout { Layout }
 import ./rules/pins { Standing, answer }
 import ./rules/rig { Monitor }
@@ -62,13 +62,15 @@ pub proof fn plan_keeps_it(
   marks_keep_it(a, b, :confirmed)
 }
 
-// Whether Undo is disabled, and which monitor it would select.
+// Whether Undo is disabled, which change it would take back, and which monitor it would select.
 pub proof fn undo_keeps_it(a: Game, b: Game) {
   require are_alike(a, b)
 
+  claim undone_index(a) == undone_index(b)
   claim a.monitor_to_undo() == b.monitor_to_undo()
 
   marks_keep_it(a, b, :confirmed)
+  prove every change in a.changes { can_take_back(a, change) == can_take_back(b, change) }
 }
 
 // A move is refused in both games, for the same reason, or in neither. And they're still alike
@@ -81,8 +83,18 @@ pub fn moves_keep_it(edit a: Game, edit b: Game, move: Move) -> ProofOnly<Bool> 
     every monitor: Monitor { a.standing(monitor) == b.standing(monitor) }
   }
 
+  proof if were_alike { undo_keeps_it(a, b) }
   in_a = refusal_of(edit a, move)
   in_b = refusal_of(edit b, move)
+  prove if were_alike and move is :undo { in_a == in_b }
+  prove if were_alike and move is :pin(_, _) { in_a == in_b }
+  prove if were_alike and move is :unpin(_) | :set_lens(_, _) | :set_aim(_, _) { in_a == in_b }
+  prove if were_alike and move is :check { in_a == in_b }
+  prove if were_alike and move is :place(_, _) | :flash | :recall(_) { in_a == in_b }
+  prove if were_alike and move is :go_live | :cut_to(_) | :next_cue { in_a == in_b }
+  prove if were_alike { in_a == in_b }
+  prove if were_alike { a.pins == b.pins }
+  prove if were_alike { a.changes == b.changes }
   is_paid_for = move is :check and in_a is none
   proof_only(
     if were_alike {

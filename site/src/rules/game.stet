@@ -77,6 +77,17 @@ pub type Game {
         and (@studio.level == :tour or change.before.aim(monitor) == :middle)
     }
   }
+  // A pin that any check found right is still there.
+  claim every check in @checks {
+    every monitor: Monitor {
+      check.guess(monitor) != @studio.rig.cameras[monitor]
+        or @pins.guess(monitor) == @studio.rig.cameras[monitor]
+    }
+  }
+  // Each change altered something, and until a pin is confirmed, each starts where the last left
+  // off.
+  claim every change in @changes { change.before != change.after }
+  claim has_lock(@pins, @studio, @checks) or is_unbroken(@changes, @pins)
   claim match @phase {
     :setting_up => @cuts.is_empty()
     :calling => @cuts.size < @studio.dance.cues.size
@@ -87,6 +98,17 @@ pub type Game {
   claim every index, cut in @cuts {
     @studio.bears_out(cut.verdict, cut.monitor, @studio.dance.cues[index])
   }
+
+spec fn has_lock(pins: Pins, studio: Studio, checks: [Pins]) -> Bool {
+  any monitor: Monitor {
+    pins.standing(monitor, studio.rig.cameras[monitor], checks) == :confirmed
+  }
+}
+
+spec fn is_unbroken(changes: [Change], pins: Pins) -> Bool {
+  (every index in 1..changes.size { changes[index].before == changes[index - 1].after })
+    and if changes.last() is some(latest) { latest.after == pins }
+}
 
 pub fn Game.new(take studio: Studio) -> Game {
   claim identical(result.studio, studio) and result.phase == :setting_up
@@ -186,6 +208,8 @@ pub fn Game.monitor_to_undo(self) -> Monitor? {
 }
 
 fn Game.undo_index(self) -> Int? {
+  claim result == undone_index(self)
+
   @changes.find_last_where(change => @pins_without(change) is not none)
 }
 
@@ -275,6 +299,19 @@ pub fn Game.play(edit self, move: Move) {
     }
   }
 
+  // Before the show, only a check confirms a pin.
+  claim if move is not :check and @phase == :setting_up {
+    every monitor: Monitor {
+      if @standing(monitor) == :confirmed { (old self).standing(monitor) == :confirmed }
+    }
+  }
+
+  // Until a pin is confirmed, Undo skips nothing, and every pin is as it was before the change.
+  claim if move is :undo and old @phase == :setting_up and old @changes.last() is some(latest) {
+    (any monitor: Monitor { (old self).standing(monitor) == :confirmed })
+      or (succeeds and @pins == latest.before and @changes.size == old @changes.size - 1)
+  }
+
   // No lock or limit keeps the player from the right answer.
   claim if move is :pin(monitor, mount) and old @phase == :setting_up {
     if mount == @studio.rig.cameras[monitor].mount { succeeds or @standing(monitor) == :confirmed }
@@ -302,24 +339,16 @@ pub fn Game.play(edit self, move: Move) {
   claim @cuts.size >= old @cuts.size and @cuts[..old @cuts.size] == old @cuts
 
   if @phase != phase_for(move) { fail Refusal.not_now }
-  before = copy @pins
   match move {
     :place(prop, spot) => @place(prop, spot)
     :flash => @flash()
     :recall(flash) => @recall(flash)
     :pin(monitor, mount) => @pin(monitor, mount)
-    :unpin(monitor) => {
-      @refuse_if_confirmed(monitor)
-      @pins.lift(monitor)
-    }
-    :set_lens(monitor, lens) => {
-      @refuse_if_confirmed(monitor)
-      @pins.set_lens(monitor, lens)
-    }
+    :unpin(monitor) => @change_pin(monitor, pins => pins.lift(monitor))
+    :set_lens(monitor, lens) => @change_pin(monitor, pins => pins.set_lens(monitor, lens))
     :set_aim(monitor, aim) => {
       if not @studio.level.has_aims() { fail Refusal.no_turning }
-      @refuse_if_confirmed(monitor)
-      @pins.set_aim(monitor, aim)
+      @change_pin(monitor, pins => pins.set_aim(monitor, aim))
     }
     :undo => @undo()
     :check => @check()
@@ -332,10 +361,6 @@ pub fn Game.play(edit self, move: Move) {
       @phase = :performing
     }
     :next_cue => @phase = if @cuts.size < @studio.dance.cues.size { :calling } else { :wrapped }
-  }
-
-  if move is :pin(monitor, _) | :unpin(monitor) | :set_lens(monitor, _) | :set_aim(monitor, _) {
-    if @pins != before { @changes.push(Change { monitor, before, after: @pins }) }
   }
 }
 
@@ -367,9 +392,16 @@ fn Game.pin(edit self, monitor: Monitor, mount: Mount) {
   proved require @phase == :setting_up
 
   if mount > @studio.level.last_mount { fail Refusal.no_such_mount }
-  @refuse_if_confirmed(monitor)
   if @pins.monitor_on(mount) is some(other) { @refuse_if_confirmed(other) }
-  @pins.put(monitor, mount)
+  @change_pin(monitor, pins => pins.put(monitor, mount))
+}
+
+// Every change to a pin comes through here, so that Undo has it.
+inline fn Game.change_pin(edit self, monitor: Monitor, alter: fn(edit Pins)) {
+  @refuse_if_confirmed(monitor)
+  before = copy @pins
+  alter(edit @pins)
+  if @pins != before { @changes.push(Change { monitor, before, after: @pins }) }
 }
 
 // The changes that were passed over go too, or a later Undo could reach them out of order.
@@ -377,6 +409,11 @@ fn Game.undo(edit self) {
   proved require @phase == :setting_up
 
   index = @undo_index() else fail Refusal.nothing_to_undo
+  prove if not has_lock(@pins, @studio, @checks) {
+    @pins_without(@changes[@changes.size - 1]) == @changes[@changes.size - 1].before
+  }
+
+  prove has_lock(@pins, @studio, @checks) or index == @changes.size - 1
   @pins = @pins_without(@changes[index]) else panic("this change was found to be free to undo")
   @changes.truncate(index)
 }

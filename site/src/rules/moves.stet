@@ -125,14 +125,14 @@ spec fn changes_after(move: Move, game: Game, pins: Pins) -> [Change] {
 }
 
 // Undo takes back the latest change that it can.
-spec fn undone_index(game: Game) -> Int? {
+pub spec fn undone_index(game: Game) -> Int? {
   game.changes.find_last_where(change => can_take_back(game, change))
 }
 
 spec fn undone_change(game: Game) -> Change? { game.changes[try undone_index(game)] }
 
 // That has to alter some pin, but no confirmed one, and leave each mount with one pin at most.
-spec fn can_take_back(game: Game, change: Change) -> Bool {
+pub spec fn can_take_back(game: Game, change: Change) -> Bool {
   (any monitor: Monitor { would_alter(change, game.pins, monitor) })
     and (every monitor: Monitor {
       if would_alter(change, game.pins, monitor) { game.standing(monitor) != :confirmed }

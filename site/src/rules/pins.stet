@@ -74,6 +74,8 @@ pub data Change { monitor: Monitor, before: Pins, after: Pins }
 
 // These pins with all that a change altered put back, or none if two would then share a mount.
 pub fn Pins.without(self, change: Change) -> Pins? {
+  claim if self == change.after { result == change.before }
+
   all = List.filled_by(monitor_count, monitor => {
     (now, before, after) = (@all[monitor], change.before.all[monitor], change.after.all[monitor])
     Pin {

@@ -1,8 +1,9 @@
 // A game as it's saved. Only the moves are kept, and they're played again to load it, so nothing in
 // a browser's storage can put a game in a state that the rules don't allow.
 import json { Json }
-import ./game { Game, Move }
+import ./game { Game, Move, can_take_back, undone_index }
 import ./level { Level }
+import ./rig { Monitor }
 import ./studio { Studio, StudioNumber }
 
 pub data Record { level: Level = :matinee, number: StudioNumber = 1, moves: List<Move> = [] }
@@ -40,6 +41,34 @@ pub proof fn comes_back_as_left(studio: Studio, before: [Move], move: Move, save
   require saved == before + [move]
 
   claim identical(restore(studio, saved), after(restore(studio, before), move))
+}
+
+// Whatever has been confirmed, a slip with a pin and then an Undo leave the game as it was.
+pub proof fn a_slip_can_be_undone(game: Game, slip: Move) {
+  require slip is :pin(_, _) | :unpin(_) | :set_lens(_, _) | :set_aim(_, _)
+
+  claim if after(game, slip).pins != game.pins { after(after(game, slip), :undo) == game }
+
+  slipped = after(game, slip)
+  if slipped.pins != game.pins {
+    prove slipped.changes.size == game.changes.size + 1
+    change = slipped.changes[game.changes.size]
+    prove change.before == game.pins and change.after == slipped.pins
+    prove every monitor: Monitor {
+      if slipped.standing(monitor) == :confirmed { game.standing(monitor) == :confirmed }
+    }
+
+    prove every monitor: Monitor {
+      if slipped.standing(monitor) == :confirmed {
+        slipped.pins.guess(monitor) == game.pins.guess(monitor)
+      }
+    }
+
+    prove can_take_back(slipped, change)
+    prove undone_index(slipped) == game.changes.size
+    prove after(slipped, :undo).pins == game.pins
+    prove after(slipped, :undo).changes == game.changes
+  }
 }
 
 // Nothing is lost on the way through JSON.
