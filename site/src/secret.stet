@@ -86,6 +86,8 @@ pub fn moves_keep_it(edit a: Game, edit b: Game, move: Move) -> ProofOnly<Bool> 
   proof if were_alike { undo_keeps_it(a, b) }
   in_a = refusal_of(edit a, move)
   in_b = refusal_of(edit b, move)
+
+  // There are too many paths to compare at once, so this takes a few kinds of move at a time.
   prove if were_alike and move is :undo { in_a == in_b }
   prove if were_alike and move is :pin(_, _) { in_a == in_b }
   prove if were_alike and move is :unpin(_) | :set_lens(_, _) | :set_aim(_, _) { in_a == in_b }

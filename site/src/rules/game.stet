@@ -70,7 +70,7 @@ pub type Game {
   }
   // Only on Tour can a pin be turned.
   claim @studio.level == :tour or every monitor: Monitor { @pins.aim(monitor) == :middle }
-  // The same goes for any pin that Undo could bring back.
+  // Undo can't bring back a mount or an aim that the level doesn't have.
   claim every change in @changes {
     every monitor: Monitor {
       (if change.before.guess(monitor) is some(pin) { pin.mount <= @studio.level.last_mount })
@@ -409,6 +409,8 @@ fn Game.undo(edit self) {
   proved require @phase == :setting_up
 
   index = @undo_index() else fail Refusal.nothing_to_undo
+
+  // Until a pin is confirmed, the latest change can always be taken back.
   prove if not has_lock(@pins, @studio, @checks) {
     @pins_without(@changes[@changes.size - 1]) == @changes[@changes.size - 1].before
   }

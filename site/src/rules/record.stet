@@ -51,20 +51,14 @@ pub proof fn a_slip_can_be_undone(game: Game, slip: Move) {
 
   slipped = after(game, slip)
   if slipped.pins != game.pins {
-    prove slipped.changes.size == game.changes.size + 1
-    change = slipped.changes[game.changes.size]
-    prove change.before == game.pins and change.after == slipped.pins
-    prove every monitor: Monitor {
-      if slipped.standing(monitor) == :confirmed { game.standing(monitor) == :confirmed }
-    }
-
+    // The slip moved no confirmed pin, so it's free to be taken back, and it's the latest change.
     prove every monitor: Monitor {
       if slipped.standing(monitor) == :confirmed {
         slipped.pins.guess(monitor) == game.pins.guess(monitor)
       }
     }
 
-    prove can_take_back(slipped, change)
+    prove can_take_back(slipped, slipped.changes[game.changes.size])
     prove undone_index(slipped) == game.changes.size
     prove after(slipped, :undo).pins == game.pins
     prove after(slipped, :undo).changes == game.changes
