@@ -3,7 +3,7 @@
 A puzzle in a web page. Minutes before a live show, you have twelve monitors and no floor plan.
 
 1. **Flash.** Drag Pip the duck and two striped poles round the dark stage, and flash the lights to get one frame from every camera.
-2. **Pin.** From the size, overlap and order of things, work out each camera's mount and lens, and pin it on the plan. A few checks say which pins are right.
+2. **Pin.** From the size, overlap and order of things, work out each camera's mount and lens, and pin it on the plan. A few checks say which pins are right, and Undo takes back a slip.
 3. **Cut.** Go live. Each of the dance's eight cues is called in the dark, and you choose a camera that will show all of Pip. On the plan, that's one that lights the whole of Pip's bar yellow. Afterward you get a score and a replay.
 
 There are four levels of 999 studios each, and a link such as `?level=tour&studio=417` opens one. On the last, Tour, most cameras point away from the middle, so you have to go looking for them, and work out each one's aim too. The game is saved in the browser at each move. It works with a mouse, a finger or the keyboard, and `?` shows the help.
@@ -26,17 +26,18 @@ It's written in Stet. **Stet's pages are experimental,** and this one has been t
 | Any such camera is accepted | While a cue is being called, a cut to any camera goes through. It's clean exactly when that camera sees the whole rectangle, whatever the pins say. A cut can't be taken back. | That the rectangle is true to the drawing. Pip stays inside it and nearly fills it in every step, and a camera that misses does so by enough to see. |
 | A miss gets the reason that's true of Pip's rectangle | It's "No Pip" exactly when none of the rectangle is in the frame, and "Blocked" exactly when nearer scenery is over some of it that is. Any other miss is "Cut off". The frame's edge counts as inside, and any overlap counts, so about one "Blocked" in 300 is for scenery that's too thin to see, or on Tour, one in 170. Every cut has that reason, and so has every monitor's tag, live or in the replay. No tag has a verdict until the cue's cut is made. | That the wall and the desk put those words to it, and that the replay goes through the cues in order. |
 | With a right pin, the plan agrees with the cut | Given the camera and the scenery, the stretches to blacken all lie on Pip's bar, and cover exactly the parts where the camera misses something. So there are none exactly when the shot is clean. Until the wrap, a cue's plan is given your pin as its camera. It's given the scenery too, though except in the matinee, only after the cut. | That the canvas paints those stretches in the right places, which is compared with a model for 33 cues. A camera that's refused loses at least 13 cm of the bar's 140, in every studio. |
-| The cameras are a secret until the show has wrapped | Take two games in which the player did the same, and every check gave the same answers. Wherever their cameras really are, and whatever their lenses and aims, they have the same marks on their pins, the same things to paint on the plan, and the same refusal for any move. During the show, that's for the same scenery and marks. | That the views add nothing to that. Two matinees are played side by side up to the first cue, and two Tour studios up to the last check. |
+| The cameras are a secret until the show has wrapped | Take two games in which the player did the same, and every check gave the same answers. Wherever their cameras really are, and whatever their lenses and aims, they have the same marks on their pins, the same things to paint on the plan, the same change to undo, and the same refusal for any move. During the show, that's for the same scenery and marks. | That the views add nothing to that. Two matinees are played side by side up to the first cue, and two Tour studios up to the last check. |
 | A check says just what it should | It answers for every pin on the plan, with "Wrong mount", "Confirmed", or "Right mount" and a wrong lens, a wrong aim or both, whichever is true. Only on Tour is an aim ever wrong. Later, a pin is "Not checked" exactly when no check had it on that mount, and "Right mount, setting not checked" (on the other levels, "lens not checked") exactly when one found the mount right and none had that mount, lens and aim together. A confirmed pin never changes again, and nor does its aim. | The words and colors for those marks. |
-| A legal move goes through, and does what it says | A move is refused exactly when one of the game's ten reasons is true, gets a reason that is, and then changes nothing. Otherwise it makes its own change and no other. `moves.stet` lists both. A pin's aim starts at Middle, can be set only on Tour, and is changed by no other move. Before the show, a pin can always be put on its right mount, unless it's confirmed there already. A press on that mount does so if the pin is off the plan. | That each button, drag and key makes the right move. |
+| A legal move goes through, and does what it says | A move is refused exactly when one of the game's eleven reasons is true, gets a reason that is, and then changes nothing. Otherwise it makes its own change and no other. `moves.stet` lists both. A pin's aim starts at Middle, can be set only on Tour, and is changed by no other move but an Undo. Before the show, a pin can always be put on its right mount, unless it's confirmed there already. A press on that mount does so if the pin is off the plan. | That each button, drag and key makes the right move. |
+| An Undo puts back just what one change altered | A move is kept as a change exactly when it's a press for a pin that altered something. Undo takes the latest that can go back under the rules below, and is refused if there's none or the show has started. It puts back each mount, lens and aim that the change altered, and leaves the others, the props, the flashes and the checks. The change is then gone for good. A change and then an Undo always leave the game as it was. Until a pin is confirmed, Undo passes over no change, and never does it alter a confirmed pin. | That the button and Z make that move, select its monitor and word it for a screen reader. That the button is large and clear of the others on a phone. |
 | The score counts the right things | It counts the pins that have the right mount, lens and aim, and the cuts whose camera saw all of Pip. The stars follow the rule below, and a finished show has three exactly when it has no mistake. | That the desk and the copied result show those numbers. |
-| A saved game comes back as it was left | A save reads back from JSON unchanged. Adding a move to it and loading it gives the game as that move left it. | That the page saves each move and loads it again, and what happens with two tabs. That a save from before Tour opens as it did, and that the older levels' studios are unchanged. |
+| A saved game comes back as it was left | A save reads back from JSON unchanged. Adding a move to it and loading it gives the game as that move left it, with the same changes to undo. | That the page saves each move and loads it again, and what happens with two tabs. That a save from before Tour or Undo opens as it did, and that the older levels' studios are unchanged. |
 
 It's also proved that the props stay on the stage and out of each other, that the layout to show on the monitors is the chosen flash's, that a mount holds one pin at most, that the show has all twelve pins, and that flashes and checks stay within the level's limits.
 
 The secret has limits. The monitors' pictures are the clues, and once a cut is made the wall and the desk say which cameras had the shot. After a miss, the desk also says if your pin for that camera is wrong. The dance is chosen to suit the real cameras, so its marks are a hint: if no pin suits a cue, or more than three do, some pin is wrong. And anyone who runs the code can work out a studio from its number.
 
-The proofs say nothing of a call that panics or never ends, and no rule here rests on a check at run time. Everything else is only tested, including all that the page shows. Without aims, one test finds that a well planned flash tells all 72 pairs of a mount and a lens apart. Nobody has listened to the sound.
+The proofs say nothing of a call that panics or never ends, and no rule here rests on a check at run time. Everything else is only tested, including all that the page shows. Without aims, one test finds that a well planned flash tells all 72 pairs of a mount and a lens apart. Nobody has listened to the sound, or to a real screen reader.
 
 ## On Tour
 
@@ -55,6 +56,7 @@ The proofs say nothing of a call that panics or never ends, and no rule here res
 - Before the show, on every level, Undo or Z takes back the latest change to a pin: its mount, its lens or its aim. If that change knocked another pin off, both go back. It selects the monitor that the change was made to, and a screen reader is told.
 - Each further press takes back the change before, and there's no redo. Selecting a monitor isn't a change, and nor is a press that was refused or that altered nothing.
 - It puts back just what that one change altered. It costs nothing, and leaves props, flashes and checks as they are. With nothing to take back, the button is disabled and Z does nothing.
+- The button is in the plan's lower left corner. On a phone it's in the bar at the bottom, beside the other buttons' two rows.
 - A reload keeps the changes that are still to undo. A game that was saved before Undo has its changes to undo too.
 - **A confirmed pin stays locked, even against Undo.** The ticket doesn't say what happens there, so this is for the owner to confirm. Undo passes over a change if taking it back would alter a confirmed pin, would need a mount that another pin now holds, or would alter nothing. It goes on to the change before, and never comes back to the one that it passed.
 - A change goes back whole or not at all. So if B knocked A off, and A has since been confirmed elsewhere, Undo leaves B where it is.
@@ -82,4 +84,4 @@ The owner has settled four questions, all as built. Any overlap counts toward a 
 - `site/src/secret.stet` has the proofs that the cameras stay secret. A new way to read the game needs a line there.
 - The rest of `site/src/` is the page. Its state is in `session`, `focus` and `broadcast`.
 
-It uses Stet's look, icons, dialog, toasts and shortcuts. It leaves out extra/sortable, since props are dragged to any point and not into an order, and extra/zoomable, since the plan always fits and a drag on it moves a prop. It has no tooltips, because the director's line and the help explain the controls on a touch screen too.
+It uses Stet's look, icons, dialog, toasts and shortcuts. It leaves out extra/sortable, since props are dragged to any point and not into an order, and extra/zoomable, since the plan always fits and a drag on it moves a prop. It has no tooltips, because the director's line and the help explain the controls on a touch screen too. An Undo is told to a screen reader without a toast, since on a phone a few toasts would cover the monitor that it has just selected.
