@@ -17,27 +17,36 @@ It's written in Stet. **Stet's pages are experimental,** and this one has been t
 
 ## The rules that it keeps
 
+The proofs are about the game's rules. All that the page shows, says and saves is only tested, and so is that each button, drag and key makes the right move.
+
+To the proofs, each figure in a camera's frame is an upright **rectangle**, which for Pip in the dance has room for both wings. So "sees all of Pip" below means all of that rectangle. It's only tested that the rectangles are where a real pinhole camera would put them, and that the drawings fit them. Pip stays inside the rectangle in every step, and nearly fills it.
+
 | Rule | Proved | Only tested |
 |-|-|-|
-| Each camera has its own numbered mount, and stays fixed | A studio has twelve cameras on twelve different mounts of its plan. Except on Tour, they all point at the middle. No move changes a mount, a lens or an aim, and nor does playing back a saved game. | That each monitor shows its own camera's picture, and that four cameras have each lens, and on Tour each aim, in every studio. |
-| A Tour studio takes a search, and can be worked out by looking | Nothing. | That in all 999, at least four cameras see no prop at the start. That for all 216 choices of a mount, a lens and an aim, two well planned flashes show a prop, and differ from every other choice by 30 or more of a frame's 1,600. |
-| All pictures come from the same geometry, with nearer things hiding farther ones | The whole stage is in front of every camera, whatever its aim. A picture has one shape for each figure, all from one projection. Each is handed to its painter once, from far to near, after the floor and the shadows. A figure counts as in view exactly when some of its rectangle is in the frame with nothing nearer over it. | That the projection is a pinhole camera's, turned by its aim, that the floor is drawn where that camera sees it, that each painter covers its shape, and that a screen reader is told of just the figures in view. Pixels are read wherever two figures overlap, in 24 layouts of the props and at three moments of each step. |
-| A cue is included only if some camera shows the whole performer | A studio has eight cues. For each, some camera has every point of the dancer's rectangle in frame, with no nearer scenery over it. | That the searches for a dance and for Tour's aims end. The test makes all 3,996 studios. |
-| Any such camera is accepted | While a cue is being called, a cut to any camera goes through. It's clean exactly when that camera sees the whole rectangle, whatever the pins say. A cut can't be taken back. | That the rectangle is true to the drawing. Pip stays inside it and nearly fills it in every step, and a camera that misses does so by enough to see. |
-| A miss gets the reason that's true of Pip's rectangle | It's "No Pip" exactly when none of the rectangle is in the frame, and "Blocked" exactly when nearer scenery is over some of it that is. Any other miss is "Cut off". The frame's edge counts as inside, and any overlap counts, so about one "Blocked" in 300 is for scenery that's too thin to see, or on Tour, one in 170. Every cut has that reason, and so has every monitor's tag, live or in the replay. No tag has a verdict until the cue's cut is made. | That the wall and the desk put those words to it, and that the replay goes through the cues in order. |
-| With a right pin, the plan agrees with the cut | Given the camera and the scenery, the stretches to blacken all lie on Pip's bar, and cover exactly the parts where the camera misses something. So there are none exactly when the shot is clean. Until the wrap, a cue's plan is given your pin as its camera. It's given the scenery too, though except in the matinee, only after the cut. | That the canvas paints those stretches in the right places, which is compared with a model for 33 cues. A camera that's refused loses at least 13 cm of the bar's 140, in every studio. |
-| The cameras are a secret until the show has wrapped | Take two games in which the player did the same, and every check gave the same answers. Wherever their cameras really are, and whatever their lenses and aims, they have the same marks on their pins, the same things to paint on the plan, the same change to undo, and the same refusal for any move. During the show, that's for the same scenery and marks. | That the views add nothing to that. Two matinees are played side by side up to the first cue, and two Tour studios up to the last check. |
-| A check says just what it should | It answers for every pin on the plan, with "Wrong mount", "Confirmed", or "Right mount" and a wrong lens, a wrong aim or both, whichever is true. Only on Tour is an aim ever wrong. Later, a pin is "Not checked" exactly when no check had it on that mount, and "Right mount, setting not checked" (on the other levels, "lens not checked") exactly when one found the mount right and none had that mount, lens and aim together. A confirmed pin never changes again, and nor does its aim. | The words and colors for those marks. |
-| A legal move goes through, and does what it says | A move is refused exactly when one of the game's eleven reasons is true, gets a reason that is, and then changes nothing. Otherwise it makes its own change and no other. `moves.stet` lists both. A pin's aim starts at Middle, can be set only on Tour, and is changed by no other move but an Undo. Before the show, a pin can always be put on its right mount, unless it's confirmed there already. A press on that mount does so if the pin is off the plan. | That each button, drag and key makes the right move. |
-| An Undo puts back just what one change altered | A move is kept as a change exactly when it's a press for a pin that altered something. Undo takes the latest that can go back under the rules below, and is refused if there's none or the show has started. It puts back each mount, lens and aim that the change altered, and leaves the others, the props, the flashes and the checks. The change is then gone for good. A change and then an Undo always leave the game as it was. Until a pin is confirmed, Undo passes over no change, and never does it alter a confirmed pin. | That the button and Z make that move, select its monitor and word it for a screen reader. That the button is large and clear of the others on a phone. |
-| The score counts the right things | It counts the pins that have the right mount, lens and aim, and the cuts whose camera saw all of Pip. The stars follow the rule below, and a finished show has three exactly when it has no mistake. | That the desk and the copied result show those numbers. |
-| A saved game comes back as it was left | A save reads back from JSON unchanged. Adding a move to it and loading it gives the game as that move left it, with the same changes to undo. | That the page saves each move and loads it again, and what happens with two tabs. That a save from before Tour or Undo opens as it did, and that the older levels' studios are unchanged. |
+| Each camera has its own numbered mount, and stays fixed | A studio has twelve cameras on twelve different mounts of its plan. Except on Tour, they all point at the middle. No move or saved game changes a camera's mount, lens or aim. | That each monitor shows its own camera's picture. That in every studio four cameras have each lens, and on Tour each aim. |
+| A studio can be worked out by looking, and on Tour it takes a search | Nothing. | That one well planned flash tells all 72 choices of a mount and a lens apart. On Tour, that two show every camera a prop and tell all 216 choices apart, and that in every studio at least four cameras start with no prop in view. |
+| All pictures come from the same geometry, with nearer things hiding farther ones | The whole stage is in front of every camera. Every figure is placed by the same projection and painted once, from far to near, over the floor and the shadows. A figure counts as in view exactly when some of its rectangle is in the frame with nothing nearer over it. | That the floor is drawn where the camera sees it, and that the nearer figure's pixels are on top. That a screen reader is told of just the figures in view, which can include Pip when only an empty edge of the rectangle shows. |
+| A cue is included only if some camera shows the whole performer | A studio has eight cues. For each, some camera sees all of Pip, with no scenery in front. | That making a studio always finishes. The test makes all 3,996. |
+| Any such camera is accepted | While a cue is being called, you can cut to any camera. The cut is clean exactly when that camera sees all of Pip, whatever your pins say. It can't be taken back. | That a camera that misses does so by enough to see. |
+| A miss gets the true reason | It's "No Pip" exactly when none of Pip is in the frame, and "Blocked" exactly when scenery hides some of Pip inside the frame. Any other miss is "Cut off". The verdict under each monitor follows the same rule, live or in the replay, and there's none until the cut is made. | That the wall and the desk use those words, and that the replay goes through the cues in order. |
+| With a right pin, the plan agrees with the cut | Pip's bar on the plan is worked out from your pin. Its black parts are exactly where a camera there would lose some of Pip, so it has none exactly when that shot is clean. Except in the matinee, this leaves out the scenery until you've cut, so an all-yellow bar can still be "Blocked". | That the black is painted in those places. That a camera that misses loses at least 13 cm of the bar's 140, in every studio. |
+| The cameras are a secret until the show is over | Take two games with different cameras, in which you did the same and every check gave the same answers. They mark your pins alike, put the same things on the plan, have the same change to undo, and refuse the same moves for the same reasons. During the show, the plans match only if the dance and the scenery do. | That the page gives away nothing more. Two matinees are played side by side up to the first cue, and two Tour studios up to the last check. |
+| A check says just what it should | It answers truly for every pin on the plan: "Wrong mount", "Confirmed", or "Right mount" with a wrong lens, a wrong aim or both. Only on Tour is an aim ever wrong. Answers are remembered, so a pin is "Not checked" exactly when no check had it on that mount. On a mount that was found right, its setting is "not checked" until a check has had that lens and aim there. A confirmed pin never changes again. | The words and colors for those answers. |
+| A legal move goes through, and does what it says | A move is refused exactly when one of eleven reasons is true. It's then given a true reason, and changes nothing. Otherwise it makes its own change and no other. `moves.stet` lists the reasons and the changes. A pin's aim starts at Middle, and changes only when you set it on Tour, or undo that. Before the show, nothing can keep a pin off its right mount. | That a press on a taken mount selects the pin that's there. If your monitor is off the plan, it knocks that pin off instead, unless it's confirmed. |
+| An Undo puts back just what one change altered | An Undo straight after a change to a pin always leaves the game as it was. Until a pin is confirmed, Undo goes back through every change in turn. After that, it takes the latest change that it can under [the rules below](#undo). It puts back just the mounts, lenses and aims that the change altered, and never alters a confirmed pin, a prop, a flash or a check. There's no redo, and no Undo once the show has started. | That it selects the monitor and tells a screen reader. That the button is large and clear of the others on a phone. |
+| The score counts the right things | It counts the pins that have the right mount, lens and aim, and the cuts whose camera saw all of Pip. No mistake earns three stars, up to four earn two, and up to ten earn one. | That the desk and the copied result show those numbers. |
+| A saved game comes back as it was left | A save's text reads back unchanged. Loading it gives the game as the last move left it, with the same changes to undo. | That the page saves each move and loads it again, and what happens with two tabs. That a save from before Tour or Undo opens as it did, and that a level and a number always give the same studio. |
 
-It's also proved that the props stay on the stage and out of each other, that the layout to show on the monitors is the chosen flash's, that a mount holds one pin at most, that the show has all twelve pins, and that flashes and checks stay within the level's limits.
+It's also proved that the props stay on the stage and out of each other, that the monitors' layout is the chosen flash's, that a mount holds one pin at most, that the show has all twelve pins, and that flashes and checks stay within the level's limits.
 
-The secret has limits. The monitors' pictures are the clues, and once a cut is made the wall and the desk say which cameras had the shot. After a miss, the desk also says if your pin for that camera is wrong. The dance is chosen to suit the real cameras, so its marks are a hint: if no pin suits a cue, or more than three do, some pin is wrong. And anyone who runs the code can work out a studio from its number.
+These rules have limits:
 
-The proofs say nothing of a call that panics or never ends, and no rule here rests on a check at run time. Everything else is only tested, including all that the page shows. Without aims, one test finds that a well planned flash tells all 72 pairs of a mount and a lens apart. Nobody has listened to the sound, or to a real screen reader.
+- **Undo** doesn't always bring back a plan that you had before, once a pin is confirmed. When it passes over a pin's latest change, it can still take back an earlier one, and so move or lift that pin. REVIEWS.md has two examples.
+- **The secret** leaves out the monitors' pictures, which are the clues. Once a cut is made, the wall and the desk say which cameras had the shot, and after a miss, whether your pin for that camera is wrong. The dance is chosen to suit the real cameras, so it's a hint too: if no pin suits a cue, or more than three do, some pin is wrong. And anyone who runs the code can work out a studio from its number.
+- **"Blocked"** counts any overlap. By an estimate that no test checks, about one in 300 is for scenery that's too thin to see, or on Tour, one in 170.
+- **A save** doesn't keep which monitor is selected. If it can't be read, the page starts a new game without saying so.
+
+The proofs say nothing of a call that panics or never ends, and no rule here rests on a check at run time. Nobody has listened to the sound, or to a real screen reader.
 
 ## On Tour
 
