@@ -29,3 +29,33 @@ I played the built page in Chromium, by mouse, finger and keyboard, at widths fr
 - **A capital C or F spends something.** The help says "A to L select a monitor", but Shift+C checks and Shift+F flashes, without asking. The help does list both, and Caps Lock is safe.
 - **A screen reader can be told of a Pip that isn't drawn.** In Tour 2, move Pip down five times with the arrow key, and flash. Monitor C shows only floor, and reads "From the left, with heights: Pip at 32%". The README counts a figure as in view by its rectangle.
 - **A save that can't be read is dropped without a word.** With a Tour save cut short, the page opened a new Matinee 1 and said nothing. After the next move the old text was kept only under `game.unread`, which the page doesn't offer. Should it tell the player?
+
+## 2027-01-09, a second review, at beaaf98
+
+The code is the same as above, so those findings stand. I looked mostly at the show, the drawings and the browser around them, on the released page in Chromium, with no real phone or screen reader.
+
+- For every camera and cue of all 3,996 studios, my own model compared the reason for a miss with Pip as drawn, and not as a rectangle. I played the worst cases on the page.
+- These held: 240 random actions in two tabs, through cuts, replays, reloads and new shows; the replay's length and the copied result; the notes for a check, a clean cut and a miss, and muting; a drag that's interrupted or leaves the window; a double click on the New show dialog's Cancel; Ctrl and Alt with the keys; high contrast; a phone on its side; and serving the site from a folder.
+
+### Bugs, worst first
+
+**1. When the browser's graphics restart, every picture goes blank and stays blank.**
+
+- Input: with accelerated canvases, open Premiere 5 and flash. Restart Chromium's GPU process, as a driver reset would. I used the DevTools command `Browser.crashGpuProcess`, with SwiftShader as the GPU.
+- Right answer: the frames come back, since the flash was paid for and they're the only clues. The browser sent `contextrestored` to all 14 canvases.
+- What it did: the twelve monitors, the desk's screen and the plan's stage were all empty, with no message, while the director still said to work out where each camera stands. Selecting another monitor and pinning it brought back the desk and the plan, but not the wall. A reload brings back everything, but nothing says so, and the player may spend the last flash instead.
+
+**2. On a narrow phone, a checked label is cut short, on the levels without aims.**
+
+- Input: at 320 wide in Evening 107, flash, pin A on mount 13, and check.
+- Right answer: "✓ 13 Medium", all readable, as the ticket asks of Tour's labels. Those fit at this width.
+- What it did: "✓ 13 Mediu". It loses 9 pixels at 320, 6 at 344 and 2 at 360, and fits at 375. The page is also 331 wide at 320, so the last column and Go live run off the edge. With the browser's text at 20 pixels, it's 409 wide and the label is cut even at 375. The font was Liberation Sans, so a phone's figures may differ.
+
+### For the owner to decide
+
+- **A miss's reason can plainly disagree with the picture.** Pip's rectangle is as wide as the wings, which a close camera has below its frame. In Matinee 195, cut to J at cue 6. It says "The frame cuts Pip off", but no pixel of Pip appears in three whole steps, and other monitors like it say "No Pip". In Matinee 81, cut to B at cue 7. It says "The scenery is in the way", but the pole stands beside Pip, whom the frame cuts off. By my model, about 580 of the 383,616 verdicts are of the first kind and 26 of the second, and no score changes. You allowed overlaps that are too thin to see, but these two are 19% and 14% of the frame's width. Should they count too?
+- **A screen reader gets nothing to choose a cut by.** While a cue is called, the plan reads only "Floor plan", and the desk asks which camera lights the bar yellow. Nothing gives Pip's mark, the scenery or the bar. At cue 6 of Matinee 195 with every pin right, H's bar is all yellow and J's all black, and the words differ only in which is selected. So the eight cuts are guesses.
+- **T pressed twice throws a cue away.** After a clean cut to H at that cue, I pressed T twice, a tenth of a second apart. It called cue 7 and cut to H, unseen and for good. That's always a miss, since no camera suits two cues in a row. A double click and a held key count once. Should this?
+- **After a stray click, Z leaves the slip's sketch showing.** In Matinee 2, flash, click mount 7 and then mount 3, and press Z without moving the mouse. The desk reads "A is on mount 7" beside "Sketch from mount 3", since the mount under the pointer is previewed.
+- **On a phone, a pin made before the first flash moves the plan.** At 375 by 667 in Tour 2, scroll to the bottom and press mount 7. The plan drops 138 pixels under the finger. Later presses moved it by 18 at most.
+- **The bottom bar can hide the keyboard's focus.** At 683 by 325, which is a small laptop at 200%, flash in Evening 2 and press Tab through the plan. Mounts 3, 15 and 18 and both poles take the focus while they're wholly behind the bar.
