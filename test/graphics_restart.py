@@ -1,8 +1,9 @@
 #!/usr/bin/env python3
-"""Restarts Chromium's graphics under the built page, and checks that its pictures come back.
+"""Restarts Chromium's graphics under the built page, and checks that every picture comes back.
 
 A page test can't wipe a canvas as the browser does, so this drives Chromium itself.
 """
+import collections
 import contextlib
 import functools
 import http.server
@@ -17,6 +18,19 @@ import time
 
 # The show needs twelve pins, but they needn't be right.
 PINS = [{"pin": [monitor, monitor + 1]} for monitor in range(12)]
+CUE = [{"cut_to": 0}, "next_cue"]
+
+# Between them these have every view that holds a canvas. There are always twelve monitors, the desk
+# and the plan.
+Screen = collections.namedtuple("Screen", "name level moves canvas_count button", defaults=[None])
+SCREENS = [
+    Screen("after a flash", "premiere", ["flash"], 14),
+    Screen("with a sketch", "matinee", ["flash", PINS[0]], 15),
+    Screen("the welcome and the help", "tour", [], 30, "How to play"),
+    Screen("while a cue is called", "premiere", ["flash", *PINS, "go_live"], 14),
+    Screen("once Pip has danced", "premiere", [*PINS, "go_live", CUE[0]], 14),
+    Screen("after the show", "premiere", ["flash", *PINS, "go_live", *CUE * 8], 14),
+]
 
 COUNT_RESTORED = """
   window.restored = 0;
@@ -116,25 +130,40 @@ def is_blank(picture):
     return set(picture) == {"0", ","}
 
 
-def check(address, name, moves, canvas_count):
+def still_pictures(tab):
+    """Waits for every canvas to be painted, and for Pip to finish the step."""
+    seen = []
+
+    def is_still():
+        seen.append(tab.value(PICTURES))
+        return seen[-5:] == [seen[-1]] * 5 and not any(map(is_blank, seen[-1]))
+
+    assert becomes_true(is_still, 60), "the pictures never settled"
+    return seen[-1]
+
+
+def lost_pictures(address, screen):
+    """Returns the position of each canvas that doesn't come back as it was."""
     with open_tab() as tab:
-        record = {"level": "premiere", "number": 5, "moves": moves}
+        record = {"level": screen.level, "number": 5, "moves": screen.moves}
         tab.visit(address + "icon.svg", "svg")
         tab.value(f"localStorage.game = {json.dumps(json.dumps(record))}")
         tab.visit(address, "#plan")
-        tab.wait_for(f"document.querySelectorAll('canvas').length == {canvas_count}")
-        assert becomes_true(lambda: not any(map(is_blank, tab.value(PICTURES)))), name
-        pictures, state = tab.value(PICTURES), state_of(tab)
+        if screen.button:
+            tab.value(f"document.querySelector(\"[aria-label='{screen.button}']\").click()")
+        tab.wait_for(f"document.querySelectorAll('canvas').length == {screen.canvas_count}")
+        pictures, state = still_pictures(tab), state_of(tab)
 
         tab.value(COUNT_RESTORED)
         tab.call("Browser.crashGpuProcess")
-        tab.wait_for(f"restored == {canvas_count}")
+        tab.wait_for(f"restored == {screen.canvas_count}")
 
         def changed():
             return [at for at, now in enumerate(tab.value(PICTURES)) if now != pictures[at]]
 
-        assert becomes_true(lambda: not changed(), 10), f"{name}: canvases {changed()} didn't come back"
-        assert state_of(tab) == state, f"{name}: the game has changed"
+        becomes_true(lambda: not changed(), 10)
+        assert state_of(tab) == state, "the game has changed"
+        return changed()
 
 
 def main():
@@ -142,10 +171,8 @@ def main():
     server = http.server.ThreadingHTTPServer(("127.0.0.1", 0), handler)
     threading.Thread(target=server.serve_forever, daemon=True).start()
     address = f"http://127.0.0.1:{server.server_port}/"
-
-    # There are twelve monitors, the desk and the plan.
-    check(address, "after a flash", ["flash"], 14)
-    check(address, "while a cue is called", ["flash", *PINS, "go_live"], 14)
+    lost = {screen.name: lost_pictures(address, screen) for screen in SCREENS}
+    assert not any(lost.values()), f"these canvases didn't come back: {lost}"
 
 
 if __name__ == "__main__":
