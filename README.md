@@ -82,6 +82,7 @@ The proofs say nothing of a call that panics or never ends, and no rule here res
 - Each wrong pin or missed cue is a mistake. None earns three stars, up to four earn two, and up to ten earn one.
 - A save is a level, a number and the moves. So a change to how studios are made would change saved games and shared links, and a test holds a checksum of them all.
 - One game is kept. A link to another studio asks before it replaces a game that has any moves, even a finished one.
+- If the browser's graphics restart, every picture is painted again by itself, and nothing is spent.
 - Tabs share one game. If a tab has missed another's save, its next move or new show isn't made. It catches up, and says why.
 
 The owner has settled four questions, all as built. Any overlap counts toward a miss's reason, even one that's too thin to see. The desk says "Your pin for B is wrong" after a miss. The dance may hint at wrong pins, since they're locked by then. The browser's storage is safe enough for the save.
@@ -89,7 +90,7 @@ The owner has settled four questions, all as built. Any overlap counts toward a 
 ## The code
 
 - `site/src/rules/` is the game, with no vars or views. It has most of the claims.
-- `site/src/drawing/` paints the monitors, the plan and Pip.
+- `site/src/drawing/` paints the monitors, the plan and Pip. Every canvas is a `Painting`, so that it comes back if the browser wipes it.
 - `site/src/secret.stet` has the proofs that the cameras stay secret. A new way to read the game needs a line there.
 - The rest of `site/src/` is the page. Its state is in `session`, `focus` and `broadcast`.
 

@@ -24,7 +24,7 @@ CUE = [{"cut_to": 0}, "next_cue"]
 # and the plan.
 Screen = collections.namedtuple("Screen", "name level moves canvas_count button", defaults=[None])
 SCREENS = [
-    Screen("after a flash", "premiere", ["flash"], 14),
+    Screen("after a flash", "premiere", [], 14, "Flash the lights"),
     Screen("with a sketch", "matinee", ["flash", PINS[0]], 15),
     Screen("the welcome and the help", "tour", [], 30, "How to play"),
     Screen("while a cue is called", "premiere", ["flash", *PINS, "go_live"], 14),

@@ -1,10 +1,10 @@
 // The plan: a canvas, with a button laid over each thing that can be moved or chosen.
-import browser
 import page
 import ./broadcast
 import ./drawing/chart { paint_chart, span }
 import ./drawing/charting { cue_chart, setup_chart }
 import ./focus
+import ./painting { Painting }
 import ./rules/camera { Mount, distance, fine, outward }
 import ./rules/layout { Layout, Prop }
 import ./rules/rig { letter }
@@ -100,22 +100,14 @@ fn press_key(prop: Prop, event: KeyEvent) {
 fn percent(centimeters: Int) -> F64 { 50.0 + F64(centimeters) * 100.0 / @plan_span }
 
 pub view FloorPlan() {
-  var canvas: HTMLCanvasElement? = none
-
-  task repaint {
-    restart on @drawing, @canvas
-
-    if @canvas is some(canvas) { paint_chart(canvas, @drawing) }
-  }
-
   <div id="plan">
-    <canvas
+    <Painting
+      subject={@drawing}
       width="1400"
       height="1400"
-      role="img"
       aria-label="Floor plan"
-      on.mount={@canvas = element}
-    ></canvas>
+      on.paint={paint_chart(value, @drawing)}
+    />
     for mount in session.level.mounts() { <MountButton mount={mount}/> }
     if session.game.phase == :setting_up and session.game.flashes_left() > 0 {
       for prop in Prop.all { <Handle prop={prop}/> }

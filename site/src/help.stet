@@ -1,10 +1,10 @@
 // How to play, with pictures from the game's own cameras.
-import browser
 import widgets/dialog
 import widgets/shortcuts
 import ./drawing/chart { Chart, paint_detail }
 import ./drawing/shot { Shot }
 import ./keys
+import ./painting { Painting }
 import ./rules/camera { Aim, Camera, Lens, Mount }
 import ./rules/stage { Figure, Spot }
 import ./session
@@ -150,13 +150,13 @@ view Bar(caption: Str, mark: Spot, scenery: List<Figure> = []) {
   }
 
   <figure>
-    <canvas
+    <Painting
+      subject={@chart}
       width="480"
       height="480"
-      role="img"
       aria-label="Pip's bar on the plan"
-      on.mount={paint_detail(element, @chart, mark)}
-    ></canvas>
+      on.paint={paint_detail(value, @chart, mark)}
+    />
     <figcaption>{caption}</figcaption>
   </figure>
 }

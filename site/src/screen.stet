@@ -1,21 +1,13 @@
-import browser
 import ./drawing/feed { Feed, paint_feed }
+import ./painting { Painting }
 
-// A canvas that's painted again whenever its feed changes. `width` is in the canvas's own pixels.
+// A canvas that shows a feed. `width` is in the canvas's own pixels.
 pub view Screen(feed: Feed, width: Int) {
-  var canvas: HTMLCanvasElement? = none
-
-  task repaint {
-    restart on feed, @canvas
-
-    if @canvas is some(canvas) { paint_feed(canvas, feed) }
-  }
-
-  <canvas
+  <Painting
+    subject={feed}
     width={width}
     height={width * 3 / 4}
-    role="img"
     aria-label={feed.description()}
-    on.mount={@canvas = element}
-  ></canvas>
+    on.paint={paint_feed(value, feed)}
+  />
 }
