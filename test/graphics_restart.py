@@ -1,7 +1,8 @@
 #!/usr/bin/env python3
-"""Restarts Chromium's graphics under the built page, and checks that every picture comes back.
+"""Checks that every picture on the built page comes back after the browser's graphics restart.
 
-A page test can't wipe a canvas as the browser does, so this drives Chromium itself.
+A page test can't wipe a canvas, so this drives Chromium itself. It takes the steps that the HTML
+standard gives for a lost context. With --crash, it really crashes the GPU process, which is slow.
 """
 import collections
 import contextlib
@@ -12,9 +13,14 @@ import os
 import shutil
 import signal
 import subprocess
+import sys
 import tempfile
 import threading
 import time
+
+CRASHES = "--crash" in sys.argv
+GPU_FLAGS = ["--use-angle=swiftshader", "--enable-unsafe-swiftshader", "--ignore-gpu-blocklist",
+             "--enable-gpu-rasterization"] if CRASHES else ["--disable-gpu"]
 
 # The show needs twelve pins, but they needn't be right.
 PINS = [{"pin": [monitor, monitor + 1]} for monitor in range(12)]
@@ -35,6 +41,15 @@ SCREENS = [
 COUNT_RESTORED = """
   window.restored = 0;
   addEventListener("contextrestored", () => restored++, true);
+"""
+
+WIPE = """
+  for (const canvas of document.querySelectorAll("canvas")) {
+    canvas.getContext("2d").reset();
+    if (canvas.dispatchEvent(new Event("contextlost", {cancelable: true}))) {
+      setTimeout(() => canvas.dispatchEvent(new Event("contextrestored")), 100);
+    }
+  }
 """
 
 # Reading a canvas's own pixels would move it off the GPU, so each is copied to a small one.
@@ -108,8 +123,7 @@ def open_tab():
         browser = subprocess.Popen(
             ["bash", "-c", f'exec "$@" 3<&{their_input} 4>&{their_output}', "bash", program,
              "--headless", "--no-sandbox", "--remote-debugging-pipe", f"--user-data-dir={profile}",
-             "--use-angle=swiftshader", "--enable-unsafe-swiftshader", "--ignore-gpu-blocklist",
-             "--enable-gpu-rasterization", "--force-prefers-reduced-motion", "--window-size=1280,800"],
+             "--force-prefers-reduced-motion", "--window-size=1280,800", *GPU_FLAGS],
             pass_fds=[their_input, their_output], stderr=subprocess.DEVNULL, start_new_session=True)
         os.close(their_input)
         os.close(their_output)
@@ -155,7 +169,10 @@ def lost_pictures(address, screen):
         pictures, state = still_pictures(tab), state_of(tab)
 
         tab.value(COUNT_RESTORED)
-        tab.call("Browser.crashGpuProcess")
+        if CRASHES:
+            tab.call("Browser.crashGpuProcess")
+        else:
+            tab.value(WIPE)
         tab.wait_for(f"restored == {screen.canvas_count}")
 
         def changed():
