@@ -124,6 +124,49 @@ test "Undo passes over a confirmed pin and a refused press, and is disabled once
   expect after_undo(tab) == ["A 7 Wide"] and selected(tab) == "B" and tab.is_disabled("Undo")
 }
 
+// A is really on mount 7 and wide, and B on 10 and wide.
+fn confirm_a(tab: BrowserTab) {
+  pin(tab, "A", 7, "Wide")
+  tab.click("Check the pins")
+}
+
+fn expect_nothing_to_undo(tab: BrowserTab, shown: List<Text>) {
+  expect tab.is_disabled("Undo")
+  tab.press("z")
+  expect labels(tab) == shown
+}
+
+test "Undo leaves a pin alone once a confirmed pin has the mount that it came from" {
+  tab = open_tab(matinee)
+  for mount in [7, 10] { put(tab, "B", mount) }
+  confirm_a(tab)
+  expect_nothing_to_undo(tab, ["A 7 Wide", "B 10 Medium"])
+}
+
+test "Undo leaves a pin alone once the one that it knocked off is confirmed" {
+  tab = open_tab(matinee)
+  put(tab, "B", 3)
+  tab.click("Unpin")
+  for monitor in ["A", "B"] { put(tab, monitor, 4) }
+  confirm_a(tab)
+  expect_nothing_to_undo(tab, ["A 7 Wide", "B 4 Medium"])
+}
+
+test "a pin that Undo has passed over stays put, while other pins' changes and its later ones go back" {
+  tab = open_tab(matinee)
+  for (monitor, mount) in [("B", 7), ("C", 5), ("B", 10)] { put(tab, monitor, mount) }
+  confirm_a(tab)
+  left: List<Text> = ["A 7 Wide", "B 10 Medium"]
+  expect after_undo(tab) == left
+  expect_nothing_to_undo(tab, left)
+  tab.reload()
+  expect_nothing_to_undo(tab, left)
+  tab.click("Monitor B")
+  tab.click("Wide")
+  expect after_undo(tab) == left
+  expect_nothing_to_undo(tab, left)
+}
+
 test "Undo ends with the start of the show, and a new show has nothing to undo" {
   tab = open_tab("/")
   tab.set_frame_rate(2)
