@@ -312,6 +312,12 @@ pub fn Game.play(edit self, move: Move) {
       or (succeeds and @pins == latest.before and @changes.size == old @changes.size - 1)
   }
 
+  // An Undo takes each pin that it alters from just how one change left it to just how it was before
+  // that change.
+  claim if move is :undo and succeeds {
+    any change in old @changes { is_reversal(change, old @pins, @pins) }
+  }
+
   // No lock or limit keeps the player from the right answer.
   claim if move is :pin(monitor, mount) and old @phase == :setting_up {
     if mount == @studio.rig.cameras[monitor].mount { succeeds or @standing(monitor) == :confirmed }

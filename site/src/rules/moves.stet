@@ -167,3 +167,17 @@ spec fn aim_put_back(change: Change, pins: Pins, monitor: Monitor) -> Aim {
   was = change.before.aim(monitor)
   if was != change.after.aim(monitor) { was } else { pins.aim(monitor) }
 }
+
+// Whether each pin that differs went from just how the change left it to just how it was before.
+spec fn is_reversal(change: Change, from: Pins, to: Pins) -> Bool {
+  every monitor: Monitor {
+    is_same_pin(from, to, monitor)
+      or (is_same_pin(from, change.after, monitor) and is_same_pin(to, change.before, monitor))
+  }
+}
+
+spec fn is_same_pin(a: Pins, b: Pins, monitor: Monitor) -> Bool {
+  a.guess(monitor)?.mount == b.guess(monitor)?.mount
+    and a.lens(monitor) == b.lens(monitor)
+    and a.aim(monitor) == b.aim(monitor)
+}

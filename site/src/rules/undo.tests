@@ -11,10 +11,20 @@ data Setting { mount: Mount? = none, lens: Lens = :medium, aim: Aim = :middle }
 // What a monitor had before a press altered it.
 type Note = mount(Monitor, Mount?) | lens(Monitor, Lens) | aim(Monitor, Aim)
 
+fn Note.monitor(self) -> Monitor {
+  match self {
+    :mount(monitor, _) | :lens(monitor, _) | :aim(monitor, _) => monitor
+  }
+}
+
+data Press { monitor: Monitor, notes: List<Note>, is_passed: Bool = false }
+
 type Model {
   settings: List<Setting> = List.filled(3, Setting {}),
   locked: List<Monitor> = [],
-  presses: List<(Monitor, List<Note>)> = [],
+  presses: List<Press> = [],
+  // How often a press was passed over only because of a later one.
+  held_count: Int = 0,
 }
 
 fn write(edit settings: List<Setting>, note: Note) {
@@ -41,26 +51,32 @@ fn Model.press(edit self, monitor: Monitor, wanted: Note) {
     if was[it].aim != @settings[it].aim { notes.push(:aim(it, was[it].aim)) }
   }
 
-  if not notes.is_empty() { @presses.push((monitor, notes)) }
+  if not notes.is_empty() { @presses.push(Press { monitor, notes }) }
 }
 
 fn Model.undo(edit self) -> Monitor? {
-  var earlier = copy @presses
-  while earlier.pop() is some((monitor, notes)) {
+  var passed_pins = List<Monitor>()
+  for index, press in reverse copy @presses {
     var settings = copy @settings
-    for note in notes { write(edit settings, note) }
+    for note in press.notes { write(edit settings, note) }
     mounts = settings.filter_map(it => it.mount)
-    is_free = settings != @settings
+    pins = press.notes.map(note => note.monitor())
+    is_free = not press.is_passed
       and Set.of(mounts).size == mounts.size
-      and @locked.all(it => settings[it] == @settings[it])
+      and not pins.any(it => @locked.has(it))
+    is_held = pins.any(it => passed_pins.has(it))
 
     // Nothing is passed over until a pin is confirmed.
     expect is_free or not @locked.is_empty()
-    if is_free {
+    if is_free and not is_held {
       @settings = settings
-      @presses = earlier
-      return monitor
+      _ = @presses.remove(index)
+      for later in index..@presses.size { @presses[later].is_passed = true }
+      return press.monitor
     }
+
+    if is_free { @held_count += 1 }
+    passed_pins.extend(pins)
   }
 
   none
@@ -85,7 +101,7 @@ fn random_move(game: Game, edit rng: random.Rng) -> Move {
 
 test "Undo agrees with the model, before and after pins are confirmed, and so does a reload" {
   studio = Studio(:tour, 417)
-  var rng = random.new(17), locked_games = 0
+  var rng = random.new(17), locked_games = 0, held_games = 0
   for _ in 0..300 {
     var game = Game(studio), model = Model {}, moves = List<Move>()
     for step in 0..80 {
@@ -113,7 +129,8 @@ test "Undo agrees with the model, before and after pins are confirmed, and so do
 
     expect restore(studio, moves) == game
     if not model.locked.is_empty() { locked_games += 1 }
+    if model.held_count > 0 { held_games += 1 }
   }
 
-  expect 50 <= locked_games <= 250
+  expect 50 <= locked_games <= 250 and held_games >= 30
 }
