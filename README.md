@@ -33,7 +33,7 @@ To the proofs, each figure in a camera's frame is an upright **rectangle**, whic
 | The cameras are a secret until the show is over | Take two games with different cameras, in which you did the same and every check gave the same answers. They mark your pins alike, put the same things on the plan, have the same change to undo, and refuse the same moves for the same reasons. During the show, the plans match only if the dance and the scenery do. | That the page gives away nothing more. Two matinees are played side by side up to the first cue, and two Tour studios up to the last check. |
 | A check says just what it should | It answers truly for every pin on the plan: "Wrong mount", "Confirmed", or "Right mount" with a wrong lens, a wrong aim or both. Only on Tour is an aim ever wrong. Answers are remembered, so a pin is "Not checked" exactly when no check had it on that mount. On a mount that was found right, its setting is "not checked" until a check has had that lens and aim there. A confirmed pin never changes again. | The words and colors for those answers. |
 | A legal move goes through, and does what it says | A move is refused exactly when one of eleven reasons is true. It's then given a true reason, and changes nothing. Otherwise it makes its own change and no other. `moves.stet` lists the reasons and the changes. A pin's aim starts at Middle, and changes only when you set it on Tour, or undo that. Before the show, nothing can keep a pin off its right mount. | That a press on a taken mount selects the pin that's there. If your monitor is off the plan, it knocks that pin off instead, unless it's confirmed. |
-| An Undo puts back just what one change altered | An Undo straight after a change to a pin always leaves the game as it was. Until a pin is confirmed, Undo goes back through every change in turn. After that, it takes the latest change that it can under [the rules below](#undo). It puts back just the mounts, lenses and aims that the change altered, and never alters a confirmed pin, a prop, a flash or a check. There's no redo, and no Undo once the show has started. | That it selects the monitor and tells a screen reader. That the button is large and clear of the others on a phone. |
+| An Undo puts back just what one change altered | An Undo straight after a change to a pin always leaves the game as it was. Until a pin is confirmed, Undo goes back through every change in turn. After that, it takes the latest change that it can under [the rules below](#undo). Each pin that it alters goes from just how that change left it to just how it was before. It never alters a confirmed pin, a prop, a flash or a check. There's no redo, and no Undo once the show has started. | That it selects the monitor and tells a screen reader. That the button is large and clear of the others on a phone. |
 | The score counts the right things | It counts the pins that have the right mount, lens and aim, and the cuts whose camera saw all of Pip. No mistake earns three stars, up to four earn two, and up to ten earn one. | That the desk and the copied result show those numbers. |
 | A saved game comes back as it was left | A save's text reads back unchanged. Loading it gives the game as the last move left it, with the same changes to undo. | That the page saves each move and loads it again, and what happens with two tabs. That a save from before Tour or Undo opens as it did, and that a level and a number always give the same studio. |
 
@@ -41,7 +41,6 @@ It's also proved that the props stay on the stage and out of each other, that th
 
 These rules have limits:
 
-- **Undo** doesn't always bring back a plan that you had before, once a pin is confirmed. When it passes over a pin's latest change, it can still take back an earlier one, and so move or lift that pin. REVIEWS.md has two examples.
 - **The secret** leaves out the monitors' pictures, which are the clues. Once a cut is made, the wall and the desk say which cameras had the shot, and after a miss, whether your pin for that camera is wrong. The dance is chosen to suit the real cameras, so it's a hint too: if no pin suits a cue, or more than three do, some pin is wrong. And anyone who runs the code can work out a studio from its number.
 - **"Blocked"** counts any overlap. By an estimate that no test checks, about one in 300 is for scenery that's too thin to see, or on Tour, one in 170.
 - **A save** doesn't keep which monitor is selected. If it can't be read, the page starts a new game without saying so.
@@ -67,8 +66,10 @@ The proofs say nothing of a call that panics or never ends, and no rule here res
 - It puts back just what that one change altered. It costs nothing, and leaves props, flashes and checks as they are. With nothing to take back, the button is disabled and Z does nothing.
 - The button is in the plan's lower left corner. On a phone it's in the bar at the bottom, beside the other buttons' two rows.
 - A reload keeps the changes that are still to undo. A game that was saved before Undo has its changes to undo too.
-- **A confirmed pin stays locked, even against Undo.** The ticket doesn't say what happens there, so this is for the owner to confirm. Undo passes over a change if taking it back would alter a confirmed pin, would need a mount that another pin now holds, or would alter nothing. It goes on to the change before, and never comes back to the one that it passed.
+- **A confirmed pin stays locked, even against Undo.** Undo passes over a change if taking it back would alter a confirmed pin, or would need a mount that another pin now holds. It never comes back to a change that it has passed over.
+- Once it passes over a change, for any reason, it also passes over every earlier change to any pin that this one altered, including a pin that it knocked off. Other pins' changes, and later ones, can still be undone.
 - A change goes back whole or not at all. So if B knocked A off, and A has since been confirmed elsewhere, Undo leaves B where it is.
+- A save is played again by these rules when it's opened. So an old one that holds an Undo which they rule out can open differently.
 
 ## What was decided where the brief is silent
 

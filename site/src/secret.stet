@@ -4,7 +4,7 @@
 import ./drawing/charting { cue_chart, setup_chart }
 import ./rules/camera { Mount }
 import ./rules/dance { Cue }
-import ./rules/game { Game, Move, Refusal, can_take_back, undone_index }
+import ./rules/game { Game, Move, Refusal, can_take_back, is_done, undone_change, undone_index }
 import ./rules/layout { Layout }
 import ./rules/pins { Standing, answer }
 import ./rules/rig { Monitor }
@@ -70,7 +70,7 @@ pub proof fn undo_keeps_it(a: Game, b: Game) {
   claim a.monitor_to_undo() == b.monitor_to_undo()
 
   marks_keep_it(a, b, :confirmed)
-  prove every change in a.changes { can_take_back(a, change) == can_take_back(b, change) }
+  prove every index in 0..a.changes.size { can_take_back(a, index) == can_take_back(b, index) }
 }
 
 // A move is refused in both games, for the same reason, or in neither. And they're still alike
@@ -95,8 +95,7 @@ pub fn moves_keep_it(edit a: Game, edit b: Game, move: Move) -> ProofOnly<Bool> 
   prove if were_alike and move is :place(_, _) | :flash | :recall(_) { in_a == in_b }
   prove if were_alike and move is :go_live | :cut_to(_) | :next_cue { in_a == in_b }
   prove if were_alike { in_a == in_b }
-  prove if were_alike { a.pins == b.pins }
-  prove if were_alike { a.changes == b.changes }
+  proof if were_alike and in_a is none { outcomes_keep_it(move, old a, old b, a, b) }
   is_paid_for = move is :check and in_a is none
   proof_only(
     if were_alike {
@@ -105,7 +104,30 @@ pub fn moves_keep_it(edit a: Game, edit b: Game, move: Move) -> ProofOnly<Bool> 
   )
 }
 
+proof fn outcomes_keep_it(move: Move, a: Game, b: Game, next_a: Game, next_b: Game) {
+  require are_alike(a, b) and is_done(move, a, next_a) and is_done(move, b, next_b)
+  require identical(next_a.studio, a.studio) and identical(next_b.studio, b.studio)
+
+  claim are_alike(next_a, next_b) or move is :check or next_a.phase == :wrapped
+
+  undo_keeps_it(a, b)
+  prove undone_change(a) == undone_change(b)
+  prove every monitor: Monitor {
+    next_a.pins.guess(monitor)?.mount == next_b.pins.guess(monitor)?.mount
+  }
+
+  prove every monitor: Monitor { next_a.pins.lens(monitor) == next_b.pins.lens(monitor) }
+  prove every monitor: Monitor { next_a.pins.aim(monitor) == next_b.pins.aim(monitor) }
+  prove next_a.pins == next_b.pins
+  prove next_a.changes == next_b.changes
+  prove next_a.layout == next_b.layout
+  prove next_a.cuts.size == next_b.cuts.size
+}
+
 fn refusal_of(edit game: Game, move: Move) -> Refusal? {
+  claim identical(game.studio, old game.studio)
+  claim if result is none { is_done(move, old game, game) } else { identical(game, old game) }
+
   game.play(move) catch refusal { return refusal }
   none
 }

@@ -84,10 +84,13 @@ pub type Game {
         or @pins.guess(monitor) == @studio.rig.cameras[monitor]
     }
   }
-  // Each change altered something, and until a pin is confirmed, each starts where the last left
-  // off.
+  // Each change altered something, and the next finds each pin as it left it, unless that's held.
+  // None is held until a pin is confirmed.
   claim every change in @changes { change.before != change.after }
-  claim has_lock(@pins, @studio, @checks) or is_unbroken(@changes, @pins)
+  claim is_unbroken(@changes, @pins)
+  claim has_lock(@pins, @studio, @checks) or every change in @changes {
+    every monitor: Monitor { not change.held.has(monitor) }
+  }
   claim match @phase {
     :setting_up => @cuts.is_empty()
     :calling => @cuts.size < @studio.dance.cues.size
@@ -106,8 +109,14 @@ spec fn has_lock(pins: Pins, studio: Studio, checks: [Pins]) -> Bool {
 }
 
 spec fn is_unbroken(changes: [Change], pins: Pins) -> Bool {
-  (every index in 1..changes.size { changes[index].before == changes[index - 1].after })
-    and if changes.last() is some(latest) { latest.after == pins }
+  (every index in 1..changes.size { leads_to(changes[index - 1], changes[index].before) })
+    and if changes.last() is some(latest) { leads_to(latest, pins) }
+}
+
+spec fn leads_to(change: Change, next: Pins) -> Bool {
+  every monitor: Monitor {
+    change.held.has(monitor) or is_same_pin(change.after, next, monitor)
+  }
 }
 
 pub fn Game.new(take studio: Studio) -> Game {
@@ -210,18 +219,69 @@ pub fn Game.monitor_to_undo(self) -> Monitor? {
 fn Game.undo_index(self) -> Int? {
   claim result == undone_index(self)
 
-  @changes.find_last_where(change => @pins_without(change) is not none)
+  for index in reverse 0..@changes.size {
+    invariant every later in index + 1..@changes.size { not can_take_back(self, later) }
+
+    if @pins_without(index) is not none {
+      prove can_take_back(self, index)
+      prove undone_index(self) is some(found) and found >= index
+      return index
+    }
+  }
+
+  prove every index in range_list(0, @changes.size) { not can_take_back(self, index) }
+  none
 }
 
 // The pins once a change is taken back, or none if Undo has to pass over it. A confirmed pin is
 // locked, so its changes stay, and so do any that they stand in the way of.
-fn Game.pins_without(self, change: Change) -> Pins? {
-  claim (result is not none) == can_take_back(self, change)
+fn Game.pins_without(self, index: Size) -> Pins? {
+  proved require index < @changes.size
+
+  claim (result is not none) == can_take_back(self, index)
+  claim if result is some(pins) {
+    every monitor: Monitor {
+      setting(pins, monitor) == put_back(@changes[index], @pins, monitor)
+    }
+  }
+
+  change = @changes[index]
+  is_stuck = all_monitors().any(monitor => {
+    change.alters(monitor) and (@standing(monitor) == :confirmed or @is_held(monitor, index))
+  })
+
+  prove every monitor: Monitor {
+    change.alters(monitor) != is_same_pin(change.before, change.after, monitor)
+  }
+
+  if is_stuck { return none }
+  prove every monitor: Monitor {
+    is_same_pin(change.before, change.after, monitor)
+      or (@standing(monitor) != :confirmed and not is_passed_after(self, index, monitor))
+  }
 
   pins = try @pins.without(change)
-  keeps_locks = all_monitors()
-    .all(monitor => pins.guess(monitor) == @pins.guess(monitor) or @standing(monitor) != :confirmed)
-  if keeps_locks and pins != @pins { pins } else { none }
+  prove every monitor: Monitor { setting(pins, monitor) == put_back(change, @pins, monitor) }
+  pins
+}
+
+// Whether Undo gets to the change at `index` only by passing over a later one to this pin.
+fn Game.is_held(self, monitor: Monitor, index: Size) -> Bool {
+  proved require index < @changes.size
+
+  claim result == is_passed_after(self, index, monitor)
+
+  @changes[index].held.has(monitor)
+    or @changes[index + 1..].any(later => later.alters(monitor) or later.held.has(monitor))
+}
+
+fn Game.held_pins(self, index: Size) -> List<Monitor> {
+  proved require index < @changes.size
+
+  claim result == all_monitors().filter(monitor => is_passed_after(self, index, monitor))
+  claim every monitor: Monitor { result.has(monitor) == is_passed_after(self, index, monitor) }
+
+  all_monitors().filter(monitor => @is_held(monitor, index))
 }
 
 // The position of the cue that's being called or performed.
@@ -312,8 +372,8 @@ pub fn Game.play(edit self, move: Move) {
       or (succeeds and @pins == latest.before and @changes.size == old @changes.size - 1)
   }
 
-  // An Undo takes each pin that it alters from just how one change left it to just how it was before
-  // that change.
+  // An Undo takes each pin that it alters from just how one change left it to just how it was
+  // before that change.
   claim if move is :undo and succeeds {
     any change in old @changes { is_reversal(change, old @pins, @pins) }
   }
@@ -410,20 +470,64 @@ inline fn Game.change_pin(edit self, monitor: Monitor, alter: fn(edit Pins)) {
   if @pins != before { @changes.push(Change { monitor, before, after: @pins }) }
 }
 
-// The changes that were passed over go too, or a later Undo could reach them out of order.
+// The changes that were passed over go too, or a later Undo could reach them out of order. Their
+// pins stay held against every earlier change.
 fn Game.undo(edit self) {
   proved require @phase == :setting_up
 
-  index = @undo_index() else fail Refusal.nothing_to_undo
-
-  // Until a pin is confirmed, the latest change can always be taken back.
-  prove if not has_lock(@pins, @studio, @checks) {
-    @pins_without(@changes[@changes.size - 1]) == @changes[@changes.size - 1].before
+  claim if succeeds {
+    any change in old @changes { is_reversal(change, old @pins, @pins) }
   }
 
-  prove has_lock(@pins, @studio, @checks) or index == @changes.size - 1
-  @pins = @pins_without(@changes[index]) else panic("this change was found to be free to undo")
+  claim if not has_lock(old @pins, @studio, @checks) and old @changes.last() is some(latest) {
+    succeeds and @pins == latest.before and @changes.size == old @changes.size - 1
+  }
+
+  // Until a pin is confirmed, the latest change can always be taken back, so nothing is held.
+  spec had_lock = has_lock(@pins, @studio, @checks)
+  prove if not had_lock and @changes.last() is some(latest) { @pins == latest.after }
+  prove if not had_lock and @changes.last() is some(latest) {
+    @pins_without(@changes.size - 1) == latest.before
+  }
+
+  index = @undo_index() else fail Refusal.nothing_to_undo
+  held = @held_pins(index)
+  prove had_lock or index == @changes.size - 1
+  prove had_lock or every monitor: Monitor { not is_passed_after(self, index, monitor) }
+  prove had_lock or every monitor: Monitor { not held.has(monitor) }
+  prove every monitor: Monitor {
+    held.has(monitor) or is_same_pin(@changes[index].after, @pins, monitor)
+  } by {
+    stays_as_left(self, index, monitor)
+  }
+
+  @pins = @pins_without(index) else panic("this change was found to be free to undo")
+  prove every monitor: Monitor {
+    held.has(monitor) or is_same_pin(@changes[index].before, @pins, monitor)
+  }
+
+  prove if index > 0 {
+    every monitor: Monitor {
+      @changes[index - 1].held.has(monitor)
+        or held.has(monitor)
+        or is_same_pin(@changes[index - 1].after, @pins, monitor)
+    }
+  }
+
+  prove is_reversal(@changes[index], old @pins, @pins)
+  prove if had_lock { has_lock(@pins, @studio, @checks) }
   @changes.truncate(index)
+  if index > 0 { @changes[index - 1].held += held }
+}
+
+// A pin that's not held is just as the change left it.
+proof fn stays_as_left(game: Game, index: Int, monitor: Monitor) {
+  require 0 <= index < game.changes.size
+
+  claim is_passed_after(game, index, monitor)
+    or is_same_pin(game.changes[index].after, game.pins, monitor)
+
+  if index + 1 < game.changes.size { stays_as_left(game, index + 1, monitor) }
 }
 
 fn Game.refuse_if_confirmed(self, monitor: Monitor) {

@@ -136,7 +136,7 @@ test "Undo passes over a confirmed pin's changes, to reach the ones before" {
 }
 
 test "Undo doesn't knock a confirmed pin off the mount that another had left" {
-  expect undo_all(matinee_after([:pin(0, 8), :pin(0, 3), :pin(2, 8), :check])) == ["A: C8"]
+  expect undo_all(matinee_after([:pin(0, 8), :pin(0, 3), :pin(2, 8), :check])) == []
   expect undo_all(matinee_after([:pin(0, 8), :pin(2, 8), :check])) == []
 }
 
@@ -144,10 +144,24 @@ test "Undo doesn't pull a confirmed pin back to the mount that it was knocked of
   expect undo_all(matinee_after([:pin(2, 1), :pin(1, 1), :pin(2, 8), :check])) == []
 }
 
-// B can't go back to 8, so A can't go back to 1. Once B is lifted it could, but it's been passed.
+test "Undo leaves a pin that it has passed over, even where an earlier change left it just the same" {
+  expect undo_all(matinee_after([:pin(0, 3), :pin(0, 8), :pin(0, 3), :pin(2, 8), :check])) == []
+}
+
+// A can't go back to 8. So its knocking B off stays, and so does B's knocking D off, but E is free.
+test "a change that's passed over for the sake of a later one holds its own pins in turn" {
+  moves: List<Move> = [:pin(3, 1), :pin(4, 5), :pin(1, 1), :pin(0, 1), :pin(5, 6), :pin(0, 8)]
+  expect undo_all(matinee_after(moves + [:pin(0, 3), :pin(2, 8), :check]))
+    == ["F: A3 C8 E5", "E: A3 C8"]
+}
+
+// B can't go back to 8, so A can't go back to 1. Once B has left it could, but it's been passed.
 test "Undo knocks off no pin that's stuck, and never comes back to a change that it passed" {
-  moves: List<Move> = [:pin(0, 1), :pin(1, 8), :pin(0, 2), :pin(1, 1), :pin(2, 8), :check]
-  expect undo_all(matinee_after(moves)) == ["B: A2 C8", "A: C8"]
+  moves: List<Move> = [
+    :pin(3, 5), :pin(0, 1), :pin(1, 8), :pin(0, 2), :pin(1, 1), :pin(2, 8), :check,
+  ]
+  expect undo_all(matinee_after(moves)) == ["D: A2 B1 C8"]
+  expect undo_all(matinee_after(moves + [:undo, :pin(1, 10), :set_lens(1, :wide), :check])) == []
 }
 
 test "there's no Undo once the show has started" {

@@ -45,7 +45,7 @@ spec fn touches(move: Move, pins: Pins, monitor: Monitor) -> Bool {
 }
 
 // Whether `after` is `before` with this move made, and nothing else changed.
-spec fn is_done(move: Move, before: Game, after: Game) -> Bool {
+pub spec fn is_done(move: Move, before: Game, after: Game) -> Bool {
   after.phase == phase_after(move, before)
     and (every prop: Prop { after.layout.spot(prop) == spot_after(move, before, prop) })
     and after.flashes == before.flashes + (if move is :flash { [before.layout] } else { [] })
@@ -55,7 +55,7 @@ spec fn is_done(move: Move, before: Game, after: Game) -> Bool {
         and after.pins.lens(monitor) == lens_after(move, before, monitor)
         and after.pins.aim(monitor) == aim_after(move, before, monitor)
     })
-    and after.changes == changes_after(move, before, after.pins)
+    and are_changes_after(move, before, after)
     and after.checks == before.checks + (if move is :check { [before.pins] } else { [] })
     and after.cuts.map(cut => cut.monitor)
       == before.cuts.map(cut => cut.monitor)
@@ -93,7 +93,7 @@ spec fn mount_after(move: Move, game: Game, monitor: Monitor) -> Mount? {
     :pin(moved, mount) if moved == monitor => mount
     :pin(_, mount) if was == mount => none
     :unpin(moved) if moved == monitor => none
-    :undo if undone_change(game) is some(change) => mount_put_back(change, game.pins, monitor)
+    :undo if undone_change(game) is some(change) => put_back(change, game.pins, monitor).mount
     else => was
   }
 }
@@ -101,7 +101,7 @@ spec fn mount_after(move: Move, game: Game, monitor: Monitor) -> Mount? {
 spec fn lens_after(move: Move, game: Game, monitor: Monitor) -> Lens {
   match move {
     :set_lens(moved, lens) if moved == monitor => lens
-    :undo if undone_change(game) is some(change) => lens_put_back(change, game.pins, monitor)
+    :undo if undone_change(game) is some(change) => put_back(change, game.pins, monitor).lens
     else => game.pins.lens(monitor)
   }
 }
@@ -109,63 +109,70 @@ spec fn lens_after(move: Move, game: Game, monitor: Monitor) -> Lens {
 spec fn aim_after(move: Move, game: Game, monitor: Monitor) -> Aim {
   match move {
     :set_aim(moved, aim) if moved == monitor => aim
-    :undo if undone_change(game) is some(change) => aim_put_back(change, game.pins, monitor)
+    :undo if undone_change(game) is some(change) => put_back(change, game.pins, monitor).aim
     else => game.pins.aim(monitor)
   }
 }
 
 // A move is a change only if it alters a pin, and an Undo is never one.
-spec fn changes_after(move: Move, game: Game, pins: Pins) -> [Change] {
+spec fn are_changes_after(move: Move, before: Game, after: Game) -> Bool {
   match move {
     :pin(monitor, _) | :unpin(monitor) | :set_lens(monitor, _) | :set_aim(monitor, _)
-      if pins != game.pins => game.changes + [Change { monitor, before: game.pins, after: pins }]
-    :undo if undone_index(game) is some(index) => game.changes[..index]
-    else => game.changes
+      if after.pins != before.pins => after.changes
+        == before.changes + [Change { monitor, before: before.pins, after: after.pins }]
+    :undo if undone_index(before) is some(index) => are_left_by_undo(before, index, after.changes)
+    else => after.changes == before.changes
+  }
+}
+
+// The earlier changes are left, and the last of them has a note of the pins that were passed over.
+spec fn are_left_by_undo(game: Game, undone: Int, left: [Change]) -> Bool {
+  passed = all_monitors().filter(monitor => is_passed_after(game, undone, monitor))
+  left.size == undone and every index, change in left {
+    was = game.changes[index]
+    change == if index < undone - 1 { was } else { Change { ..was, held: was.held + passed } }
   }
 }
 
 // Undo takes back the latest change that it can.
 pub spec fn undone_index(game: Game) -> Int? {
-  game.changes.find_last_where(change => can_take_back(game, change))
+  range_list(0, game.changes.size).find_last_where(index => can_take_back(game, index))
 }
 
-spec fn undone_change(game: Game) -> Change? { game.changes[try undone_index(game)] }
+pub spec fn undone_change(game: Game) -> Change? { game.changes[try undone_index(game)] }
 
-// That has to alter some pin, but no confirmed one, and leave each mount with one pin at most.
-pub spec fn can_take_back(game: Game, change: Change) -> Bool {
-  (any monitor: Monitor { would_alter(change, game.pins, monitor) })
-    and (every monitor: Monitor {
-      if would_alter(change, game.pins, monitor) { game.standing(monitor) != :confirmed }
-    })
+// That mustn't alter a confirmed pin, or one with a later change that's been passed over, and has
+// to leave each mount with one pin at most.
+pub spec fn can_take_back(game: Game, index: Int) -> Bool {
+  opaque
+
+  change = game.changes.get(index) else return false
+  (every monitor: Monitor {
+    is_same_pin(change.before, change.after, monitor)
+      or (game.standing(monitor) != :confirmed and not is_passed_after(game, index, monitor))
+  })
     and every a: Monitor {
       every b: Monitor {
-        a == b
-          or mount_put_back(change, game.pins, a) is none
-          or mount_put_back(change, game.pins, a) != mount_put_back(change, game.pins, b)
+        mount = put_back(change, game.pins, a).mount
+        a == b or mount is none or mount != put_back(change, game.pins, b).mount
       }
     }
 }
 
-spec fn would_alter(change: Change, pins: Pins, monitor: Monitor) -> Bool {
-  mount_put_back(change, pins, monitor) != pins.guess(monitor)?.mount
-    or lens_put_back(change, pins, monitor) != pins.lens(monitor)
-    or aim_put_back(change, pins, monitor) != pins.aim(monitor)
+// To reach a change, Undo passes over all the later ones, and it may have passed others before.
+pub spec fn is_passed_after(game: Game, index: Int, monitor: Monitor) -> Bool {
+  opaque
+
+  any at, change in game.changes {
+    (at > index and not is_same_pin(change.before, change.after, monitor))
+      or (at >= index and change.held.has(monitor))
+  }
 }
 
-// What a change altered goes back to what it was, and the rest stays as it is now.
-spec fn mount_put_back(change: Change, pins: Pins, monitor: Monitor) -> Mount? {
-  was = change.before.guess(monitor)?.mount
-  if was != change.after.guess(monitor)?.mount { was } else { pins.guess(monitor)?.mount }
-}
-
-spec fn lens_put_back(change: Change, pins: Pins, monitor: Monitor) -> Lens {
-  was = change.before.lens(monitor)
-  if was != change.after.lens(monitor) { was } else { pins.lens(monitor) }
-}
-
-spec fn aim_put_back(change: Change, pins: Pins, monitor: Monitor) -> Aim {
-  was = change.before.aim(monitor)
-  if was != change.after.aim(monitor) { was } else { pins.aim(monitor) }
+// A pin that a change altered goes back to what it was, and the rest stay as they are now.
+spec fn put_back(change: Change, pins: Pins, monitor: Monitor) -> Setting {
+  was = setting(change.before, monitor)
+  if was != setting(change.after, monitor) { was } else { setting(pins, monitor) }
 }
 
 // Whether each pin that differs went from just how the change left it to just how it was before.
@@ -177,7 +184,12 @@ spec fn is_reversal(change: Change, from: Pins, to: Pins) -> Bool {
 }
 
 spec fn is_same_pin(a: Pins, b: Pins, monitor: Monitor) -> Bool {
-  a.guess(monitor)?.mount == b.guess(monitor)?.mount
-    and a.lens(monitor) == b.lens(monitor)
-    and a.aim(monitor) == b.aim(monitor)
+  setting(a, monitor) == setting(b, monitor)
+}
+
+// All that the player can see of a pin.
+spec data Setting { mount: Mount?, lens: Lens, aim: Aim }
+
+spec fn setting(pins: Pins, monitor: Monitor) -> Setting {
+  Setting { mount: pins.guess(monitor)?.mount, lens: pins.lens(monitor), aim: pins.aim(monitor) }
 }

@@ -70,19 +70,22 @@ pub fn Pins.set_lens(edit self, monitor: Monitor, lens: Lens) { @all[monitor].le
 pub fn Pins.set_aim(edit self, monitor: Monitor, aim: Aim) { @all[monitor].aim = aim }
 
 // A change that the player made to one monitor's pin, which may have knocked another off its mount.
-pub data Change { monitor: Monitor, before: Pins, after: Pins }
+pub data Change {
+  monitor: Monitor,
+  before: Pins,
+  after: Pins,
+  // When Undo passes over the changes after this one, it drops them, and notes their pins here.
+  held: List<Monitor> = [],
+}
 
-// These pins with all that a change altered put back, or none if two would then share a mount.
+pub fn Change.alters(self, monitor: Monitor) -> Bool { @before.all[monitor] != @after.all[monitor] }
+
+// These pins with each that a change altered put back, or none if two would then share a mount.
 pub fn Pins.without(self, change: Change) -> Pins? {
   claim if self == change.after { result == change.before }
 
   all = List.filled_by(monitor_count, monitor => {
-    (now, before, after) = (@all[monitor], change.before.all[monitor], change.after.all[monitor])
-    Pin {
-      mount: if before.mount == after.mount { now.mount } else { before.mount },
-      lens: if before.lens == after.lens { now.lens } else { before.lens },
-      aim: if before.aim == after.aim { now.aim } else { before.aim },
-    }
+    if change.alters(monitor) { change.before.all[monitor] } else { @all[monitor] }
   })
 
   for later in 0..monitor_count {

@@ -1,9 +1,9 @@
 // A game as it's saved. Only the moves are kept, and they're played again to load it, so nothing in
 // a browser's storage can put a game in a state that the rules don't allow.
 import json { Json }
-import ./game { Game, Move, can_take_back, undone_index }
+import ./game { Game, Move, can_take_back, is_passed_after, undone_index }
 import ./level { Level }
-import ./rig { Monitor }
+import ./rig { Monitor, all_monitors }
 import ./studio { Studio, StudioNumber }
 
 pub data Record { level: Level = :matinee, number: StudioNumber = 1, moves: List<Move> = [] }
@@ -58,8 +58,11 @@ pub proof fn a_slip_can_be_undone(game: Game, slip: Move) {
       }
     }
 
-    prove can_take_back(slipped, slipped.changes[game.changes.size])
+    prove can_take_back(slipped, game.changes.size)
     prove undone_index(slipped) == game.changes.size
+    prove all_monitors()
+      .filter(monitor => is_passed_after(slipped, game.changes.size, monitor))
+      .is_empty()
     prove after(slipped, :undo).pins == game.pins
     prove after(slipped, :undo).changes == game.changes
   }
