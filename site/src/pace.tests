@@ -1,6 +1,10 @@
 // A key that's pressed twice mustn't run on into the show's next step.
-import test_tabs { BrowserTab, css, open_tab, wait }
+import json
+import random
+import test_tabs { BrowserTab, css, open_tab, role, wait }
 import ./playing { cut_to, load, right_pins }
+import ./rules/game { Move }
+import ./rules/record { Record }
 import ./rules/studio { Studio }
 
 with test_tabs
@@ -45,4 +49,101 @@ test "a player who selects a monitor can cut at once" {
   }
 
   expect desk(tab) == "On air: A, Cue 2 of 8, A clean shot!"
+}
+
+const button = ".show-button"
+
+fn saved_moves(tab: BrowserTab) -> List<Move> {
+  json.decode<Record>(tab.stored(:local, "game") else "").moves
+}
+
+// Going live is the first step, and wrapping up the 17th. One more asks about the next show.
+fn steps_taken(tab: BrowserTab) -> Int {
+  saved_moves(tab).count(move => move is :go_live | :cut_to(_) | :next_cue)
+    + tab.count(role(:dialog, "New show"))
+}
+
+fn step_in_another_tab(tab: BrowserTab, steps: Int) {
+  move: Move = if steps == 0 { :go_live } else if steps % 2 == 1 { :cut_to(0) } else { :next_cue }
+  load(tab, Studio(:matinee, 2), saved_moves(tab) + [move])
+}
+
+test "however a show is played, a key is ignored just when it comes too soon after a step" {
+  set_time_limit(240s)
+  var rng = random.new(each(0..4))
+  tab = ready_tab()
+  var steps = 0, wait_left = 0ms, ignored_count = 0
+  while steps < 18 {
+    var is_step = false
+    match rng.below(20) {
+      0..=8 => {
+        tab.press_in(css(button), ["t", "enter", "space"][rng.below(3)])
+        if wait_left > 0ms { ignored_count += 1 } else { is_step = true }
+      }
+      9..=14 => {
+        time = [120ms, 240ms, 480ms, 540ms][rng.below(4)]
+        wait(time)
+        wait_left -= time
+      }
+      15 => {
+        if rng.below(2) == 0 { tab.click(css(button)) } else { tab.tap(css(button)) }
+        is_step = true
+      }
+      16 if steps < 17 => {
+        step_in_another_tab(tab, steps)
+        is_step = true
+      }
+      else => {
+        match rng.below(3) {
+          0 => tab.press("a")
+          1 => tab.click("Monitor B")
+          else => tab.click("Mount 8")
+        }
+
+        wait_left = 0ms
+      }
+    }
+
+    if is_step {
+      steps += 1
+      wait_left = 500ms
+    }
+
+    expect steps_taken(tab) == steps
+  }
+
+  expect ignored_count >= 5
+}
+
+test "a Space that's held across either end of the wait takes no step" {
+  tab = ready_tab()
+  tab.key_down("space")
+  tab.press("t")
+  tab.key_up("space")
+  expect steps_taken(tab) == 1
+
+  tab.key_down("space")
+  wait(1s)
+  tab.key_repeat("space")
+  tab.key_up("space")
+  expect steps_taken(tab) == 1
+
+  // Any other is a press like the rest, however long it's held.
+  tab.key_down("space")
+  tab.key_repeat("space")
+  tab.key_up("space")
+  expect steps_taken(tab) == 2
+}
+
+test "the wait starts when the question about going live is answered, and not after a reload" {
+  tab = ready_tab()
+  load(tab, Studio(:matinee, 2), right_pins(Studio(:matinee, 2)))
+  tab.press("t")
+  wait(1s)
+  tab.press_in("Start the show", "enter")
+  for key in ["enter", "t"] { tab.press(key) }
+  expect steps_taken(tab) == 1
+  tab.reload()
+  tab.press("t")
+  expect steps_taken(tab) == 2
 }
