@@ -77,6 +77,7 @@ The proofs say nothing of a call that panics or never ends, and no rule here res
 - The matinee has one ring of mounts, and sketches what each guess would see. The other levels add an outer ring, from which the next lens up makes Pip just the same size.
 - A flash of a layout that you've already flashed is refused, and so is a check with nothing new in it. Neither is spent. A confirmed pin is locked.
 - The show needs all twelve pins, but they needn't be right. It asks before it starts on unconfirmed pins, unless there's no flash or check left and no pin is marked wrong. There's no clock.
+- For half a second after the show goes live, cuts, calls a cue or wraps up, T does nothing, and nor does Enter or Space on the show's button. That includes a step that another tab took. Selecting any monitor ends the wait, and an ignored press doesn't lengthen it. Clicks and taps don't wait.
 - The whole performer means through the whole step, which ends in a spin with both wings spread.
 - On the plan, Pip's wingspan is a bar that faces the selected pin, square to its aim. It's black where that pin would lose a wing to the frame's side or to scenery, and all black if it's too near for the feet. A corner of the plan has a close-up. Except in the matinee, scenery shades neither the floor nor the bar until the cut is made.
 - For the show, three columns and the two poles are set out as scenery. One to three cameras suit each cue, and none suits two cues in a row.
@@ -93,6 +94,6 @@ The owner has settled four questions, all as built. Any overlap counts toward a 
 - `site/src/rules/` is the game, with no vars or views. It has most of the claims.
 - `site/src/drawing/` paints the monitors, the plan and Pip. Every canvas is a `Painting`, so that it comes back if the browser wipes it.
 - `site/src/secret.stet` has the proofs that the cameras stay secret. A new way to read the game needs a line there.
-- The rest of `site/src/` is the page. Its state is in `session`, `focus` and `broadcast`.
+- The rest of `site/src/` is the page. Its state is in `session`, `focus`, `pace` and `broadcast`.
 
 It uses Stet's look, icons, dialog, toasts and shortcuts. It leaves out extra/sortable, since props are dragged to any point and not into an order, and extra/zoomable, since the plan always fits and a drag on it moves a prop. It has no tooltips, because the director's line and the help explain the controls on a touch screen too. An Undo is told to a screen reader without a toast, since on a phone a few toasts would cover the monitor that it has just selected.

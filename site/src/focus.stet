@@ -1,4 +1,5 @@
 // The monitor that the player is working on, and what a press on the plan does with it.
+import ./pace
 import ./rules/camera { Aim, Camera, Lens, Mount }
 import ./rules/rig { Monitor, monitor_count }
 import ./session
@@ -9,7 +10,11 @@ var hovered: Mount? = none
 // The camera whose cone is on the plan.
 pub live trial: Camera? = session.game.trial(@selected, @hovered)
 
-pub fn select(monitor: Monitor) { @selected = monitor }
+// A player who has selected a monitor has seen the cue, and can cut at once.
+pub fn select(monitor: Monitor) {
+  @selected = monitor
+  pace.end_wait()
+}
 
 // This is for a new show, which may have fewer mounts than the last.
 pub fn reset() {
@@ -21,7 +26,7 @@ pub fn hover(mount: Mount?) { @hovered = mount }
 
 pub fn press_mount(mount: Mount) {
   match session.game.plan().monitor_on(mount) {
-    some(monitor) if not session.game.would_pin(@selected, mount) => @selected = monitor
+    some(monitor) if not session.game.would_pin(@selected, mount) => select(monitor)
     else => session.play(:pin(@selected, mount))
   }
 }

@@ -2,6 +2,7 @@
 import widgets/shortcuts { Command }
 import ./focus
 import ./help
+import ./pace
 import ./rules/camera { Aim, Lens }
 import ./rules/rig { Monitor, all_monitors, letter }
 import ./session
@@ -77,7 +78,7 @@ pub fn press(event: KeyEvent) {
     :undo => undo.take_back()
     :flash => session.play(:flash)
     :check => session.play(:check)
-    :advance => toolbar.advance()
+    :advance => if not pace.is_too_soon { toolbar.advance() }
     :help => help.open()
   }
 }

@@ -1,4 +1,4 @@
-import test_tabs { css, open_tab, role }
+import test_tabs { css, open_tab, role, wait }
 import ./playing { go_live }
 
 with test_tabs
@@ -36,12 +36,14 @@ test "a key that's held down makes one cut" {
   go_live(tab)
   tab.press("c")
   tab.key_down("t")
+  wait(1s)
   for _ in 0..3 { tab.key_repeat("t") }
   expect tab.is_visible("On air: C") and tab.is_visible("Cue 1 of 8")
   tab.key_up("t")
 
   tab.focus("Next cue")
   tab.key_down("enter")
+  wait(1s)
   for _ in 0..3 { tab.key_repeat("enter") }
   expect tab.is_visible("Stand by") and tab.is_visible("Cue 2 of 8")
 }

@@ -1,5 +1,5 @@
 import json
-import test_tabs { BrowserTab, css, open_tab }
+import test_tabs { BrowserTab, css, open_tab, wait }
 import ./playing { cut_to, go_live, load, pin, pin_aimed, pin_all, right_pins, skip_to_cue }
 import ./rules/stage { Spot }
 
@@ -167,7 +167,9 @@ fn races() -> List<Race> {
     ]
 }
 
+// The show's button ignores a key that comes straight after a step.
 fn use_control(tab: BrowserTab, race: Race) {
+  wait(600ms)
   tab.press_in(race.control, race.key)
   if race.control == "New show" { tab.press_in("Start", "enter") }
 }

@@ -3,6 +3,7 @@ import icons { Icon }
 import widgets/dialog
 import ./focus
 import ./new_show
+import ./pace
 import ./rules/rig { letter, monitor_count }
 import ./session
 import ./undo { UndoButton }
@@ -82,9 +83,11 @@ view RunningOrder() {
   </ol>
 }
 
-// One button runs the whole show, so the focus can stay on it. A double click or a held key would
-// run on into the next thing that it does, so each counts once.
+// One button runs the whole show, so the focus can stay on it. A double click, a held key or a
+// key pressed twice would run on into the next thing that it does, so each counts once.
 view ShowButton() {
+  // Space presses a button only as it comes up, when the wait may be over.
+  var began_too_soon = false
   live game = session.game
   live is_ready = @game.pins.placed_count() == monitor_count
 
@@ -93,7 +96,12 @@ view ShowButton() {
     class.live={@is_ready and @game.phase is :setting_up | :calling}
     class.primary={@game.phase is :performing | :wrapped}
     on.click={if event.click_count < 2 { advance() }}
-    on.keydown={if event.repeat and event.key == "Enter" { event.prevent_default() }}
+    on.keydown={
+      if event.key is not "Enter" | " " { return }
+      if not event.repeat { @began_too_soon = pace.is_too_soon }
+      if event.repeat or @began_too_soon { event.prevent_default() }
+    }
+    on.keyup={if event.key == " " and (@began_too_soon or pace.is_too_soon) { event.prevent_default() }}
   >
     match @game.phase {
       :setting_up => "Go live"
