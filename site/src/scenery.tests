@@ -1,0 +1,40 @@
+// The player rules cameras out by what stands in their way on the plan.
+import test_tabs { BrowserTab, css, open_tab }
+import ./playing { cut_to, load, right_pins }
+import ./rules/level { Level }
+import ./rules/studio { Studio }
+
+with test_tabs
+
+// Which of the scenery's paints is at this point of the plan, in centimeters.
+fn paint_at(tab: BrowserTab, level: Level, x: F64, y: F64) -> Text? {
+  size = tab.bounding_box(css("#plan")).width
+  span = if level == :matinee { 1344.0 } else { 2016.0 }
+  color = tab.color_at(css("#plan canvas"), (x / span + 0.5) * size, (y / span + 0.5) * size)
+  paints = [
+    ("red", 240, 64, 60), ("blue", 47, 139, 255), ("white", 247, 243, 234), ("gold", 224, 181, 82),
+  ]
+  paints.first_where(
+    ((_, r, g, b)) => (r - color.r).abs() + (g - color.g).abs() + (b - color.b).abs() < 30
+  )?.0
+}
+
+// B is on mount 5, at (280, 485), and its bar's left end is at (-343, -45). The blue pole is at
+// (95, 348), and the red at (-204, -221).
+test "a clean shot's line passes the pole beside it, and on a phone both poles show" {
+  tab = open_tab("/")
+  tab.set_frame_rate(2)
+  tab.resize(each(1280, 375), 800)
+  studio = Studio(:evening, 107)
+  load(tab, studio, right_pins(studio) + [:check, :go_live, :cut_to(6), :next_cue])
+  tab.click("Monitor B")
+  for percent in 24..=32 {
+    share = F64(percent) / 100.0
+    expect paint_at(tab, :evening, 280.0 - 623.0 * share, 485.0 - 530.0 * share) is none
+  }
+
+  expect paint_at(tab, :evening, 95.0, 348.0) == "blue"
+  expect paint_at(tab, :evening, -204.0, -221.0) == "red"
+  cut_to(tab, "B")
+  expect tab.is_visible("A clean shot!")
+}
