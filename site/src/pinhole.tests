@@ -60,7 +60,7 @@ pub fn Sight.point(self, right: F64, up: F64) -> (F64, F64) {
 // How far inside the figure's sides a part of the frame is. It's negative outside them.
 pub fn Sight.inset(self, x: F64) -> F64 { radius(@kind) * @scale - (x - @middle).abs() }
 
-table radius(kind: Kind) -> F64 {
+pub table radius(kind: Kind) -> F64 {
   :red_pole or :blue_pole => 12.0
   :mascot or :column      => 45.0
   :dancer                 => 70.0

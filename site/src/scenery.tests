@@ -1,8 +1,10 @@
 // The player rules cameras out by what stands in their way on the plan.
+import random
 import test_tabs { BrowserTab, css, open_tab }
-import ./playing { cut_to, load, right_pins }
+import ./pinhole { radius }
+import ./playing { cut_to, load, right_pins, skip_to_cue }
 import ./rules/level { Level }
-import ./rules/studio { Studio }
+import ./rules/studio { Studio, last_number }
 
 with test_tabs
 
@@ -37,4 +39,34 @@ test "a clean shot's line passes the pole beside it, and on a phone both poles s
   expect paint_at(tab, :evening, -204.0, -221.0) == "red"
   cut_to(tab, "B")
   expect tab.is_visible("A clean shot!")
+}
+
+// A pixel of the canvas is up to 1.5 cm, so this looks a little to each side of the true edge.
+fn expect_true_widths(tab: BrowserTab, studio: Studio) {
+  for figure in studio.dance.scenery {
+    for (right, down) in [(1.0, 0.0), (0.0, 1.0), (-1.0, 0.0), (0.0, -1.0)] {
+      is_painted = [-4.0, 3.0].map(beyond => {
+        reach = radius(figure.kind) + beyond
+        (x, y) = (F64(figure.spot.x) + right * reach, F64(figure.spot.y) + down * reach)
+        paint_at(tab, studio.level, x, y) is not none
+      })
+
+      expect is_painted == [true, false]
+    }
+  }
+}
+
+test "each piece of scenery takes up just its true width, at a cue, after the cut and in the replay" {
+  set_time_limit(120s)
+  level = each(Level.all)
+  var rng = random.new(Int(level))
+  studio = Studio(level, 1 + rng.below(last_number))
+  tab = open_tab("/")
+  skip_to_cue(tab, studio, 8)
+  expect_true_widths(tab, studio)
+  cut_to(tab, "A")
+  expect_true_widths(tab, studio)
+  tab.click("Wrap up")
+  tab.click("Replay")
+  expect_true_widths(tab, studio)
 }
