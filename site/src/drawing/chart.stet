@@ -65,9 +65,9 @@ fn paint_scene(pen: Pen, chart: Chart) {
   }
 
   pen.global_alpha = 0.35
-  for figure in chart.ghosts { paint_figure(pen, figure) }
+  for figure in chart.ghosts { paint_figure(pen, chart, figure) }
   pen.global_alpha = 1
-  for figure in chart.figures { paint_figure(pen, figure) }
+  for figure in chart.figures { paint_figure(pen, chart, figure) }
   if chart.cone is some(camera) and chart.dancer() is some(dancer) {
     paint_wingspan(pen, camera, dancer, chart.blockers)
   }
@@ -87,7 +87,10 @@ fn ring(pen: Pen, radius: Int, width: F64, color: Str) {
   outline(pen, width, color)
 }
 
-fn paint_figure(pen: Pen, figure: Figure) {
+fn paint_figure(pen: Pen, chart: Chart, figure: Figure) {
+  // At a cue, the player looks along the plan for what's in the way, so a pole has its true width.
+  // As a prop it's drawn a little too large, or it would be a speck.
+  pole_radius = if chart.dancer() is none { 22.0 } else { F64(figure.kind.radius) }
   pen.save()
   pen.translate(figure.spot.x, figure.spot.y)
   match figure.kind {
@@ -97,8 +100,8 @@ fn paint_figure(pen: Pen, figure: Figure) {
       pen.global_alpha = 0.3
       paint_pip(pen)
     }
-    :red_pole => paint_pole(pen, red)
-    :blue_pole => paint_pole(pen, blue)
+    :red_pole => paint_pole(pen, pole_radius, red)
+    :blue_pole => paint_pole(pen, pole_radius, blue)
     :column => {
       disc(pen, 0.0, 0.0, F64(figure.kind.radius), "#e0b552")
       disc(pen, 0.0, 0.0, F64(figure.kind.radius) - 7.0, "#cfc4e6")
@@ -118,8 +121,7 @@ fn paint_pip(pen: Pen) {
   for x in [-11.0, 11.0] { disc(pen, x, 17.0, 4.5, Paint.eye.light) }
 }
 
-// A pole is drawn a little too large, or it would be a speck.
-fn paint_pole(pen: Pen, color: Str) {
-  disc(pen, 0.0, 0.0, 22.0, white)
-  disc(pen, 0.0, 0.0, 17.0, color)
+fn paint_pole(pen: Pen, radius: F64, color: Str) {
+  disc(pen, 0.0, 0.0, radius, white)
+  disc(pen, 0.0, 0.0, radius * 17.0 / 22.0, color)
 }
