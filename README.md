@@ -80,6 +80,7 @@ The proofs say nothing of a call that panics or never ends, and no rule here res
 - For half a second after the show goes live, cuts, calls a cue or wraps up, T does nothing, and nor does Enter or Space on the show's button. That includes a step that another tab took. Selecting any monitor ends the wait, and an ignored press doesn't lengthen it. Clicks and taps don't wait.
 - The whole performer means through the whole step, which ends in a spin with both wings spread.
 - On the plan, Pip's wingspan is a bar that faces the selected pin, square to its aim. It's black where that pin would lose a wing to the frame's side or to scenery, and all black if it's too near for the feet. A corner of the plan has a close-up. Except in the matinee, scenery shades neither the floor nor the bar until the cut is made.
+- During the show and the replay, the plan draws each piece of scenery at its true width, which for a pole is 24 cm. The word "red" or "blue" stands beside each pole, under the figures, and where it can, out of the selected camera's way. Otherwise the poles are props, and are drawn larger.
 - For the show, three columns and the two poles are set out as scenery. One to three cameras suit each cue, and none suits two cues in a row.
 - Each wrong pin or missed cue is a mistake. None earns three stars, up to four earn two, and up to ten earn one.
 - A save is a level, a number and the moves. So a change to how studios are made would change saved games and shared links, and a test holds a checksum of them all.

@@ -41,6 +41,33 @@ test "a clean shot's line passes the pole beside it, and on a phone both poles s
   expect tab.is_visible("A clean shot!")
 }
 
+// How many of 24 points in a row have a name's pale red or blue. The row is 96 cm long.
+fn tinted_count(tab: BrowserTab, x: F64, y: F64, tint: (Int, Int, Int)) -> Int {
+  size = tab.bounding_box(css("#plan")).width
+  List.filled_by(24, i => x + 4.0 * F64(i)).count(across => {
+    color =
+      tab.color_at(css("#plan canvas"), (across / 2016.0 + 0.5) * size, (y / 2016.0 + 0.5) * size)
+    (Int(color.r), Int(color.g), Int(color.b)) == tint
+  })
+}
+
+// The line from A passes to the right of the red pole, and the line from B to the right of the
+// blue.
+test "on a phone, each pole's color is written beside it, out of the selected camera's way" {
+  tab = open_tab("/")
+  tab.resize(375, 800)
+  skip_to_cue(tab, Studio(:evening, 107), 2)
+  pale_red = (255, 157, 150)
+  pale_blue = (156, 203, 255)
+  expect tinted_count(tab, -175.0, -221.0, pale_red) == 0
+  expect tinted_count(tab, -322.0, -267.0, pale_red) > 0
+  expect tinted_count(tab, 125.0, 348.0, pale_blue) > 0
+  tab.click("Monitor B")
+  expect tinted_count(tab, -175.0, -221.0, pale_red) > 0
+  expect tinted_count(tab, -40.0, 348.0, pale_blue) > 0
+  expect tinted_count(tab, 125.0, 348.0, pale_blue) == 0
+}
+
 // A pixel of the canvas is up to 1.5 cm, so this looks a little to each side of the true edge.
 fn expect_true_widths(tab: BrowserTab, studio: Studio) {
   for figure in studio.dance.scenery {

@@ -5,6 +5,7 @@ import ../rules/level { Level }
 import ../rules/stage { Figure, Spot, stage_radius }
 import ./cone { paint_cone, paint_lens, paint_wingspan }
 import ./marks { Pen, centered_pen, disc, line, outline, trace_oval }
+import ./pole_names { Name, paint_name, pole_names }
 import ./puppet { Paint }
 import ./shot { blue, red, white }
 
@@ -26,8 +27,9 @@ pub fn span(level: Level) -> Int { distance(level.last_mount) * 12 / 5 }
 
 pub fn paint_chart(canvas: HTMLCanvasElement, chart: Chart) {
   pen = centered_pen(canvas, span(chart.level)) else return
-  paint_scene(pen, chart)
-  if chart.dancer() is some(dancer) { paint_close_up(pen, chart, dancer.spot) }
+  dancer = chart.dancer() else return paint_scene(pen, chart)
+  paint_scene(pen, chart, names: pole_names(chart.figures, chart.cone, span(chart.level)))
+  paint_close_up(pen, chart, dancer.spot)
 }
 
 // How many centimeters the close-up shows on each side of the dancer's mark.
@@ -56,7 +58,7 @@ pub fn paint_detail(canvas: HTMLCanvasElement, chart: Chart, mark: Spot) {
   paint_scene(pen, chart)
 }
 
-fn paint_scene(pen: Pen, chart: Chart) {
+fn paint_scene(pen: Pen, chart: Chart, names: [Name] = []) {
   paint_floor(pen, chart.level)
   for camera in chart.cameras { paint_lens(pen, camera, "#66739f") }
   if chart.cone is some(camera) {
@@ -64,6 +66,8 @@ fn paint_scene(pen: Pen, chart: Chart) {
     paint_lens(pen, camera, "#ffd83d")
   }
 
+  // These go under the figures, so that none can hide a pole or the bar.
+  for name in names { paint_name(pen, name) }
   pen.global_alpha = 0.35
   for figure in chart.ghosts { paint_figure(pen, chart, figure) }
   pen.global_alpha = 1
