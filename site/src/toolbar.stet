@@ -101,7 +101,9 @@ view ShowButton() {
       if not event.repeat { @began_too_soon = pace.is_too_soon }
       if event.repeat or @began_too_soon { event.prevent_default() }
     }
-    on.keyup={if event.key == " " and (@began_too_soon or pace.is_too_soon) { event.prevent_default() }}
+    on.keyup={
+      if event.key == " " and (@began_too_soon or pace.is_too_soon) { event.prevent_default() }
+    }
   >
     match @game.phase {
       :setting_up => "Go live"
