@@ -85,3 +85,27 @@ test "on Tour, a pin with the wrong aim is one mistake, whatever its lens, and t
   friend = open_tab("/?{lines[3].cut('?').1 else ""}", browser: "friend")
   expect friend.is_visible("Tour · Studio 270")
 }
+
+fn described(tab: BrowserTab, target: Str) -> Text {
+  (tab.attribute(target, "aria-description") else "").cut_text(" No picture.").0
+}
+
+fn wrap_up(tab: BrowserTab, studio: Studio, setup: List<Move>) {
+  var moves = setup + [:go_live]
+  for _ in 0..8 { moves.extend([:cut_to(0), :next_cue]) }
+  load(tab, studio, moves)
+}
+
+test "after the show, a screen reader is told the truth at a mount, and of the pin at a monitor" {
+  var pins = List<Move>()
+  for monitor, mount in [15, 4, 7, 3, 11, 13, 9, 1, 8, 2, 10, 5] { pins.push(:pin(monitor, mount)) }
+  tab = open_tab("/")
+  wrap_up(tab, Studio(:tour, 417), pins)
+  expect ["Mount 24", "Mount 15", "Mount 4"].map(it => described(tab, it))
+    == ["Camera B was here, medium, aimed middle.", "Camera A was here, medium, aimed left.", ""]
+  expect ["Monitor B", "Monitor A", "Monitor C"].map(it => described(tab, it)) == [
+    "Your pin was on mount 4, medium, aimed middle. Your pin had the wrong mount.",
+    "Your pin was on mount 15, medium, aimed middle. Your pin had the right mount, but the wrong aim.",
+    "Your pin was on mount 7, medium, aimed middle. Your pin had the right mount, but the wrong lens.",
+  ]
+}
