@@ -1,8 +1,12 @@
+import random
 import test_tabs { BrowserTab, css, open_tab, wait }
 import ./playing { go_live, load, perform, pin, pin_all, right_pins }
-import ./rules/camera { Lens }
+import ./rules/camera { Aim, Camera, Lens }
 import ./rules/game { Move }
-import ./rules/studio { Studio }
+import ./rules/level { Level }
+import ./rules/record { restore }
+import ./rules/rig { letter }
+import ./rules/studio { Studio, last_number }
 
 with test_tabs
 
@@ -108,4 +112,48 @@ test "after the show, a screen reader is told the truth at a mount, and of the p
     "Your pin was on mount 15, medium, aimed middle. Your pin had the right mount, but the wrong aim.",
     "Your pin was on mount 7, medium, aimed middle. Your pin had the right mount, but the wrong lens.",
   ]
+}
+
+fn in_words(camera: Camera, level: Level) -> Text {
+  "{camera.lens.name}" + if level == :tour { ", aimed {camera.aim.name}" } else { "" }
+}
+
+// Pins are swapped and set at random, so some are right and the rest are wrong in every way.
+fn drawn_pins(studio: Studio, edit rng: random.Rng) -> List<Move> {
+  var moves = right_pins(studio)
+  (a, b) = (rng.below(6), 6 + rng.below(6))
+  moves.extend([:pin(a, studio.rig.cameras[b].mount), :pin(b, studio.rig.cameras[a].mount)])
+  for monitor in 0..12 {
+    if rng.below(2) == 0 { moves.push(:set_lens(monitor, Lens.all[rng.below(3)])) }
+    if rng.below(2) == 0 { moves.push(:set_aim(monitor, Aim.all[rng.below(3)])) }
+  }
+
+  moves
+}
+
+test "whatever the pins, each mount gives just the facts, and each monitor says what its pin got wrong" {
+  set_time_limit(120s)
+  level = each(Level.all)
+  var rng = random.stream(each(0..2), Int(level))
+  studio = Studio(level, 1 + rng.below(last_number))
+  setup = drawn_pins(studio, edit rng)
+  pins = restore(studio, setup).pins
+  tab = open_tab("/")
+  tab.set_frame_rate(2)
+  wrap_up(tab, studio, setup)
+  for monitor, truth in studio.rig.cameras {
+    expect described(tab, "Mount {truth.mount}")
+      == "Camera {letter(monitor)} was here, {in_words(truth, level)}."
+
+    guess = pins.guess(monitor) else panic("the show has every pin")
+    (place, verdict) = described(tab, "Monitor {letter(monitor)}").cut_text(". ")
+    expect place == "Your pin was on mount {guess.mount}, {in_words(guess, level)}"
+    said = verdict else ""
+    is_on_mount = guess.mount == truth.mount
+    expect said.starts_with("Your pin ")
+    expect said.contains("was right") == (guess == truth)
+    expect said.contains("wrong mount") == not is_on_mount
+    expect said.contains("lens") == (is_on_mount and guess.lens != truth.lens)
+    expect said.contains("aim") == (is_on_mount and guess.aim != truth.aim)
+  }
 }
