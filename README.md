@@ -82,6 +82,7 @@ The proofs say nothing of a call that panics or never ends, and no rule here res
 - On the plan, Pip's wingspan is a bar that faces the selected pin, square to its aim. It's black where that pin would lose a wing to the frame's side or to scenery, and all black if it's too near for the feet. A corner of the plan has a close-up. Except in the matinee, scenery shades neither the floor nor the bar until the cut is made.
 - During the show and the replay, the plan draws each piece of scenery at its true width, which for a pole is 24 cm. The word "red" or "blue" stands beside each pole, under the figures, and where it can, out of the selected camera's way. Otherwise the poles are props, and are drawn larger.
 - For the show, three columns and the two poles are set out as scenery. One to three cameras suit each cue, and none suits two cues in a row.
+- After the show, a screen reader is told at each camera's mount just which camera was there, with its lens, and on Tour its aim. At each monitor it's told where your pin was, and what that got wrong.
 - Each wrong pin or missed cue is a mistake. None earns three stars, up to four earn two, and up to ten earn one.
 - A save is a level, a number and the moves. So a change to how studios are made would change saved games and shared links, and a test holds a checksum of them all.
 - One game is kept. A link to another studio asks before it replaces a game that has any moves, even a finished one.

@@ -9,8 +9,8 @@ import ./rules/camera { Mount, distance, fine, outward }
 import ./rules/layout { Layout, Prop }
 import ./rules/rig { letter }
 import ./session
-import ./tone { tone, words }
-import ./wording { spoken_aim }
+import ./tone { tone }
+import ./wording { spoken_mount }
 
 // How far an arrow key moves a prop, in centimeters.
 const nudge = 20.0
@@ -128,9 +128,7 @@ view MountButton(mount: Mount) {
     style.top="{percent(outward(mount).y * distance(mount) / fine)}%"
     style.--hour="{mount * 30}deg"
     aria-label="Mount {mount}"
-    aria-description={@monitor.map(
-      it => "Monitor {letter(it)}. {words(@standing, session.level)}.{spoken_aim(@pin)}"
-    )}
+    aria-description={@monitor.map(it => spoken_mount(it))}
     disabled={@monitor is none and session.game.phase != :setting_up}
     on.click={focus.press_mount(mount)}
     on.pointerenter={focus.hover(mount)}

@@ -4,8 +4,8 @@ import ./rules/picture { Verdict }
 import ./rules/rig { Monitor, letter, monitor_count }
 import ./screen { Screen }
 import ./session
-import ./tone { ToneIcon, tone, words }
-import ./wording { spoken_aim }
+import ./tone { ToneIcon, tone }
+import ./wording { spoken_standing }
 
 pub view Wall() {
   <section class="wall" aria-label="Monitors">
@@ -26,7 +26,7 @@ view WallMonitor(monitor: Monitor) {
     class.with-aim={session.level.has_aims()}
     class.on-air={monitor == broadcast.on_air}
     aria-label="Monitor {letter(monitor)}"
-    aria-description="{words(@standing, session.level)}.{spoken_aim(@guess)} {@feed.description()}."
+    aria-description="{spoken_standing(monitor)} {@feed.description()}."
     aria-pressed={monitor == focus.selected}
     on.click={focus.select(monitor)}
   >

@@ -79,7 +79,7 @@ test "on Tour, a pin with the wrong aim is one mistake, whatever its lens, and t
   tab.reload()
   expect tab.texts(css(".stars, .tally")) == ["★★☆", "11 of 12 cameras found", "8 of 8 cues clean"]
   expect tab.is_visible("A was on mount 6, tight, left")
-  expect (tab.attribute("Mount 6", "aria-description") else "").ends_with("aim. Aimed left.")
+  expect described(tab, "Mount 6") == "Camera A was here, tight, aimed left."
   expect tab.attribute(css("[aria-label='Mount 6'] .pointer"), "style") == "rotate: {180 - 30}deg;"
   expect tab.texts(css(".tag"))[0] == "6 {lens.label} Right"
 
