@@ -4,7 +4,7 @@
 import ./drawing/charting { cue_chart, setup_chart }
 import ./rules/camera { Mount }
 import ./rules/dance { Cue }
-import ./rules/game { Game, Move, Refusal, can_take_back, is_done, undone_change, undone_index }
+import ./rules/game { Game, Move, Refusal, can_take_back, is_done, undone_index }
 import ./rules/layout { Layout }
 import ./rules/pins { Standing, answer }
 import ./rules/rig { Monitor }
@@ -104,6 +104,7 @@ pub fn moves_keep_it(edit a: Game, edit b: Game, move: Move) -> ProofOnly<Bool> 
   )
 }
 
+// Once a move has gone through in both games, all that matters of it is what `is_done` says.
 proof fn outcomes_keep_it(move: Move, a: Game, b: Game, next_a: Game, next_b: Game) {
   require are_alike(a, b) and is_done(move, a, next_a) and is_done(move, b, next_b)
   require identical(next_a.studio, a.studio) and identical(next_b.studio, b.studio)
@@ -111,17 +112,8 @@ proof fn outcomes_keep_it(move: Move, a: Game, b: Game, next_a: Game, next_b: Ga
   claim are_alike(next_a, next_b) or move is :check or next_a.phase == :wrapped
 
   undo_keeps_it(a, b)
-  prove undone_change(a) == undone_change(b)
-  prove every monitor: Monitor {
-    next_a.pins.guess(monitor)?.mount == next_b.pins.guess(monitor)?.mount
-  }
-
-  prove every monitor: Monitor { next_a.pins.lens(monitor) == next_b.pins.lens(monitor) }
-  prove every monitor: Monitor { next_a.pins.aim(monitor) == next_b.pins.aim(monitor) }
   prove next_a.pins == next_b.pins
   prove next_a.changes == next_b.changes
-  prove next_a.layout == next_b.layout
-  prove next_a.cuts.size == next_b.cuts.size
 }
 
 fn refusal_of(edit game: Game, move: Move) -> Refusal? {

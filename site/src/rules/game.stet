@@ -220,16 +220,9 @@ fn Game.undo_index(self) -> Int? {
   claim result == undone_index(self)
 
   for index in reverse 0..@changes.size {
-    invariant every later in index + 1..@changes.size { not can_take_back(self, later) }
-
-    if @pins_without(index) is not none {
-      prove can_take_back(self, index)
-      prove undone_index(self) is some(found) and found >= index
-      return index
-    }
+    if @pins_without(index) is not none { return index }
   }
 
-  prove every index in range_list(0, @changes.size) { not can_take_back(self, index) }
   none
 }
 
@@ -495,6 +488,9 @@ fn Game.undo(edit self) {
   prove had_lock or index == @changes.size - 1
   prove had_lock or every monitor: Monitor { not is_passed_after(self, index, monitor) }
   prove had_lock or every monitor: Monitor { not held.has(monitor) }
+
+  // A pin that isn't held goes from the end of this change to its start, which is where the one
+  // before left it.
   prove every monitor: Monitor {
     held.has(monitor) or is_same_pin(@changes[index].after, @pins, monitor)
   } by {

@@ -139,7 +139,7 @@ pub spec fn undone_index(game: Game) -> Int? {
   range_list(0, game.changes.size).find_last_where(index => can_take_back(game, index))
 }
 
-pub spec fn undone_change(game: Game) -> Change? { game.changes[try undone_index(game)] }
+spec fn undone_change(game: Game) -> Change? { game.changes[try undone_index(game)] }
 
 // That mustn't alter a confirmed pin, or one with a later change that's been passed over, and has
 // to leave each mount with one pin at most.
