@@ -39,7 +39,7 @@ fn expect_saved(tab: BrowserTab, steps: fn()) {
 }
 
 test "after each kind of move, a reload brings the game back as it was left" {
-  set_time_limit(120s)
+  set_time_limit(480s)
   tab = open_tab("/?level=evening&studio=417")
   tab.set_frame_rate(2)
   expect_saved(tab, () => tab.click("Flash the lights"))

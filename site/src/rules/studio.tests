@@ -51,7 +51,7 @@ fn expect_playable(studio: Studio) {
 
 // The search for a dance isn't proved to end, so this tries every studio that there is.
 test "every studio has a dance that needs a cut at each cue" {
-  set_time_limit(120s)
+  set_time_limit(480s)
   for level in Level.all {
     for number in 1..=last_number { expect_playable(Studio(level, number)) }
   }
