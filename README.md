@@ -13,6 +13,8 @@ There are four levels of 999 studios each, and a link such as `?level=tour&studi
     stet test           # runs the tests, which need Node 22.15 or later and Chromium
     stet release        # writes the site to site/dist
 
+`stet test --scripts` also checks, with Python, that the pictures survive a restart of the browser's graphics. `slow/graphics_crash.sh` does that with real crashes.
+
 It's written in Stet. **Stet's pages are experimental,** and this one has been tried only in Chromium.
 
 ## The rules that it keeps
@@ -25,13 +27,13 @@ To the proofs, each figure in a camera's frame is an upright **rectangle**, whic
 |-|-|-|
 | Each camera has its own numbered mount, and stays fixed | A studio has twelve cameras on twelve different mounts of its plan. Except on Tour, they all point at the middle. No move or saved game changes a camera's mount, lens or aim. | That each monitor shows its own camera's picture. That in every studio four cameras have each lens, and on Tour each aim. |
 | A studio can be worked out by looking, and on Tour it takes a search | Nothing. | That one well planned flash tells all 72 choices of a mount and a lens apart. On Tour, that two show every camera a prop and tell all 216 choices apart, and that in every studio at least four cameras start with no prop in view. |
-| All pictures come from the same geometry, with nearer things hiding farther ones | The whole stage is in front of every camera. Every figure is placed by the same projection and painted once, from far to near, over the floor and the shadows. A figure counts as in view exactly when some of its rectangle is in the frame with nothing nearer over it. | That the floor is drawn where the camera sees it, and that the nearer figure's pixels are on top. That a screen reader is told of just the figures in view, which can include Pip when only an empty edge of the rectangle shows. |
+| All pictures come from the same geometry, with nearer things hiding farther ones | The whole stage is in front of every camera. Every figure is placed by the same projection and painted once, from far to near, over the floor and the shadows. A figure counts as in view exactly when some of its rectangle is in the frame with nothing nearer over it. | That the floor is drawn where the camera sees it, and that the nearer figure's pixels are on top. That every picture comes back after the graphics restart. That a screen reader is told of just the figures in view, which can include Pip when only an empty edge of the rectangle shows. |
 | A cue is included only if some camera shows the whole performer | A studio has eight cues. For each, some camera sees all of Pip, with no scenery in front. | That making a studio always finishes. The test makes all 3,996. |
-| Any such camera is accepted | While a cue is being called, you can cut to any camera. The cut is clean exactly when that camera sees all of Pip, whatever your pins say. It can't be taken back. | That a camera that misses does so by enough to see. |
+| Any such camera is accepted | While a cue is being called, you can cut to any camera. The cut is clean exactly when that camera sees all of Pip, whatever your pins say. It can't be taken back. | That a camera that misses does so by enough to see. That a key pressed twice takes one step of the show. |
 | A miss gets the true reason | It's "No Pip" exactly when none of Pip is in the frame, and "Blocked" exactly when scenery hides some of Pip inside the frame. Any other miss is "Cut off". The verdict under each monitor follows the same rule, live or in the replay, and there's none until the cut is made. | That the wall and the desk use those words, and that the replay goes through the cues in order. |
-| With a right pin, the plan agrees with the cut | Pip's bar on the plan is worked out from your pin. Its black parts are exactly where a camera there would lose some of Pip, so it has none exactly when that shot is clean. Except in the matinee, this leaves out the scenery until you've cut, so an all-yellow bar can still be "Blocked". | That the black is painted in those places. That a camera that misses loses at least 13 cm of the bar's 140, in every studio. |
+| With a right pin, the plan agrees with the cut | Pip's bar on the plan is worked out from your pin. Its black parts are exactly where a camera there would lose some of Pip, so it has none exactly when that shot is clean. Except in the matinee, this leaves out the scenery until you've cut, so an all-yellow bar can still be "Blocked". | That the black is painted in those places, and the scenery at its true width. That a camera that misses loses at least 13 cm of the bar's 140, in every studio. |
 | The cameras are a secret until the show is over | Take two games with different cameras, in which you did the same and every check gave the same answers. They mark your pins alike, put the same things on the plan, have the same change to undo, and refuse the same moves for the same reasons. During the show, the plans match only if the dance and the scenery do. | That the page gives away nothing more. Two matinees are played side by side up to the first cue, and two Tour studios up to the last check. |
-| A check says just what it should | It answers truly for every pin on the plan: "Wrong mount", "Confirmed", or "Right mount" with a wrong lens, a wrong aim or both. Only on Tour is an aim ever wrong. Answers are remembered, so a pin is "Not checked" exactly when no check had it on that mount. On a mount that was found right, its setting is "not checked" until a check has had that lens and aim there. A confirmed pin never changes again. | The words and colors for those answers. |
+| A check says just what it should | It answers truly for every pin on the plan: "Wrong mount", "Confirmed", or "Right mount" with a wrong lens, a wrong aim or both. Only on Tour is an aim ever wrong. Answers are remembered, so a pin is "Not checked" exactly when no check had it on that mount. On a mount that was found right, its setting is "not checked" until a check has had that lens and aim there. A confirmed pin never changes again. | The words and colors for those answers, and what a screen reader is told after the show. |
 | A legal move goes through, and does what it says | A move is refused exactly when one of eleven reasons is true. It's then given a true reason, and changes nothing. Otherwise it makes its own change and no other. `moves.stet` lists the reasons and the changes. A pin's aim starts at Middle, and changes only when you set it on Tour, or undo that. Before the show, nothing can keep a pin off its right mount. | That a press on a taken mount selects the pin that's there. If your monitor is off the plan, it knocks that pin off instead, unless it's confirmed. |
 | An Undo puts back just what one change altered | An Undo straight after a change to a pin always leaves the game as it was. Until a pin is confirmed, Undo goes back through every change in turn. After that, it takes the latest change that it can under [the rules below](#undo). Each pin that it alters goes from just how that change left it to just how it was before. It never alters a confirmed pin, a prop, a flash or a check. There's no redo, and no Undo once the show has started. | That it selects the monitor and tells a screen reader. That the button is large and clear of the others on a phone. |
 | The score counts the right things | It counts the pins that have the right mount, lens and aim, and the cuts whose camera saw all of Pip. No mistake earns three stars, up to four earn two, and up to ten earn one. | That the desk and the copied result show those numbers. |
@@ -42,8 +44,17 @@ It's also proved that the props stay on the stage and out of each other, that th
 These rules have limits:
 
 - **The secret** leaves out the monitors' pictures, which are the clues. Once a cut is made, the wall and the desk say which cameras had the shot, and after a miss, whether your pin for that camera is wrong. The dance is chosen to suit the real cameras, so it's a hint too: if no pin suits a cue, or more than three do, some pin is wrong. And anyone who runs the code can work out a studio from its number.
-- **"Blocked"** counts any overlap. By an estimate that no test checks, about one in 300 is for scenery that's too thin to see, or on Tour, one in 170.
+- **A miss's reason** goes by Pip's rectangle, and counts any overlap. By estimates that no test checks, about one "Blocked" in 300 is for scenery that's too thin to see, or on Tour, one in 170. And about one verdict in 600 plainly disagrees with the picture, as with "Cut off" when no Pip is drawn. No score depends on the reason.
 - **A save** doesn't keep which monitor is selected. If it can't be read, the page starts a new game without saying so.
+
+A player can also meet these:
+
+- **A screen reader** is given nothing to choose a cut by, and can be told of a Pip that's just outside the picture.
+- **Shift+C and Shift+F** spend a check or a flash without asking, though C and F select monitors.
+- **After a stray click on a mount,** Z leaves that mount's sketch showing until the mouse moves off it.
+- **On a phone,** Check can slide under the finger when a flash's number button goes, so a second tap spends a check. A pin that's made before the first flash moves the plan.
+- **At 360 wide or less,** or with large text, a checked label can be cut short, except on Tour. At 320, the page can be wider than the screen.
+- **At high zoom,** the bottom bar can hide what has the keyboard's focus.
 
 The proofs say nothing of a call that panics or never ends, and no rule here rests on a check at run time. Nobody has listened to the sound, or to a real screen reader.
 
