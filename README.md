@@ -50,6 +50,8 @@ These rules have limits:
 A player can also meet these:
 
 - **A screen reader** is given nothing to choose a cut by, and can be told of a Pip that's just outside the picture.
+- **A screen reader that turns Enter into a click** skips the half-second wait, since clicks don't wait.
+- **A pole's word** sometimes overlaps a figure, or the other pole's word.
 - **Shift+C and Shift+F** spend a check or a flash without asking, though C and F select monitors.
 - **After a stray click on a mount,** Z leaves that mount's sketch showing until the mouse moves off it.
 - **On a phone,** Check can slide under the finger when a flash's number button goes, so a second tap spends a check. A pin that's made before the first flash moves the plan.
