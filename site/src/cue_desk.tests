@@ -1,4 +1,5 @@
-import test_tabs { BrowserTab, css, open_tab, wait }
+import test_tabs { BrowserTab, TestColor, css, open_tab, wait }
+import ./plan_ruler { measure_plan }
 import ./playing { cut_to, go_live, load, pin, pin_all, right_pins, skip_to_cue }
 import ./rules/camera { Lens }
 import ./rules/game { Move }
@@ -146,10 +147,13 @@ test "scenery that meets Pip only outside the frame isn't the reason for a miss"
   expect tab.texts(css(".tag"))[9..] == ["Blocked", "Cut off", "Clean"]
 }
 
-fn is_yellow(tab: BrowserTab, target: Str, across: F64, down: F64) -> Bool {
-  box = tab.bounding_box(target)
-  color = tab.color_at(target, across * box.width, down * box.height)
-  color.r > 190 and color.g > 130 and color.b < 90
+fn is_yellow(color: TestColor) -> Bool { color.r > 190 and color.g > 130 and color.b < 90 }
+
+// The point is given in shares of the desk's screen.
+fn is_yellow_on_air(tab: BrowserTab, across: F64, down: F64) -> Bool {
+  screen = css(".desk canvas")
+  box = tab.bounding_box(screen)
+  is_yellow(tab.color_at(screen, across * box.width, down * box.height))
 }
 
 // From mount 3, Pip is 863 cm away and dead ahead, so a centimeter is 3.44 of the frame's units.
@@ -158,12 +162,11 @@ test "Pip is drawn on the cue's mark, and dances" {
   tab = open_tab("/")
   tab.set_frame_rate(20)
   go_live(tab)
-  expect is_yellow(tab, css("#plan canvas"), 0.5 - 303.0 / 1344.0, 0.5 - 7.0 / 1344.0)
+  expect is_yellow(measure_plan(tab, :matinee).color_at(-303.0, -7.0))
   cut_to(tab, "L")
-  screen = css(".desk canvas")
-  expect is_yellow(tab, screen, 0.515, 0.41) and not is_yellow(tab, screen, 0.63, 0.352)
+  expect is_yellow_on_air(tab, 0.515, 0.41) and not is_yellow_on_air(tab, 0.63, 0.352)
 
   // A quarter of the way round the spin, both wings are spread across the frame.
   wait(2.45s)
-  expect is_yellow(tab, screen, 0.63, 0.352) and is_yellow(tab, screen, 0.4, 0.352)
+  expect is_yellow_on_air(tab, 0.63, 0.352) and is_yellow_on_air(tab, 0.4, 0.352)
 }

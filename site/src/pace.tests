@@ -1,10 +1,8 @@
 // A key that's pressed twice mustn't run on into the show's next step.
-import json
 import random
 import test_tabs { BrowserTab, css, open_tab, role, wait }
-import ./playing { cut_to, load, right_pins }
+import ./playing { cut_to, load, right_pins, saved_in }
 import ./rules/game { Move }
-import ./rules/record { Record }
 import ./rules/studio { Studio }
 
 with test_tabs
@@ -53,19 +51,15 @@ test "a player who selects a monitor can cut at once" {
 
 const button = ".show-button"
 
-fn saved_moves(tab: BrowserTab) -> List<Move> {
-  json.decode<Record>(tab.stored(:local, "game") else "").moves
-}
-
 // Going live is the first step, and wrapping up the 17th. One more asks about the next show.
 fn steps_taken(tab: BrowserTab) -> Int {
-  saved_moves(tab).count(move => move is :go_live | :cut_to(_) | :next_cue)
+  saved_in(tab).moves.count(move => move is :go_live | :cut_to(_) | :next_cue)
     + tab.count(role(:dialog, "New show"))
 }
 
 fn step_in_another_tab(tab: BrowserTab, steps: Int) {
   move: Move = if steps == 0 { :go_live } else if steps % 2 == 1 { :cut_to(0) } else { :next_cue }
-  load(tab, Studio(:matinee, 2), saved_moves(tab) + [move])
+  load(tab, Studio(:matinee, 2), saved_in(tab).moves + [move])
 }
 
 test "however a show is played, a key is ignored just when it comes too soon after a step" {

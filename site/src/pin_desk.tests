@@ -1,4 +1,5 @@
 import test_tabs { BrowserTab, css, open_blank_tab, open_tab }
+import ./plan_ruler { measure_plan }
 import ./playing { load, pin, pin_aimed }
 import ./rules/stage { Spot }
 import ./rules/studio { Studio }
@@ -51,20 +52,16 @@ test "a press on a pin selects it, unless the selected monitor needs a mount" {
   expect tab.texts(css(".mount b")) == ["A"] and tab.texts(css(".tag")) == ["2 Wide"]
 }
 
-// Mount 3 is 560 cm to the right of the middle, on a plan that's 1344 cm across.
-fn is_lit(tab: BrowserTab, x: F64, y: F64) -> Bool {
-  size = tab.bounding_box(css("#plan")).width
-  tab.color_at(css("#plan canvas"), (x / 1344.0 + 0.5) * size, (y / 1344.0 + 0.5) * size).r > 80
-}
-
+// Mount 3 is 560 cm to the right of the middle.
 test "the plan lights the floor that a pin would see" {
   tab = open_tab("/")
+  plan = measure_plan(tab, :matinee)
   pin(tab, "A", 3, "Medium")
-  expect is_lit(tab, 0.0, 215.0) and not is_lit(tab, 0.0, 245.0)
-  expect is_lit(tab, 140.0, 80.0) and not is_lit(tab, 175.0, 20.0)
-  expect not is_lit(tab, -250.0, 40.0)
+  expect plan.is_lit(0.0, 215.0) and not plan.is_lit(0.0, 245.0)
+  expect plan.is_lit(140.0, 80.0) and not plan.is_lit(175.0, 20.0)
+  expect not plan.is_lit(-250.0, 40.0)
   tab.click("Tight")
-  expect is_lit(tab, 0.0, -140.0) and not is_lit(tab, 0.0, -165.0)
+  expect plan.is_lit(0.0, -140.0) and not plan.is_lit(0.0, -165.0)
 }
 
 // In this studio, A is on mount 6, tight, and aimed left.

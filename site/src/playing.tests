@@ -85,3 +85,7 @@ pub fn load(tab: BrowserTab, studio: Studio, moves: [Move]) {
     moves,
   }))
 }
+
+pub fn saved_in(tab: BrowserTab) -> Record {
+  json.decode<Record>(tab.stored(:local, "game") else "")
+}

@@ -2,9 +2,11 @@
 import random
 import test_tabs { BrowserTab, css, open_tab, wait }
 import ./pinhole { heading, sight_of }
+import ./plan_ruler { Ruler, measure_close_up, measure_plan }
 import ./playing { cut_to, skip_to_cue }
 import ./rules/camera { Aim, Camera, Mount }
 import ./rules/level { Level }
+import ./rules/stage { Spot }
 import ./rules/studio { Studio, last_number }
 
 with test_tabs
@@ -15,14 +17,12 @@ const lit = "============"
 const dark = "............"
 
 // Reads a bar that's square to a camera with this mount and aim every 12 cm, from its left to its
-// right. Yellow is "=" and black is ".". `middle` and `centimeter` are shares of the plan's width.
-fn read_bar(tab: BrowserTab, mount: Mount, aim: Aim, middle: (F64, F64), centimeter: F64) -> Text {
-  size = tab.bounding_box(css("#plan")).width
+// right. Yellow is "=" and black is ".".
+fn read_bar(ruler: Ruler, mount: Mount, aim: Aim, middle: Spot) -> Text {
   angle = heading(Camera { mount, lens: :wide, aim })
   marks = List.filled_by(12, i => {
-    along = (12.0 * F64(i) - 66.0) * centimeter
-    (x, y) = (middle.0 - along * angle.cos(), middle.1 - along * angle.sin())
-    color = tab.color_at(css("#plan canvas"), x * size, y * size)
+    along = 12.0 * F64(i) - 66.0
+    color = ruler.color_at(F64(middle.x) - along * angle.cos(), F64(middle.y) - along * angle.sin())
     if color.b > 90 { "?" } else if color.r > 128 { "=" } else { "." }
   })
 
@@ -32,15 +32,12 @@ fn read_bar(tab: BrowserTab, mount: Mount, aim: Aim, middle: (F64, F64), centime
 // Selects the pin on `mount`, and reads the bar on Pip's mark.
 fn bar(tab: BrowserTab, studio: Studio, cue: CueNumber, mount: Mount, aim: Aim = :middle) -> Text {
   tab.click("Mount {mount}")
-  mark = studio.dance.cues[cue - 1].mark
-  span = if studio.level == :matinee { 1344.0 } else { 2016.0 }
-  read_bar(tab, mount, aim, (F64(mark.x) / span + 0.5, F64(mark.y) / span + 0.5), 1.0 / span)
+  read_bar(measure_plan(tab, studio.level), mount, aim, studio.dance.cues[cue - 1].mark)
 }
 
-// At any level, the close-up's bar is 60 pixels long on a phone.
 fn close_up(tab: BrowserTab, mount: Mount, aim: Aim = :middle) -> Text {
   tab.click("Mount {mount}")
-  read_bar(tab, mount, aim, (0.118, 0.118), 1.0 / 800.0)
+  read_bar(measure_close_up(tab), mount, aim, Spot { x: 0, y: 0 })
 }
 
 // A is on mount 7. D, on mount 1, has a column over one wing, and C, on 8, is too near for the

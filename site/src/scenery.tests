@@ -1,7 +1,8 @@
 // The player rules cameras out by what stands in their way on the plan.
 import random
-import test_tabs { BrowserTab, css, open_tab }
+import test_tabs { BrowserTab, open_tab }
 import ./pinhole { radius }
+import ./plan_ruler { Ruler, measure_plan }
 import ./playing { cut_to, load, right_pins, skip_to_cue }
 import ./rules/level { Level }
 import ./rules/studio { Studio, last_number }
@@ -9,10 +10,8 @@ import ./rules/studio { Studio, last_number }
 with test_tabs
 
 // Which of the scenery's paints is at this point of the plan, in centimeters.
-fn paint_at(tab: BrowserTab, level: Level, x: F64, y: F64) -> Text? {
-  size = tab.bounding_box(css("#plan")).width
-  span = if level == :matinee { 1344.0 } else { 2016.0 }
-  color = tab.color_at(css("#plan canvas"), (x / span + 0.5) * size, (y / span + 0.5) * size)
+fn paint_at(plan: Ruler, x: F64, y: F64) -> Text? {
+  color = plan.color_at(x, y)
   paints = [
     ("red", 240, 64, 60), ("blue", 47, 139, 255), ("white", 247, 243, 234), ("gold", 224, 181, 82),
   ]
@@ -30,23 +29,22 @@ test "a clean shot's line passes the pole beside it, and on a phone both poles s
   studio = Studio(:evening, 107)
   load(tab, studio, right_pins(studio) + [:check, :go_live, :cut_to(6), :next_cue])
   tab.click("Monitor B")
+  plan = measure_plan(tab, :evening)
   for percent in 24..=32 {
     share = F64(percent) / 100.0
-    expect paint_at(tab, :evening, 280.0 - 623.0 * share, 485.0 - 530.0 * share) is none
+    expect paint_at(plan, 280.0 - 623.0 * share, 485.0 - 530.0 * share) is none
   }
 
-  expect paint_at(tab, :evening, 95.0, 348.0) == "blue"
-  expect paint_at(tab, :evening, -204.0, -221.0) == "red"
+  expect paint_at(plan, 95.0, 348.0) == "blue"
+  expect paint_at(plan, -204.0, -221.0) == "red"
   cut_to(tab, "B")
   expect tab.is_visible("A clean shot!")
 }
 
 // How many of 24 points in a row have a name's pale red or blue. The row is 96 cm long.
-fn tinted_count(tab: BrowserTab, x: F64, y: F64, tint: (Int, Int, Int)) -> Int {
-  size = tab.bounding_box(css("#plan")).width
+fn tinted_count(plan: Ruler, x: F64, y: F64, tint: (Int, Int, Int)) -> Int {
   List.filled_by(24, i => x + 4.0 * F64(i)).count(across => {
-    color =
-      tab.color_at(css("#plan canvas"), (across / 2016.0 + 0.5) * size, (y / 2016.0 + 0.5) * size)
+    color = plan.color_at(across, y)
     (Int(color.r), Int(color.g), Int(color.b)) == tint
   })
 }
@@ -57,25 +55,27 @@ test "on a phone, each pole's color is written beside it, out of the selected ca
   tab = open_tab("/")
   tab.resize(375, 800)
   skip_to_cue(tab, Studio(:evening, 107), 2)
+  plan = measure_plan(tab, :evening)
   pale_red = (255, 157, 150)
   pale_blue = (156, 203, 255)
-  expect tinted_count(tab, -175.0, -221.0, pale_red) == 0
-  expect tinted_count(tab, -322.0, -267.0, pale_red) > 0
-  expect tinted_count(tab, 125.0, 348.0, pale_blue) > 0
+  expect tinted_count(plan, -175.0, -221.0, pale_red) == 0
+  expect tinted_count(plan, -322.0, -267.0, pale_red) > 0
+  expect tinted_count(plan, 125.0, 348.0, pale_blue) > 0
   tab.click("Monitor B")
-  expect tinted_count(tab, -175.0, -221.0, pale_red) > 0
-  expect tinted_count(tab, -40.0, 348.0, pale_blue) > 0
-  expect tinted_count(tab, 125.0, 348.0, pale_blue) == 0
+  expect tinted_count(plan, -175.0, -221.0, pale_red) > 0
+  expect tinted_count(plan, -40.0, 348.0, pale_blue) > 0
+  expect tinted_count(plan, 125.0, 348.0, pale_blue) == 0
 }
 
 // A pixel of the canvas is up to 1.5 cm, so this looks a little to each side of the true edge.
 fn expect_true_widths(tab: BrowserTab, studio: Studio) {
+  plan = measure_plan(tab, studio.level)
   for figure in studio.dance.scenery {
     for (right, down) in [(1.0, 0.0), (0.0, 1.0), (-1.0, 0.0), (0.0, -1.0)] {
       is_painted = [-4.0, 3.0].map(beyond => {
         reach = radius(figure.kind) + beyond
         (x, y) = (F64(figure.spot.x) + right * reach, F64(figure.spot.y) + down * reach)
-        paint_at(tab, studio.level, x, y) is not none
+        paint_at(plan, x, y) is not none
       })
 
       expect is_painted == [true, false]

@@ -2,7 +2,8 @@
 // pages.
 import math { tau }
 import test_tabs { BrowserTab, css, open_tab }
-import ./playing { pin, pin_all }
+import ./plan_ruler { measure_plan }
+import ./playing { pin, pin_all, saved_in }
 
 with test_tabs
 
@@ -25,14 +26,15 @@ fn words_and_marks(tab: BrowserTab) -> List<Text> {
   seen
 }
 
-// The plan's color in front of each mount, where a camera's stub is, and at two places on the way
-// to the middle of the stage.
+// The plan's color at three places on the way from each mount to the middle of the stage. One is in
+// front of the inner ring, where a camera's stub is.
 fn plan_colors(tab: BrowserTab) -> List<Int> {
-  size = tab.bounding_box(css("#plan")).width
-  [460.0, 300.0, 170.0].flat_map(radius => List.filled_by(12, hour => {
+  level = saved_in(tab).level
+  plan = measure_plan(tab, level)
+  radii = if level == :matinee { [460.0, 300.0, 170.0] } else { [690.0, 450.0, 255.0] }
+  radii.flat_map(radius => List.filled_by(12, hour => {
     angle = tau * F64(hour) / 12.0
-    (x, y) = (radius * angle.sin() / 1344.0 + 0.5, radius * angle.cos() / 1344.0 + 0.5)
-    tab.color_at(css("#plan canvas"), x * size, y * size).r
+    plan.redness(radius * angle.sin(), radius * angle.cos())
   }))
 }
 

@@ -1,6 +1,8 @@
 import json
 import test_tabs { BrowserTab, css, open_tab, wait }
-import ./playing { cut_to, go_live, load, pin, pin_aimed, pin_all, right_pins, skip_to_cue }
+import ./playing {
+  cut_to, go_live, load, pin, pin_aimed, pin_all, right_pins, saved_in, skip_to_cue,
+}
 import ./rules/stage { Spot }
 
 with test_tabs
@@ -81,8 +83,6 @@ test "on Tour, a reload brings back each pin's aim, on the plan or off it" {
   expect_saved(tab, () => tab.click("Check the pins"))
   expect tab.texts(css(".tag")) == ["19 Medium Left", "2 Wide Right"]
 }
-
-fn saved_in(tab: BrowserTab) -> Record { json.decode<Record>(tab.stored(:local, "game") else "") }
 
 // Another tab saves these moves, and this one doesn't hear of it, as when it's frozen.
 fn miss(tab: BrowserTab, moves: [Move]) {
