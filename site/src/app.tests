@@ -1,5 +1,6 @@
 import test_tabs { BrowserTab, css, open_tab }
-import ./playing { go_live, perform }
+import ./matinee_1
+import ./playing { perform }
 
 with test_tabs
 
@@ -23,7 +24,7 @@ test "every stage of the game fits a phone, with its main button in reach" {
   }
 
   expect fits_phone(tab)
-  go_live(tab)
+  matinee_1.go_live(tab)
   expect fits_phone(tab)
   perform(tab, ["A", "A", "A", "A", "A", "A", "A", "A"])
   expect fits_phone(tab)
@@ -51,6 +52,6 @@ test "pressing things at random breaks nothing, before or during the show" {
 
   live_tab = open_tab("/", browser: "another")
   live_tab.set_frame_rate(2)
-  go_live(live_tab)
+  matinee_1.go_live(live_tab)
   live_tab.run_random_steps(80)
 }

@@ -1,9 +1,9 @@
 import test_tabs { BrowserTab, TestColor, css, open_tab, wait }
+import ./matinee_1
 import ./plan_ruler { measure_plan }
-import ./playing { cut_to, go_live, load, pin, pin_all, right_pins, skip_to_cue }
+import ./playing { cut_to, load, pin, right_pins, skip_to_cue, spent_flashes }
 import ./rules/camera { Lens }
 import ./rules/game { Move }
-import ./rules/stage { Spot }
 import ./rules/studio { Studio }
 
 with test_tabs
@@ -15,7 +15,7 @@ test "the show waits for twelve pins, and asks before it starts on unchecked one
   tab.click("Go live")
   expect tab.is_visible("Pin all twelve monitors before you go live.")
   wait(6s)
-  pin_all(tab)
+  matinee_1.pin_all(tab)
   tab.click("Go live")
   expect tab.is_visible("Go live with 12 pins unconfirmed?")
   tab.click("Not yet")
@@ -44,10 +44,7 @@ test "with unconfirmed pins, the show asks unless the player has nothing left to
     moves.extend([:pin(0, studio.rig.cameras[check].mount), :check])
   }
 
-  for flash in 0..(if has_flash { 3 } else { 4 }) {
-    moves.extend([:place(:mascot, Spot { x: 0, y: 20 * flash }), :flash])
-  }
-
+  moves.append(spent_flashes(if has_flash { 3 } else { 4 }))
   moves.append(right_pins(studio))
   if has_wrong_mark { moves.push(:set_lens(0, wrong_lens)) }
   tab = open_tab("/")
@@ -60,14 +57,10 @@ test "with unconfirmed pins, the show asks unless the player has nothing left to
 
 test "on Tour, a wrong aim is reason enough to ask before the show, and is named after a miss" {
   studio = Studio(:tour, 270)
-  var moves = right_pins(studio) + [Move.set_aim(0, :middle), :check, :set_aim(0, :right), :check]
-  for flash in 0..3 {
-    moves.extend([:place(:mascot, Spot { x: 0, y: 20 * flash }), :flash])
-  }
-
+  slips: List<Move> = [:set_aim(0, :middle), :check, :set_aim(0, :right), :check]
   tab = open_tab("/")
   tab.set_frame_rate(2)
-  load(tab, studio, moves)
+  load(tab, studio, right_pins(studio) + slips + spent_flashes(3))
   tab.click("Go live")
   tab.click("Start the show")
   cut_to(tab, "A")
@@ -82,7 +75,7 @@ test "either camera that shows the whole of Pip is accepted" {
   for (choice, other) in [("C", "L"), ("L", "C")] {
     tab = open_tab("/", browser: choice)
     tab.set_frame_rate(4)
-    go_live(tab)
+    matinee_1.go_live(tab)
     expect tab.count(css(".wall canvas[aria-label='No picture']")) == 12
     tab.click("Monitor {choice}")
     tab.double_click("Cut to {choice}")
@@ -97,7 +90,7 @@ test "either camera that shows the whole of Pip is accepted" {
 test "a miss says what went wrong, and a wrong pin doesn't spoil a good cut" {
   tab = open_tab("/")
   tab.set_frame_rate(4)
-  pin_all(tab)
+  matinee_1.pin_all(tab)
   pin(tab, "B", 7, "Wide")
   pin(tab, "F", 11, "Tight")
   tab.click("Go live")
@@ -161,7 +154,7 @@ test "Pip is drawn on the cue's mark, and dances" {
   set_time_limit(120s)
   tab = open_tab("/")
   tab.set_frame_rate(20)
-  go_live(tab)
+  matinee_1.go_live(tab)
   expect is_yellow(measure_plan(tab, :matinee).color_at(-303.0, -7.0))
   cut_to(tab, "L")
   expect is_yellow_on_air(tab, 0.515, 0.41) and not is_yellow_on_air(tab, 0.63, 0.352)

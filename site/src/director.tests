@@ -1,5 +1,6 @@
 import test_tabs { css, open_tab }
-import ./playing { pin, pin_all }
+import ./matinee_1
+import ./playing { pin }
 
 with test_tabs
 
@@ -17,7 +18,7 @@ test "the director follows the setup, and counts what's left" {
   expect tab.texts(director)[0].starts_with("11 monitors to go.")
   tab.click("Check the pins")
   expect tab.texts(director)[0].starts_with("1 pin is wrong.")
-  pin_all(tab)
+  matinee_1.pin_all(tab)
   expect tab.has_text(director, "They're all pinned.")
   tab.click("Check the pins")
   expect tab.has_text(director, "all twelve confirmed")

@@ -1,6 +1,7 @@
 import test_tabs { BrowserTab, css, open_tab }
+import ./matinee_1
 import ./plan_ruler { Ruler, measure_plan }
-import ./playing { answers, cut_to, load, pin }
+import ./playing { cut_to, load, pin }
 import ./rules/camera { Aim }
 import ./rules/stage { Spot }
 import ./rules/studio { Studio }
@@ -150,7 +151,7 @@ test "a prop that has been moved leaves a ghost where the monitors show it" {
 test "without guides, the scenery casts no shadows until the cut is made" {
   tab = open_tab("/?level=evening&studio=1")
   tab.set_frame_rate(2)
-  for (monitor, mount, _) in answers { pin(tab, monitor, mount + 12, "Medium") }
+  for (monitor, mount, _) in matinee_1.answers { pin(tab, monitor, mount + 12, "Medium") }
   tab.click("Go live")
   tab.click("Start the show")
   tab.click("Mount 24")

@@ -1,5 +1,5 @@
 import test_tabs { css, open_tab, role, wait }
-import ./playing { go_live }
+import ./matinee_1
 
 with test_tabs
 
@@ -33,7 +33,7 @@ test "4, 5 and 6 set the aim on Tour, and do nothing on another level" {
 test "a key that's held down makes one cut" {
   tab = open_tab("/")
   tab.set_frame_rate(2)
-  go_live(tab)
+  matinee_1.go_live(tab)
   tab.press("c")
   tab.key_down("t")
   wait(1s)

@@ -1,5 +1,5 @@
 import test_tabs { css, open_tab }
-import ./playing { cut_to, load, pin, right_pins, skip_to_cue }
+import ./playing { cut_to, load, pin, right_pins, show_through, skip_to_cue }
 import ./rules/studio { Studio }
 
 with test_tabs
@@ -77,8 +77,7 @@ test "a link asks before it throws away a finished show's score and replay" {
 
 test "however far a game has got, a link leaves its save alone until the player agrees" {
   studio = Studio(:matinee, 1)
-  var moves = right_pins(studio) + [:go_live]
-  for _ in 0..8 { moves.extend([:cut_to(0), :next_cue]) }
+  moves = right_pins(studio) + show_through(8)
 
   // These are the first move, and the last of each phase.
   made = each(1, 24, 39, 40, 41)

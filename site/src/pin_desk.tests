@@ -65,7 +65,7 @@ test "the plan lights the floor that a pin would see" {
 }
 
 // In this studio, A is on mount 6, tight, and aimed left.
-const tour = "/?level=tour&studio=270"
+const tour_270 = "/?level=tour&studio=270"
 
 fn sketch_with(tab: BrowserTab, lens: Str, aim: Str) -> Text {
   tab.click(lens)
@@ -74,7 +74,7 @@ fn sketch_with(tab: BrowserTab, lens: Str, aim: Str) -> Text {
 }
 
 test "on Tour, the sketch follows the aim, and finds Pip once Pip is moved into its way" {
-  tab = open_tab(tour)
+  tab = open_tab(tour_270)
   tab.click("Flash the lights")
   tab.click("Mount 6")
   expect sketch_with(tab, "Tight", "Middle")
@@ -96,7 +96,7 @@ test "on Tour, the sketch follows the aim, and finds Pip once Pip is moved into 
 }
 
 test "a pin's aim starts at Middle, stays through a move or a lift, and is shown and spoken" {
-  tab = open_tab(tour)
+  tab = open_tab(tour_270)
   tab.click("Flash the lights")
   tab.click("Mount 3")
   expect tab.texts(css("[aria-label='Aim'] [aria-pressed='true']")) == ["Middle"]
@@ -117,7 +117,7 @@ test "a pin's aim starts at Middle, stays through a move or a lift, and is shown
 }
 
 test "a check tells a wrong aim, remembers it, and locks a right one" {
-  tab = open_tab(tour)
+  tab = open_tab(tour_270)
   pin(tab, "A", 6, "Tight")
   tab.click("Check the pins")
   expect tab.texts(css(".standing")) == ["Right mount, wrong aim"]
@@ -141,7 +141,7 @@ test "a check on Tour speaks of the lens and the aim only if the mount is right"
     (6, "Wide", "Right", "Right mount, wrong lens and aim"),
     (18, "Tight", "Left", "Wrong mount"),
   )
-  tab = open_tab(tour)
+  tab = open_tab(tour_270)
   pin_aimed(tab, "A", mount, lens, aim)
   tab.click("Check the pins")
   expect tab.texts(css(".standing")) == [answer]
@@ -160,7 +160,7 @@ test "another level has no aim to set or show, and still says that a lens isn't 
 test "on a phone, a finger sets the aim with buttons that are large enough" {
   tab = open_blank_tab()
   tab.add_touch_screen()
-  tab.visit(tour)
+  tab.visit(tour_270)
   tab.resize(375, 812)
   tab.tap("Mount 6")
   for aim in ["Left", "Right", "Middle"] {

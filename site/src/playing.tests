@@ -1,26 +1,11 @@
-// Steps that the page tests share.
+// What the page tests share: presses, the moves that a game can be loaded with, and the save.
 import json
 import test_tabs { BrowserTab }
 import ./rules/game { Move }
 import ./rules/record { Record }
 import ./rules/rig { all_monitors }
+import ./rules/stage { Spot }
 import ./rules/studio { Studio }
-
-// These are for the first studio of the matinee, as are `pin_all` and `go_live`.
-pub const answers: List<(Text, Int, Text)> = [
-  ("A", 10, "Medium"),
-  ("B", 7, "Tight"),
-  ("C", 1, "Wide"),
-  ("D", 6, "Medium"),
-  ("E", 8, "Wide"),
-  ("F", 11, "Medium"),
-  ("G", 4, "Wide"),
-  ("H", 9, "Wide"),
-  ("I", 12, "Tight"),
-  ("J", 2, "Tight"),
-  ("K", 5, "Medium"),
-  ("L", 3, "Tight"),
-]
 
 pub fn pin(tab: BrowserTab, monitor: Str, mount: Int, lens: Str) {
   tab.click("Monitor {monitor}")
@@ -33,19 +18,9 @@ pub fn pin_aimed(tab: BrowserTab, monitor: Str, mount: Int, lens: Str, aim: Str)
   tab.click(aim)
 }
 
-pub fn pin_all(tab: BrowserTab) {
-  for (monitor, mount, lens) in answers { pin(tab, monitor, mount, lens) }
-}
-
 pub fn cut_to(tab: BrowserTab, monitor: Str) {
   tab.click("Monitor {monitor}")
   tab.click("Cut to {monitor}")
-}
-
-pub fn go_live(tab: BrowserTab) {
-  pin_all(tab)
-  tab.click("Check the pins")
-  tab.click("Go live")
 }
 
 pub fn perform(tab: BrowserTab, cuts: [Str]) {
@@ -66,15 +41,28 @@ pub fn right_pins(studio: Studio) -> List<Move> {
   moves
 }
 
+// Pip moves before each flash, since the same layout can't be flashed twice.
+pub fn spent_flashes(count: Int) -> List<Move> {
+  var moves = List<Move>()
+  for i in 0..count {
+    moves.extend([:place(:mascot, Spot { x: 0, y: 100 + 20 * i }), :flash])
+  }
+
+  moves
+}
+
+// Goes live, and gets through this many cues by cutting to A. All eight wrap the show.
+pub fn show_through(cue_count: Int) -> List<Move> {
+  var moves: List<Move> = [:go_live]
+  for _ in 0..cue_count { moves.extend([:cut_to(0), :next_cue]) }
+  moves
+}
+
 // Loads a game in which a cue, counted from 1, is being called. Every pin is right, apart from what
 // the `mistakes` do to it, and the earlier cues went to A.
 pub fn skip_to_cue(tab: BrowserTab, studio: Studio, cue: Int, mistakes: [Move] = []) {
-  var moves = right_pins(studio)
-  moves.extend(mistakes)
-  moves.push(:go_live)
-  for _ in 1..cue { moves.extend([:cut_to(0), :next_cue]) }
   tab.set_frame_rate(2)
-  load(tab, studio, moves)
+  load(tab, studio, right_pins(studio) + mistakes + show_through(cue - 1))
   expect tab.is_visible("Cue {cue} of 8")
 }
 

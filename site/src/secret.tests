@@ -2,8 +2,9 @@
 // pages.
 import math { tau }
 import test_tabs { BrowserTab, css, open_tab }
+import ./matinee_1
 import ./plan_ruler { measure_plan }
-import ./playing { pin, pin_all, saved_in }
+import ./playing { pin, saved_in }
 
 with test_tabs
 
@@ -45,7 +46,7 @@ fn expect_alike_after(tabs: [BrowserTab], steps: fn(BrowserTab)) {
 }
 
 // In both studios, A is on mount 10 and isn't wide, and B is on 7 and tight. C is on 1 in the first
-// and on 8 in the other, and `pin_all` gives the first's answers.
+// and on 8 in the other.
 fn two_studios() -> List<BrowserTab> {
   [1, 778].map(number => open_tab("/?level=matinee&studio={number}", browser: "studio {number}"))
 }
@@ -80,7 +81,7 @@ test "two studios look alike until a check tells them apart" {
 test "twelve right pins look like a guess, even once the show has started" {
   set_time_limit(120s)
   tabs = two_studios()
-  expect_alike_after(tabs, tab => pin_all(tab))
+  expect_alike_after(tabs, tab => matinee_1.pin_all(tab))
   expect_alike_after(tabs, tab => tab.click("Go live"))
 
   // From here on the plans differ, since each has its own scenery and marks.

@@ -1,8 +1,7 @@
 import json
 import test_tabs { BrowserTab, css, open_tab, wait }
-import ./playing {
-  cut_to, go_live, load, pin, pin_aimed, pin_all, right_pins, saved_in, skip_to_cue,
-}
+import ./matinee_1
+import ./playing { cut_to, load, pin, pin_aimed, right_pins, saved_in, skip_to_cue }
 import ./rules/stage { Spot }
 
 with test_tabs
@@ -10,7 +9,7 @@ with test_tabs
 test "a reload in the middle of the show gives no second try at the cue" {
   tab = open_tab("/")
   tab.set_frame_rate(2)
-  go_live(tab)
+  matinee_1.go_live(tab)
   cut_to(tab, "B")
   tab.reload()
   expect tab.is_visible("On air: B") and tab.is_visible("Pip is out of the frame.")
@@ -52,7 +51,7 @@ test "after each kind of move, a reload brings the game back as it was left" {
   expect_saved(tab, () => tab.click("Tight"))
   expect_saved(tab, () => tab.click("Check the pins"))
   expect_saved(tab, () => tab.click("Unpin"))
-  pin_all(tab)
+  matinee_1.pin_all(tab)
   expect_saved(tab, () => {
     tab.click("Go live")
     tab.click("Start the show")
@@ -94,7 +93,7 @@ fn miss(tab: BrowserTab, moves: [Move]) {
 test "if two tabs cut at the same moment, the first cut stands" {
   tab = open_tab("/")
   tab.set_frame_rate(2)
-  go_live(tab)
+  matinee_1.go_live(tab)
   miss(tab, [:cut_to(1)])
   cut_to(tab, "C")
   expect tab.is_visible("On air: B")

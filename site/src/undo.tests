@@ -1,14 +1,13 @@
 import test_tabs { BrowserTab, css, open_blank_tab, open_tab, wait }
-import ./playing { go_live, load, pin, pin_aimed }
-import ./rules/game { Move }
+import ./matinee_1
+import ./playing { load, pin, pin_aimed, spent_flashes }
 import ./rules/level { Level }
-import ./rules/stage { Spot }
 import ./rules/studio { Studio }
 
 with test_tabs
 
-const matinee = "/?level=matinee&studio=2"
-const tour = "/?level=tour&studio=417"
+const matinee_2 = "/?level=matinee&studio=2"
+const tour_417 = "/?level=tour&studio=417"
 
 // Each monitor that's on the plan, with its label.
 fn labels(tab: BrowserTab) -> List<Text> {
@@ -30,7 +29,7 @@ fn after_undo(tab: BrowserTab) -> List<Text> {
 }
 
 test "Undo takes back a move, a lens and a pin in turn, and then Z changes nothing" {
-  tab = open_tab(matinee)
+  tab = open_tab(matinee_2)
   expect tab.is_disabled("Undo")
   pin(tab, "A", 7, "Wide")
   tab.click("Mount 3")
@@ -46,7 +45,7 @@ test "Undo takes back a move, a lens and a pin in turn, and then Z changes nothi
 }
 
 test "one Z puts back a pin that was knocked off, and selects the one that did it" {
-  tab = open_tab(tour)
+  tab = open_tab(tour_417)
   pin_aimed(tab, "A", 4, "Tight", "Right")
   put(tab, "B", 4)
   expect labels(tab) == ["B 4 Medium Middle"]
@@ -56,7 +55,7 @@ test "one Z puts back a pin that was knocked off, and selects the one that did i
 }
 
 test "a press that alters nothing isn't a change, and nor is selecting, but Unpin is" {
-  tab = open_tab(tour)
+  tab = open_tab(tour_417)
   put(tab, "C", 7)
   for control in ["Left", "Left", "Left", "Monitor D", "Monitor C"] { tab.click(control) }
   expect after_undo(tab) == ["C 7 Medium Middle"]
@@ -65,7 +64,7 @@ test "a press that alters nothing isn't a change, and nor is selecting, but Unpi
 }
 
 test "a change that's undone stays undone" {
-  tab = open_tab(matinee)
+  tab = open_tab(matinee_2)
   put(tab, "A", 7)
   put(tab, "B", 10)
   tab.click("Undo")
@@ -92,7 +91,7 @@ test "Undo leaves a moved prop and a flash as they are" {
 }
 
 test "Undo leaves a check spent, and its answer known" {
-  tab = open_tab(tour)
+  tab = open_tab(tour_417)
   status = css(".standing, #checks-left")
   put(tab, "A", 4)
   tab.click("Check the pins")
@@ -106,7 +105,7 @@ test "Undo leaves a check spent, and its answer known" {
 }
 
 test "a reload keeps the changes that are still to undo" {
-  tab = open_tab(matinee)
+  tab = open_tab(matinee_2)
   for (monitor, mount) in [("A", 7), ("B", 10), ("C", 8)] { put(tab, monitor, mount) }
   tab.click("Undo")
   tab.reload()
@@ -115,7 +114,7 @@ test "a reload keeps the changes that are still to undo" {
 }
 
 test "Undo passes over a confirmed pin and a refused press, and is disabled once only they are left" {
-  tab = open_tab(matinee)
+  tab = open_tab(matinee_2)
   put(tab, "B", 1)
   pin(tab, "A", 7, "Wide")
   tab.click("Check the pins")
@@ -137,14 +136,14 @@ fn expect_nothing_to_undo(tab: BrowserTab, shown: List<Text>) {
 }
 
 test "Undo leaves a pin alone once a confirmed pin has the mount that it came from" {
-  tab = open_tab(matinee)
+  tab = open_tab(matinee_2)
   for mount in [7, 10] { put(tab, "B", mount) }
   confirm_a(tab)
   expect_nothing_to_undo(tab, ["A 7 Wide", "B 10 Medium"])
 }
 
 test "Undo leaves a pin alone once the one that it knocked off is confirmed" {
-  tab = open_tab(matinee)
+  tab = open_tab(matinee_2)
   put(tab, "B", 3)
   tab.click("Unpin")
   for monitor in ["A", "B"] { put(tab, monitor, 4) }
@@ -153,7 +152,7 @@ test "Undo leaves a pin alone once the one that it knocked off is confirmed" {
 }
 
 test "a pin that Undo has passed over stays put, while other pins' changes and its later ones go back" {
-  tab = open_tab(matinee)
+  tab = open_tab(matinee_2)
   for (monitor, mount) in [("B", 7), ("C", 5), ("B", 10)] { put(tab, monitor, mount) }
   confirm_a(tab)
   left: List<Text> = ["A 7 Wide", "B 10 Medium"]
@@ -175,7 +174,7 @@ test "Undo ends with the start of the show, and a new show has nothing to undo" 
   tab.type("Studio", "1")
   tab.click("Start")
   expect tab.is_disabled("Undo")
-  go_live(tab)
+  matinee_1.go_live(tab)
   before = tab.screen()
   tab.press("z")
   expect tab.screen() == before and not tab.is_visible("Undo")
@@ -192,7 +191,7 @@ test "two tabs share the changes to undo" {
 fn spoken(tab: BrowserTab) -> Text { tab.texts(css("#undone[role='status']")).join("") }
 
 test "a screen reader is told how an Undo left each pin that it put back" {
-  tab = open_tab(tour)
+  tab = open_tab(tour_417)
   put(tab, "C", 9)
   pin_aimed(tab, "A", 4, "Tight", "Right")
   put(tab, "B", 4)
@@ -207,7 +206,7 @@ test "a screen reader is told how an Undo left each pin that it put back" {
 }
 
 test "a lens that was chosen off the plan is undone too, and on another level no aim is spoken" {
-  tab = open_tab(matinee)
+  tab = open_tab(matinee_2)
   for key in ["c", "1", "3", "a", "z"] { tab.press(key) }
   expect spoken(tab) == "Undone. C is off the plan, set to wide." and selected(tab) == "C"
 }
@@ -227,21 +226,12 @@ fn open_touch_tab(address: Str) -> BrowserTab {
 }
 
 // Each flash adds a button to the row.
-fn flashes(count: Int) -> List<Move> {
-  var moves = List<Move>()
-  for i in 0..count {
-    moves.extend([:place(:mascot, Spot { x: 0, y: 100 + 20 * i }), :flash])
-  }
-
-  moves
-}
-
 test "on a phone, Undo is large, in reach and clear of the other buttons, and stays under the finger" {
   set_time_limit(120s)
   (level, flash_count) = each((Level.tour, 0), (:tour, 3), (:matinee, 5))
   tab = open_touch_tab("/")
   tab.resize(each(375, 360), 667)
-  load(tab, Studio(level, 1), flashes(flash_count) + [:pin(0, 4), :pin(0, 5)])
+  load(tab, Studio(level, 1), spent_flashes(flash_count) + [:pin(0, 4), :pin(0, 5)])
   button = tab.bounding_box("Undo")
   expect button.width >= 44.0 and button.height >= 44.0 and button.y + button.height <= 667.0
   for other in ["Flash the lights", "Check the pins", "Go live"] {
@@ -264,7 +254,7 @@ test "on a phone, Undo is large, in reach and clear of the other buttons, and st
 }
 
 test "on a wider screen, Undo is clear of the nearest mounts, even at a finger's size" {
-  tab = open_touch_tab(tour)
+  tab = open_touch_tab(tour_417)
   tab.resize(each(861, 1440), 800)
   for other in ["Mount 19", "Mount 20", "Flash the lights"] { expect gap_to(tab, other) >= 8.0 }
 }

@@ -1,6 +1,7 @@
 import test_tabs { BrowserTab, TestColor, css, open_tab }
+import ./matinee_1
 import ./pinhole { floor_under }
-import ./playing { cut_to, go_live, load, pin_aimed }
+import ./playing { cut_to, load, pin_aimed }
 import ./rules/studio { Studio }
 
 with test_tabs
@@ -66,7 +67,7 @@ test "Pip faces the right way, and the stage ends where it should" {
 test "a live picture has all of the scenery" {
   tab = open_tab("/")
   tab.set_frame_rate(2)
-  go_live(tab)
+  matinee_1.go_live(tab)
   cut_to(tab, "C")
   expect tab.name_of(css(".monitor:nth-child(3) canvas"))
     == "From the left, with heights: a column at 53%, a column at 113%, the blue pole at 35%, "

@@ -1,6 +1,7 @@
 import random
 import test_tabs { BrowserTab, css, open_tab, wait }
-import ./playing { go_live, load, perform, pin, pin_all, right_pins }
+import ./matinee_1
+import ./playing { load, perform, pin, right_pins, show_through }
 import ./rules/camera { Aim, Camera, Lens }
 import ./rules/game { Move }
 import ./rules/level { Level }
@@ -14,7 +15,7 @@ test "a perfect game gets three stars" {
   set_time_limit(120s)
   tab = open_tab("/")
   tab.set_frame_rate(2)
-  go_live(tab)
+  matinee_1.go_live(tab)
   perform(tab, ["C", "F", "D", "H", "K", "H", "I", "E"])
   expect tab.is_visible("A flawless broadcast") and tab.texts(css(".stars")) == ["★★★"]
 }
@@ -22,7 +23,7 @@ test "a perfect game gets three stars" {
 // A and B are on each other's mounts, and C has the wrong lens. The second and last cuts miss.
 fn play_badly(tab: BrowserTab) {
   tab.set_frame_rate(2)
-  pin_all(tab)
+  matinee_1.pin_all(tab)
   tab.click("Monitor A")
   tab.click("Unpin")
   pin(tab, "A", 7, "Medium")
@@ -94,17 +95,11 @@ fn described(tab: BrowserTab, target: Str) -> Text {
   (tab.attribute(target, "aria-description") else "").cut_text(" No picture.").0
 }
 
-fn wrap_up(tab: BrowserTab, studio: Studio, setup: List<Move>) {
-  var moves = setup + [:go_live]
-  for _ in 0..8 { moves.extend([:cut_to(0), :next_cue]) }
-  load(tab, studio, moves)
-}
-
 test "after the show, a screen reader is told the truth at a mount, and of the pin at a monitor" {
   var pins = List<Move>()
   for monitor, mount in [15, 4, 7, 3, 11, 13, 9, 1, 8, 2, 10, 5] { pins.push(:pin(monitor, mount)) }
   tab = open_tab("/")
-  wrap_up(tab, Studio(:tour, 417), pins)
+  load(tab, Studio(:tour, 417), pins + show_through(8))
   expect ["Mount 24", "Mount 15", "Mount 4"].map(it => described(tab, it))
     == ["Camera B was here, medium, aimed middle.", "Camera A was here, medium, aimed left.", ""]
   expect ["Monitor B", "Monitor A", "Monitor C"].map(it => described(tab, it)) == [
@@ -140,7 +135,7 @@ test "whatever the pins, each mount gives just the facts, and each monitor says 
   pins = restore(studio, setup).pins
   tab = open_tab("/")
   tab.set_frame_rate(2)
-  wrap_up(tab, studio, setup)
+  load(tab, studio, setup + show_through(8))
   for monitor, truth in studio.rig.cameras {
     expect described(tab, "Mount {truth.mount}")
       == "Camera {letter(monitor)} was here, {in_words(truth, level)}."
