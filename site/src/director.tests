@@ -1,6 +1,6 @@
 import test_tabs { css, open_tab }
 import ./matinee_1
-import ./playing { pin }
+import ./playing { pin, put }
 
 with test_tabs
 
@@ -40,4 +40,20 @@ test "on Tour, the director says what to do about an empty monitor, until the fl
   }
 
   expect not tab.has_text(director, "floor")
+}
+
+// A is really on mount 6, and medium.
+test "with the only check spent, the director counts down the pins and then says to go live" {
+  tab = open_tab("/?level=premiere&studio=5")
+  director = css("#director")
+  tab.click("Flash the lights")
+  pin(tab, "A", 6, "Medium")
+  tab.click("Check the pins")
+  for index, monitor in ["B", "C", "D", "E", "F", "G", "H", "I", "J", "K"] {
+    put(tab, monitor, 13 + index)
+  }
+
+  expect tab.texts(director) == ["1 monitor to go. Every check covers all the pins on the plan."]
+  put(tab, "L", 1)
+  expect tab.texts(director) == ["There are no checks left. Take one last look, and go live."]
 }

@@ -1,7 +1,7 @@
 import test_tabs { BrowserTab, css, open_tab }
 import ./matinee_1
 import ./plan_ruler { Ruler, measure_plan }
-import ./playing { cut_to, load, pin }
+import ./playing { cut_to, load, pin, saved_in }
 import ./rules/camera { Aim }
 import ./rules/stage { Spot }
 import ./rules/studio { Studio }
@@ -64,6 +64,20 @@ test "a touch that's interrupted puts the prop back" {
   expect not is_at(plan, "Pip", 0.0, 0.0)
   tab.cancel_touch()
   expect is_at(plan, "Pip", 0.0, 0.0)
+}
+
+test "a flash in the middle of a drag puts the prop back for good" {
+  tab = open_tab("/?level=matinee&studio=2")
+  plan = measure_plan(tab, :matinee)
+  plan.point_at(0.0, 0.0)
+  tab.pointer_down()
+  plan.point_at(0.0, 200.0)
+  expect is_at(plan, "Pip", 0.0, 200.0)
+  tab.press("shift+f")
+  expect is_at(plan, "Pip", 0.0, 0.0)
+  tab.pointer_up()
+  expect is_at(plan, "Pip", 0.0, 0.0)
+  expect tab.texts(css("#flashes-left")) == ["4 left"] and saved_in(tab).moves == [:flash]
 }
 
 fn place_of(tab: BrowserTab, prop: Prop) -> Text? {

@@ -1,5 +1,5 @@
-import test_tabs { css, open_tab }
-import ./playing { cut_to, load, pin, right_pins, show_through, skip_to_cue }
+import test_tabs { css, open_tab, wait }
+import ./playing { cut_to, load, pin, right_pins, selected, show_through, skip_to_cue }
 import ./rules/studio { Studio }
 
 with test_tabs
@@ -39,6 +39,24 @@ test "Tour is offered last, and has two rings, three flashes, two checks and ske
   tab.click("Mount 20")
   expect tab.texts(css("figcaption"))[1].starts_with("Sketch from mount 20")
   expect tab.count(css(".wall canvas[aria-label='An empty stage']")) >= 4
+}
+
+test "the next show is another studio, and starts afresh even if the replay was running" {
+  tab = open_tab("/")
+  tab.set_frame_rate(2)
+  studio = Studio(:matinee, 2)
+  load(tab, studio, right_pins(studio) + show_through(8))
+  for control in ["Monitor D", "Replay"] { tab.click(control) }
+  expect tab.count(css(".monitor.on-air")) == 1
+  tab.click("Next show")
+  expect tab.is_checked("Matinee") and tab.value("Studio") != "2"
+  expect not tab.is_visible(ending_notice)
+  tab.type("Studio", "3")
+  tab.click("Start")
+  expect tab.is_visible("Matinee · Studio 3") and selected(tab) == "A" and tab.is_disabled("Undo")
+  expect tab.count(css(".on-air")) == 0
+  wait(30s)
+  expect tab.count(css(".on-air")) == 0
 }
 
 test "a link opens its studio once" {

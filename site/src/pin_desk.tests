@@ -1,6 +1,6 @@
 import test_tabs { BrowserTab, css, open_blank_tab, open_tab }
 import ./plan_ruler { measure_plan }
-import ./playing { load, pin, pin_aimed }
+import ./playing { load, pin, pin_aimed, put, selected }
 import ./rules/stage { Spot }
 import ./rules/studio { Studio }
 
@@ -39,6 +39,27 @@ test "a check tells a wrong lens from a wrong mount, and Next goes to what needs
   tab.click("Monitor A")
   tab.click("Next monitor")
   expect tab.is_visible("C is on mount 2") and tab.texts(css(".standing")) == ["Wrong mount"]
+}
+
+// A is really on mount 7, and wide.
+test "a confirmed pin's sketch doesn't follow the pointer, and N goes round from L to A" {
+  tab = open_tab("/?level=matinee&studio=2")
+  tab.click("Flash the lights")
+  pin(tab, "A", 7, "Wide")
+  tab.hover("Mount 3")
+  expect tab.texts(css("figcaption"))[1] == "Sketch from mount 3, wide"
+  tab.click("Check the pins")
+  tab.hover("Mount 3")
+  expect tab.texts(css("figcaption"))[1] == "Sketch from mount 7, wide"
+
+  mounts = [1, 2, 3, 4, 5, 6, 8, 9, 10, 11, 12]
+  for index, monitor in ["B", "C", "D", "E", "F", "G", "H", "I", "J", "K", "L"] {
+    put(tab, monitor, mounts[index])
+  }
+
+  expect selected(tab) == "L"
+  tab.press("n")
+  expect selected(tab) == "A"
 }
 
 test "a press on a pin selects it, unless the selected monitor needs a mount" {

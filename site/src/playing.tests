@@ -1,15 +1,23 @@
 // What the page tests share: presses, the moves that a game can be loaded with, and the save.
 import json
-import test_tabs { BrowserTab }
+import test_tabs { BrowserTab, css }
 import ./rules/game { Move }
 import ./rules/record { Record }
 import ./rules/rig { all_monitors }
 import ./rules/stage { Spot }
 import ./rules/studio { Studio }
 
-pub fn pin(tab: BrowserTab, monitor: Str, mount: Int, lens: Str) {
+pub fn selected(tab: BrowserTab) -> Text {
+  tab.texts(css(".monitor[aria-pressed='true'] .letter")).join("")
+}
+
+pub fn put(tab: BrowserTab, monitor: Str, mount: Int) {
   tab.click("Monitor {monitor}")
   tab.click("Mount {mount}")
+}
+
+pub fn pin(tab: BrowserTab, monitor: Str, mount: Int, lens: Str) {
+  put(tab, monitor, mount)
   tab.click(lens)
 }
 
@@ -23,10 +31,11 @@ pub fn cut_to(tab: BrowserTab, monitor: Str) {
   tab.click("Cut to {monitor}")
 }
 
+// Makes the rest of the show's cuts, and wraps up.
 pub fn perform(tab: BrowserTab, cuts: [Str]) {
   for index, monitor in cuts {
     cut_to(tab, monitor)
-    tab.click(if index < 7 { "Next cue" } else { "Wrap up" })
+    tab.click(if index < cuts.size - 1 { "Next cue" } else { "Wrap up" })
   }
 }
 

@@ -1,9 +1,9 @@
 // The player rules cameras out by what stands in their way on the plan.
 import random
-import test_tabs { BrowserTab, open_tab }
+import test_tabs { BrowserTab, open_tab, wait }
 import ./pinhole { radius }
 import ./plan_ruler { Ruler, measure_plan }
-import ./playing { cut_to, load, right_pins, skip_to_cue }
+import ./playing { cut_to, load, perform, right_pins, selected, skip_to_cue }
 import ./rules/level { Level }
 import ./rules/studio { Studio, last_number }
 
@@ -41,6 +41,9 @@ test "a clean shot's line passes the pole beside it, and on a phone both poles s
   expect tab.is_visible("A clean shot!")
 }
 
+const pale_red = (255, 157, 150)
+const pale_blue = (156, 203, 255)
+
 // How many of 24 points in a row have a name's pale red or blue. The row is 96 cm long.
 fn tinted_count(plan: Ruler, x: F64, y: F64, tint: (Int, Int, Int)) -> Int {
   List.filled_by(24, i => x + 4.0 * F64(i)).count(across => {
@@ -56,8 +59,6 @@ test "on a phone, each pole's color is written beside it, out of the selected ca
   tab.resize(375, 800)
   skip_to_cue(tab, Studio(:evening, 107), 2)
   plan = measure_plan(tab, :evening)
-  pale_red = (255, 157, 150)
-  pale_blue = (156, 203, 255)
   expect tinted_count(plan, -175.0, -221.0, pale_red) == 0
   expect tinted_count(plan, -322.0, -267.0, pale_red) > 0
   expect tinted_count(plan, 125.0, 348.0, pale_blue) > 0
@@ -96,4 +97,48 @@ test "each piece of scenery takes up just its true width, at a cue, after the cu
   tab.click("Wrap up")
   tab.click("Replay")
   expect_true_widths(tab, studio)
+}
+
+// What's on the plan of Evening 107, after the show or in the replay of its first cue. D is on
+// mount 23 and G on 19, and a camera whose view is lit has a yellow stub. As a prop, a pole's color
+// reaches further than its true edge.
+fn features(plan: Ruler) -> List<Text> {
+  found: List<(Text, Bool)> = [
+    ("D's view", has_yellow(plan, -372.0, -645.0) and plan.is_lit(-195.0, 338.0)),
+    ("G's view", has_yellow(plan, -372.0, 645.0) and plan.is_dark(-195.0, 338.0)),
+    ("Pip", plan.color_at(0.0, 10.0).r > 190 and plan.color_at(0.0, 10.0).b < 90),
+    ("props", paint_at(plan, -133.0, 0.0) == "red" and paint_at(plan, 133.0, 0.0) == "blue"),
+    (
+      "columns",
+      [(43.0, -39.0), (117.0, 92.0), (116.0, -194.0)].any(
+        ((x, y)) => paint_at(plan, x, y) == "gold"
+      ),
+    ),
+    ("bar", has_yellow(plan, -62.0, 265.0)),
+    ("red", tinted_count(plan, -175.0, -221.0, pale_red) > 0),
+    ("blue", tinted_count(plan, 125.0, 348.0, pale_blue) > 0),
+  ]
+  found.filter(it => it.1).map(it => it.0)
+}
+
+fn has_yellow(plan: Ruler, x: F64, y: F64) -> Bool {
+  color = plan.color_at(x, y)
+  (color.r, color.g, color.b) == (255, 216, 61)
+}
+
+test "after the show the plan has the props, and in the replay the scenery and the camera on air" {
+  set_time_limit(120s)
+  tab = open_tab("/")
+  tab.set_frame_rate(2)
+  studio = Studio(:evening, 107)
+  load(tab, studio, right_pins(studio) + [:check, :go_live])
+  perform(tab, ["G", "A", "A", "A", "A", "A", "A", "A"])
+  tab.click("Monitor D")
+  plan = measure_plan(tab, :evening)
+  expect features(plan) == ["D's view", "Pip", "props"]
+  tab.click("Replay")
+  wait(1s)
+  expect features(plan) == ["G's view", "columns", "bar", "red", "blue"] and selected(tab) == "D"
+  tab.click("Stop")
+  expect features(plan) == ["D's view", "Pip", "props"]
 }

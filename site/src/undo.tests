@@ -1,6 +1,6 @@
 import test_tabs { BrowserTab, css, open_blank_tab, open_tab, wait }
 import ./matinee_1
-import ./playing { load, pin, pin_aimed, spent_flashes }
+import ./playing { load, pin, pin_aimed, put, selected, spent_flashes }
 import ./rules/level { Level }
 import ./rules/studio { Studio }
 
@@ -12,15 +12,6 @@ const tour_417 = "/?level=tour&studio=417"
 // Each monitor that's on the plan, with its label.
 fn labels(tab: BrowserTab) -> List<Text> {
   tab.texts(css(".monitor:has(.tag) :is(.letter, .tag)")).chunks(2).map(it => it.join(" "))
-}
-
-fn selected(tab: BrowserTab) -> Text {
-  tab.texts(css(".monitor[aria-pressed='true'] .letter")).join("")
-}
-
-fn put(tab: BrowserTab, monitor: Str, mount: Int) {
-  tab.click("Monitor {monitor}")
-  tab.click("Mount {mount}")
 }
 
 fn after_undo(tab: BrowserTab) -> List<Text> {
@@ -209,6 +200,23 @@ test "a lens that was chosen off the plan is undone too, and on another level no
   tab = open_tab(matinee_2)
   for key in ["c", "1", "3", "a", "z"] { tab.press(key) }
   expect spoken(tab) == "Undone. C is off the plan, set to wide." and selected(tab) == "C"
+}
+
+test "a pin that Undo has to leave can still have a later change taken back, and its answer with it" {
+  tab = open_tab(tour_417)
+  standing = css(".standing")
+  for control in ["Flash the lights", "Monitor B", "Left", "Mount 15", "Mount 24"] {
+    tab.click(control)
+  }
+
+  put(tab, "A", 15)
+  for control in ["Left", "Check the pins", "Monitor B"] { tab.click(control) }
+  expect tab.is_disabled("Undo") and tab.texts(standing) == ["Right mount, wrong aim"]
+  tab.click("Middle")
+  expect tab.texts(standing) == ["Right mount, setting not checked"]
+  tab.click("Undo")
+  expect spoken(tab) == "Undone. B is on mount 24, medium, left."
+  expect tab.is_disabled("Undo") and tab.texts(standing) == ["Right mount, wrong aim"]
 }
 
 // The space between Undo and another control, which is negative if they overlap.

@@ -1,7 +1,7 @@
 import random
 import test_tabs { BrowserTab, css, open_tab, wait }
 import ./matinee_1
-import ./playing { load, perform, pin, right_pins, show_through }
+import ./playing { cut_to, load, perform, pin, right_pins, show_through }
 import ./rules/camera { Aim, Camera, Lens }
 import ./rules/game { Move }
 import ./rules/level { Level }
@@ -18,6 +18,48 @@ test "a perfect game gets three stars" {
   matinee_1.go_live(tab)
   perform(tab, ["C", "F", "D", "H", "K", "H", "I", "E"])
   expect tab.is_visible("A flawless broadcast") and tab.texts(css(".stars")) == ["★★★"]
+}
+
+fn reviewed(tab: BrowserTab) -> List<Text> { tab.texts(css(".stars, .story h2, .tally")) }
+
+// L is really tight.
+test "one wrong lens and one miss get two stars" {
+  set_time_limit(120s)
+  tab = open_tab("/")
+  tab.set_frame_rate(2)
+  studio = Studio(:matinee, 2)
+  load(tab, studio, right_pins(studio) + [:set_lens(11, :medium), :check])
+  tab.click("Go live")
+  expect tab.is_visible("Go live with 1 pin unconfirmed?")
+  tab.click("Start the show")
+  cut_to(tab, "I")
+  tab.click("Next cue")
+  cut_to(tab, "C")
+  expect tab.texts(css(".verdict, .advice"))
+    == ["The scenery is in the way.", "A or B or H had the shot."]
+  expect [1, 2].map(cue => tab.name_of(css(".toolbar li:nth-child({cue})")))
+    == ["The Strut: clean", "The Twirl: missed"]
+  tab.click("Next cue")
+  perform(tab, ["J", "H", "B", "A", "G", "I"])
+  expect reviewed(tab)
+    == ["★★☆", "The critics liked it", "11 of 12 cameras found", "7 of 8 cues clean"]
+}
+
+test "cutting to one camera all through gets one star, or none if the lenses were never set" {
+  set_time_limit(120s)
+  has_lenses = each(true, false)
+  tab = open_tab("/")
+  tab.set_frame_rate(2)
+  studio = Studio(:matinee, 2)
+  pins = right_pins(studio).filter(move => has_lenses or move is :pin(_, _))
+  load(tab, studio, pins + [:go_live])
+  perform(tab, ["L", "L", "L", "L", "L", "L", "L", "L"])
+  expect reviewed(tab)[..3]
+    == if has_lenses {
+      ["★☆☆", "Pip was in some of it", "12 of 12 cameras found"]
+    } else {
+      ["☆☆☆", "A show about columns", "4 of 12 cameras found"]
+    }
 }
 
 // A and B are on each other's mounts, and C has the wrong lens. The second and last cuts miss.
