@@ -1,11 +1,11 @@
 // A game from the first flash to the last cue. It changes only by `play`.
-part moves
+part moves, undo, undo_spec, undo_proofs
 
 import ./camera { Aim, Camera, Lens, Mount }
 import ./dance { Cue, CueIndex }
 import ./layout { Layout, Prop }
 import ./picture { Verdict, is_all_seen, judge, project }
-import ./pins { Change, Pins, Standing, answer }
+import ./pins { Pins, Standing, answer }
 import ./rig { Monitor, all_monitors, monitor_count }
 import ./stage { Spot }
 import ./studio { Studio }
@@ -84,13 +84,10 @@ pub type Game {
         or @pins.guess(monitor) == @studio.rig.cameras[monitor]
     }
   }
-  // Each change altered something, and the next finds each pin as it left it, unless that's held.
-  // None is held until a pin is confirmed.
+  // Undo can follow the changes back from the pins as they are now.
   claim every change in @changes { change.before != change.after }
   claim is_unbroken(@changes, @pins)
-  claim has_lock(@pins, @studio, @checks) or every change in @changes {
-    every monitor: Monitor { not change.held.has(monitor) }
-  }
+  claim has_lock(@pins, @studio, @checks) or has_no_dropped_pins(@changes)
   claim match @phase {
     :setting_up => @cuts.is_empty()
     :calling => @cuts.size < @studio.dance.cues.size
@@ -101,23 +98,6 @@ pub type Game {
   claim every index, cut in @cuts {
     @studio.bears_out(cut.verdict, cut.monitor, @studio.dance.cues[index])
   }
-
-spec fn has_lock(pins: Pins, studio: Studio, checks: [Pins]) -> Bool {
-  any monitor: Monitor {
-    pins.standing(monitor, studio.rig.cameras[monitor], checks) == :confirmed
-  }
-}
-
-spec fn is_unbroken(changes: [Change], pins: Pins) -> Bool {
-  (every index in 1..changes.size { leads_to(changes[index - 1], changes[index].before) })
-    and if changes.last() is some(latest) { leads_to(latest, pins) }
-}
-
-spec fn leads_to(change: Change, next: Pins) -> Bool {
-  every monitor: Monitor {
-    change.held.has(monitor) or is_same_pin(change.after, next, monitor)
-  }
-}
 
 pub fn Game.new(take studio: Studio) -> Game {
   claim identical(result.studio, studio) and result.phase == :setting_up
@@ -205,76 +185,6 @@ pub fn Game.trial(self, selected: Monitor, hovered: Mount?) -> Camera? {
   }
 
   @plan().guess(selected)
-}
-
-// The monitor whose change the next Undo would take back, if there's one that it can.
-pub fn Game.monitor_to_undo(self) -> Monitor? {
-  claim (result is not none) == is_legal(self, :undo)
-  claim if result is some(monitor) { monitor == undone_change(self)?.monitor }
-
-  if @phase != :setting_up { return none }
-  @changes[try @undo_index()].monitor
-}
-
-fn Game.undo_index(self) -> Int? {
-  claim result == undone_index(self)
-
-  for index in reverse 0..@changes.size {
-    if @pins_without(index) is not none { return index }
-  }
-
-  none
-}
-
-// The pins once a change is taken back, or none if Undo has to pass over it. A confirmed pin is
-// locked, so its changes stay, and so do any that they stand in the way of.
-fn Game.pins_without(self, index: Size) -> Pins? {
-  proved require index < @changes.size
-
-  claim (result is not none) == can_take_back(self, index)
-  claim if result is some(pins) {
-    every monitor: Monitor {
-      setting(pins, monitor) == put_back(@changes[index], @pins, monitor)
-    }
-  }
-
-  change = @changes[index]
-  is_stuck = all_monitors().any(monitor => {
-    change.alters(monitor) and (@standing(monitor) == :confirmed or @is_held(monitor, index))
-  })
-
-  prove every monitor: Monitor {
-    change.alters(monitor) != is_same_pin(change.before, change.after, monitor)
-  }
-
-  if is_stuck { return none }
-  prove every monitor: Monitor {
-    is_same_pin(change.before, change.after, monitor)
-      or (@standing(monitor) != :confirmed and not is_passed_after(self, index, monitor))
-  }
-
-  pins = try @pins.without(change)
-  prove every monitor: Monitor { setting(pins, monitor) == put_back(change, @pins, monitor) }
-  pins
-}
-
-// Whether Undo gets to the change at `index` only by passing over a later one to this pin.
-fn Game.is_held(self, monitor: Monitor, index: Size) -> Bool {
-  proved require index < @changes.size
-
-  claim result == is_passed_after(self, index, monitor)
-
-  @changes[index].held.has(monitor)
-    or @changes[index + 1..].any(later => later.alters(monitor) or later.held.has(monitor))
-}
-
-fn Game.held_pins(self, index: Size) -> List<Monitor> {
-  proved require index < @changes.size
-
-  claim result == all_monitors().filter(monitor => is_passed_after(self, index, monitor))
-  claim every monitor: Monitor { result.has(monitor) == is_passed_after(self, index, monitor) }
-
-  all_monitors().filter(monitor => @is_held(monitor, index))
 }
 
 // The position of the cue that's being called or performed.
@@ -423,6 +333,13 @@ pub fn Game.play(edit self, move: Move) {
   }
 }
 
+// The game once a move has been tried. It's for claims that compare one game with the next.
+pub fn Game.after(self, move: Move) -> Game {
+  var next = copy self
+  next.play(move) catch _ { return self }
+  next
+}
+
 table phase_for(move: Move) -> Phase {
   :cut_to(_) => :calling
   :next_cue  => :performing
@@ -453,77 +370,6 @@ fn Game.pin(edit self, monitor: Monitor, mount: Mount) {
   if mount > @studio.level.last_mount { fail Refusal.no_such_mount }
   if @pins.monitor_on(mount) is some(other) { @refuse_if_confirmed(other) }
   @change_pin(monitor, pins => pins.put(monitor, mount))
-}
-
-// Every change to a pin comes through here, so that Undo has it.
-inline fn Game.change_pin(edit self, monitor: Monitor, alter: fn(edit Pins)) {
-  @refuse_if_confirmed(monitor)
-  before = copy @pins
-  alter(edit @pins)
-  if @pins != before { @changes.push(Change { monitor, before, after: @pins }) }
-}
-
-// The changes that were passed over go too, or a later Undo could reach them out of order. Their
-// pins stay held against every earlier change.
-fn Game.undo(edit self) {
-  proved require @phase == :setting_up
-
-  claim if succeeds {
-    any change in old @changes { is_reversal(change, old @pins, @pins) }
-  }
-
-  claim if not has_lock(old @pins, @studio, @checks) and old @changes.last() is some(latest) {
-    succeeds and @pins == latest.before and @changes.size == old @changes.size - 1
-  }
-
-  // Until a pin is confirmed, the latest change can always be taken back, so nothing is held.
-  spec had_lock = has_lock(@pins, @studio, @checks)
-  prove if not had_lock and @changes.last() is some(latest) { @pins == latest.after }
-  prove if not had_lock and @changes.last() is some(latest) {
-    @pins_without(@changes.size - 1) == latest.before
-  }
-
-  index = @undo_index() else fail Refusal.nothing_to_undo
-  held = @held_pins(index)
-  prove had_lock or index == @changes.size - 1
-  prove had_lock or every monitor: Monitor { not is_passed_after(self, index, monitor) }
-  prove had_lock or every monitor: Monitor { not held.has(monitor) }
-
-  // A pin that isn't held goes from the end of this change to its start, which is where the one
-  // before left it.
-  prove every monitor: Monitor {
-    held.has(monitor) or is_same_pin(@changes[index].after, @pins, monitor)
-  } by {
-    stays_as_left(self, index, monitor)
-  }
-
-  @pins = @pins_without(index) else panic("this change was found to be free to undo")
-  prove every monitor: Monitor {
-    held.has(monitor) or is_same_pin(@changes[index].before, @pins, monitor)
-  }
-
-  prove if index > 0 {
-    every monitor: Monitor {
-      @changes[index - 1].held.has(monitor)
-        or held.has(monitor)
-        or is_same_pin(@changes[index - 1].after, @pins, monitor)
-    }
-  }
-
-  prove is_reversal(@changes[index], old @pins, @pins)
-  prove if had_lock { has_lock(@pins, @studio, @checks) }
-  @changes.truncate(index)
-  if index > 0 { @changes[index - 1].held += held }
-}
-
-// A pin that's not held is just as the change left it.
-proof fn stays_as_left(game: Game, index: Int, monitor: Monitor) {
-  require 0 <= index < game.changes.size
-
-  claim is_passed_after(game, index, monitor)
-    or is_same_pin(game.changes[index].after, game.pins, monitor)
-
-  if index + 1 < game.changes.size { stays_as_left(game, index + 1, monitor) }
 }
 
 fn Game.refuse_if_confirmed(self, monitor: Monitor) {

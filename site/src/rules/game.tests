@@ -1,5 +1,3 @@
-import ./rig { letter }
-
 fn evening() -> Game { Game(Studio(:evening, 1)) }
 
 fn pin_truly(edit game: Game, monitor: Monitor) {
@@ -102,70 +100,4 @@ test "no run of moves loosens a confirmed pin" (moves: List<Move>) {
     game.play(move) catch _ { continue }
     expect game.standing(0) == :confirmed
   }
-}
-
-// In this studio, A is on mount 7 and wide, B is on 10 and wide, and C is on 8 and medium.
-fn matinee_after(moves: [Move]) -> Game {
-  var game = Game(Studio(:matinee, 2))
-  for move in moves { game.play(move) }
-  game
-}
-
-// What each Undo leaves on the plan, until there's nothing more to take back.
-fn undo_all(take game: Game) -> List<Text> {
-  var plans = List<Text>()
-  while game.monitor_to_undo() is some(selected) {
-    game.play(:undo)
-    pins = all_monitors().filter_map(it => "{letter(it)}{(try game.pins.guess(it)).mount}")
-    plans.push("{letter(selected)}: {pins.join(" ")}".trim())
-  }
-
-  expect game.play(:undo) fails Refusal.nothing_to_undo
-  plans
-}
-
-test "Undo goes back through the changes, and past presses that altered nothing" {
-  expect undo_all(matinee_after([:unpin(0), :set_lens(0, :medium)])) == []
-  expect undo_all(matinee_after([:pin(0, 1), :pin(1, 2), :pin(1, 2), :pin(1, 1), :unpin(1)]))
-    == ["B: B1", "B: A1 B2", "B: A1", "A:"]
-}
-
-test "Undo passes over a confirmed pin's changes, to reach the ones before" {
-  expect undo_all(matinee_after([:pin(2, 8), :check])) == []
-  expect undo_all(matinee_after([:pin(1, 1), :pin(0, 7), :set_lens(0, :wide), :check])) == ["B: A7"]
-}
-
-test "Undo doesn't knock a confirmed pin off the mount that another had left" {
-  expect undo_all(matinee_after([:pin(0, 8), :pin(0, 3), :pin(2, 8), :check])) == []
-  expect undo_all(matinee_after([:pin(0, 8), :pin(2, 8), :check])) == []
-}
-
-test "Undo doesn't pull a confirmed pin back to the mount that it was knocked off" {
-  expect undo_all(matinee_after([:pin(2, 1), :pin(1, 1), :pin(2, 8), :check])) == []
-}
-
-test "Undo leaves a pin that it has passed over, even where an earlier change left it just the same" {
-  expect undo_all(matinee_after([:pin(0, 3), :pin(0, 8), :pin(0, 3), :pin(2, 8), :check])) == []
-}
-
-// A can't go back to 8. So its knocking B off stays, and so does B's knocking D off, but E is free.
-test "a change that's passed over for the sake of a later one holds its own pins in turn" {
-  moves: List<Move> = [:pin(3, 1), :pin(4, 5), :pin(1, 1), :pin(0, 1), :pin(5, 6), :pin(0, 8)]
-  expect undo_all(matinee_after(moves + [:pin(0, 3), :pin(2, 8), :check]))
-    == ["F: A3 C8 E5", "E: A3 C8"]
-}
-
-// B can't go back to 8, so A can't go back to 1. Once B has left it could, but it's been passed.
-test "Undo knocks off no pin that's stuck, and never comes back to a change that it passed" {
-  moves: List<Move> = [
-    :pin(3, 5), :pin(0, 1), :pin(1, 8), :pin(0, 2), :pin(1, 1), :pin(2, 8), :check,
-  ]
-  expect undo_all(matinee_after(moves)) == ["D: A2 B1 C8"]
-  expect undo_all(matinee_after(moves + [:undo, :pin(1, 10), :set_lens(1, :wide), :check])) == []
-}
-
-test "there's no Undo once the show has started" {
-  var game = on_air()
-  expect game.monitor_to_undo() is none
-  expect game.play(:undo) fails Refusal.not_now
 }

@@ -1,5 +1,5 @@
 // When each move is allowed, and what it does. `Game.play` is proved to agree. These are kept apart
-// from its helpers, so that one slip can't change both.
+// from its helpers, so that one slip can't change both. Undo's are in undo_spec.stet.
 part of game
 
 spec fn is_legal(game: Game, move: Move) -> Bool {
@@ -122,64 +122,6 @@ spec fn are_changes_after(move: Move, before: Game, after: Game) -> Bool {
         == before.changes + [Change { monitor, before: before.pins, after: after.pins }]
     :undo if undone_index(before) is some(index) => are_left_by_undo(before, index, after.changes)
     else => after.changes == before.changes
-  }
-}
-
-// The earlier changes are left, and the last of them has a note of the pins that were passed over.
-spec fn are_left_by_undo(game: Game, undone: Int, left: [Change]) -> Bool {
-  passed = all_monitors().filter(monitor => is_passed_after(game, undone, monitor))
-  left.size == undone and every index, change in left {
-    was = game.changes[index]
-    change == if index < undone - 1 { was } else { Change { ..was, held: was.held + passed } }
-  }
-}
-
-// Undo takes back the latest change that it can.
-pub spec fn undone_index(game: Game) -> Int? {
-  range_list(0, game.changes.size).find_last_where(index => can_take_back(game, index))
-}
-
-spec fn undone_change(game: Game) -> Change? { game.changes[try undone_index(game)] }
-
-// That mustn't alter a confirmed pin, or one with a later change that's been passed over, and has
-// to leave each mount with one pin at most.
-pub spec fn can_take_back(game: Game, index: Int) -> Bool {
-  opaque
-
-  change = game.changes.get(index) else return false
-  (every monitor: Monitor {
-    is_same_pin(change.before, change.after, monitor)
-      or (game.standing(monitor) != :confirmed and not is_passed_after(game, index, monitor))
-  })
-    and every a: Monitor {
-      every b: Monitor {
-        mount = put_back(change, game.pins, a).mount
-        a == b or mount is none or mount != put_back(change, game.pins, b).mount
-      }
-    }
-}
-
-// To reach a change, Undo passes over all the later ones, and it may have passed others before.
-pub spec fn is_passed_after(game: Game, index: Int, monitor: Monitor) -> Bool {
-  opaque
-
-  any at, change in game.changes {
-    (at > index and not is_same_pin(change.before, change.after, monitor))
-      or (at >= index and change.held.has(monitor))
-  }
-}
-
-// A pin that a change altered goes back to what it was, and the rest stay as they are now.
-spec fn put_back(change: Change, pins: Pins, monitor: Monitor) -> Setting {
-  was = setting(change.before, monitor)
-  if was != setting(change.after, monitor) { was } else { setting(pins, monitor) }
-}
-
-// Whether each pin that differs went from just how the change left it to just how it was before.
-spec fn is_reversal(change: Change, from: Pins, to: Pins) -> Bool {
-  every monitor: Monitor {
-    is_same_pin(from, to, monitor)
-      or (is_same_pin(from, change.after, monitor) and is_same_pin(to, change.before, monitor))
   }
 }
 

@@ -69,23 +69,17 @@ pub fn Pins.lift(edit self, monitor: Monitor) { @all[monitor].mount = none }
 pub fn Pins.set_lens(edit self, monitor: Monitor, lens: Lens) { @all[monitor].lens = lens }
 pub fn Pins.set_aim(edit self, monitor: Monitor, aim: Aim) { @all[monitor].aim = aim }
 
-// A change that the player made to one monitor's pin, which may have knocked another off its mount.
-pub data Change {
-  monitor: Monitor,
-  before: Pins,
-  after: Pins,
-  // When Undo passes over the changes after this one, it drops them, and notes their pins here.
-  held: List<Monitor> = [],
+pub fn Pins.differs_at(self, other: Pins, monitor: Monitor) -> Bool {
+  @all[monitor] != other.all[monitor]
 }
 
-pub fn Change.alters(self, monitor: Monitor) -> Bool { @before.all[monitor] != @after.all[monitor] }
-
-// These pins with each that a change altered put back, or none if two would then share a mount.
-pub fn Pins.without(self, change: Change) -> Pins? {
-  claim if self == change.after { result == change.before }
+// These pins, but where `from` and `to` differ, with the pin that `to` has. It's none if two would
+// then share a mount.
+pub fn Pins.with_difference(self, from: Pins, to: Pins) -> Pins? {
+  claim if self == from { result == to }
 
   all = List.filled_by(monitor_count, monitor => {
-    if change.alters(monitor) { change.before.all[monitor] } else { @all[monitor] }
+    if from.differs_at(to, monitor) { to.all[monitor] } else { @all[monitor] }
   })
 
   for later in 0..monitor_count {
