@@ -10,7 +10,7 @@ import ./rules/layout { Layout, Prop }
 import ./rules/rig { letter }
 import ./session
 import ./tone { tone }
-import ./wording { spoken_mount }
+import ./wording { spoken_standing, spoken_truth }
 
 // How far an arrow key moves a prop, in centimeters.
 const nudge = 20.0
@@ -120,6 +120,13 @@ view MountButton(mount: Mount) {
   live pin = if @monitor is some(monitor) { session.game.plan().guess(monitor) } else { none }
   live standing = @monitor.map(it => session.game.standing(it)) else :unpinned
 
+  // After the show a letter marks where the camera really was, and not the player's pin.
+  live spoken = if session.game.phase == :wrapped {
+    @monitor.map(it => spoken_truth(it))
+  } else {
+    @monitor.map(it => "Monitor {letter(it)}. {spoken_standing(it)}")
+  }
+
   <button
     class="plain mount tone-{tone(@standing).name}"
     class.pinned={@monitor is not none}
@@ -128,7 +135,7 @@ view MountButton(mount: Mount) {
     style.top="{percent(outward(mount).y * distance(mount) / fine)}%"
     style.--hour="{mount * 30}deg"
     aria-label="Mount {mount}"
-    aria-description={@monitor.map(it => spoken_mount(it))}
+    aria-description={@spoken}
     disabled={@monitor is none and session.game.phase != :setting_up}
     on.click={focus.press_mount(mount)}
     on.pointerenter={focus.hover(mount)}

@@ -5,9 +5,9 @@ import ./focus
 import ./rules/camera { Aim, Lens }
 import ./rules/rig { letter }
 import ./session
-import ./tone { ToneIcon, tone, words }
+import ./tone { ToneIcon, tone }
 import ./viewer { Viewer }
-import ./wording { place }
+import ./wording { camera_words, standing_words }
 
 pub view PinDesk() {
   <section
@@ -28,7 +28,7 @@ pub view PinDesk() {
 // What the camera would see if the player's guess were right.
 view Sketch() {
   if focus.trial is some(camera) and not session.game.flashes.is_empty() {
-    <Viewer caption="Sketch from {place(camera)}" feed={broadcast.feed(camera)}/>
+    <Viewer caption="Sketch from {camera_words(camera)}" feed={broadcast.feed(camera)}/>
   } else {
     <p class="note">"After a flash, pick a mount to see a sketch of its view here."</p>
   }
@@ -50,7 +50,7 @@ view PinControls() {
       </h2>
       <p class="standing tone-{tone(@standing).name}">
         <ToneIcon of={tone(@standing)}/>
-        {words(@standing, session.level)}
+        {standing_words(@standing, session.level)}
       </p>
     </hgroup>
     <div class="segmented" role="group" aria-label="Lens">

@@ -5,7 +5,7 @@ import ./rules/rig { Monitor, letter, monitor_count }
 import ./screen { Screen }
 import ./session
 import ./tone { ToneIcon, tone }
-import ./wording { spoken_standing }
+import ./wording { spoken_outcome, spoken_standing }
 
 pub view Wall() {
   <section class="wall" aria-label="Monitors">
@@ -19,6 +19,12 @@ pub view Wall() {
 view WallMonitor(monitor: Monitor) {
   live standing = session.game.standing(monitor)
   live guess = session.game.pins.guess(monitor)
+  live spoken = if session.game.phase == :wrapped {
+    spoken_outcome(monitor)
+  } else {
+    spoken_standing(monitor)
+  }
+
   live feed = broadcast.feed(session.game.camera(monitor))
 
   <button
@@ -26,7 +32,7 @@ view WallMonitor(monitor: Monitor) {
     class.with-aim={session.level.has_aims()}
     class.on-air={monitor == broadcast.on_air}
     aria-label="Monitor {letter(monitor)}"
-    aria-description="{spoken_standing(monitor)} {@feed.description()}."
+    aria-description="{@spoken} {@feed.description()}."
     aria-pressed={monitor == focus.selected}
     on.click={focus.select(monitor)}
   >

@@ -8,7 +8,7 @@ import ./rules/rig { letter, monitor_count }
 import ./rules/score { Score, Stars, star_row }
 import ./session
 import ./viewer { Viewer }
-import ./wording { place }
+import ./wording { camera_words }
 
 live result = Score.of(session.game)
 
@@ -52,7 +52,7 @@ pub view WrapDesk() {
     } else {
       camera = session.game.camera(focus.selected)
       <Viewer
-        caption="{letter(focus.selected)} was on {place(camera)}"
+        caption="{letter(focus.selected)} was on {camera_words(camera)}"
         feed={broadcast.feed(camera)}
       />
     }

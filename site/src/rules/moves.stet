@@ -126,12 +126,12 @@ spec fn are_changes_after(move: Move, before: Game, after: Game) -> Bool {
 }
 
 spec fn is_same_pin(a: Pins, b: Pins, monitor: Monitor) -> Bool {
-  setting(a, monitor) == setting(b, monitor)
+  pin_state(a, monitor) == pin_state(b, monitor)
 }
 
 // All that the player can see of a pin.
-spec data Setting { mount: Mount?, lens: Lens, aim: Aim }
+spec data PinState { mount: Mount?, lens: Lens, aim: Aim }
 
-spec fn setting(pins: Pins, monitor: Monitor) -> Setting {
-  Setting { mount: pins.guess(monitor)?.mount, lens: pins.lens(monitor), aim: pins.aim(monitor) }
+spec fn pin_state(pins: Pins, monitor: Monitor) -> PinState {
+  PinState { mount: pins.guess(monitor)?.mount, lens: pins.lens(monitor), aim: pins.aim(monitor) }
 }

@@ -90,7 +90,7 @@ fn Game.pins_without(self, index: Size) -> Pins? {
   }
 
   pins = try @pins.with_difference(change.after, change.before)
-  prove every monitor: Monitor { setting(pins, monitor) == put_back(change, @pins, monitor) }
+  prove every monitor: Monitor { pin_state(pins, monitor) == put_back(change, @pins, monitor) }
   pins
 }
 

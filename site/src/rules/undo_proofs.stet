@@ -39,7 +39,7 @@ proof fn nothing_is_passed_without_a_lock(game: Game) {
     prove game.pins == latest.after
     prove every monitor: Monitor { not is_passed_after(game, game.changes.size - 1, monitor) }
     prove every monitor: Monitor {
-      put_back(latest, game.pins, monitor) == setting(latest.before, monitor)
+      put_back(latest, game.pins, monitor) == pin_state(latest.before, monitor)
     }
 
     prove can_take_back(game, game.changes.size - 1)

@@ -55,14 +55,14 @@ spec fn is_passed_after(game: Game, index: Int, monitor: Monitor) -> Bool {
 spec fn are_put_back(game: Game, index: Int, pins: Pins) -> Bool {
   change = game.changes.get(index) else return false
   every monitor: Monitor {
-    setting(pins, monitor) == put_back(change, game.pins, monitor)
+    pin_state(pins, monitor) == put_back(change, game.pins, monitor)
   }
 }
 
 // A pin that a change altered goes back to what it was, and the rest stay as they are now.
-spec fn put_back(change: Change, pins: Pins, monitor: Monitor) -> Setting {
-  was = setting(change.before, monitor)
-  if was != setting(change.after, monitor) { was } else { setting(pins, monitor) }
+spec fn put_back(change: Change, pins: Pins, monitor: Monitor) -> PinState {
+  was = pin_state(change.before, monitor)
+  if was != pin_state(change.after, monitor) { was } else { pin_state(pins, monitor) }
 }
 
 // Whether each pin that differs went from just how the change left it to just how it was before.
