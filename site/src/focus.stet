@@ -10,10 +10,9 @@ var hovered: Mount? = none
 // The camera whose cone is on the plan.
 pub live trial: Camera? = session.game.trial(@selected, @hovered)
 
-// A player who has selected a monitor has seen the cue, and can cut at once.
 pub fn select(monitor: Monitor) {
   @selected = monitor
-  pace.end_wait()
+  pace.note_selection()
 }
 
 // This is for a new show, which may have fewer mounts than the last.
@@ -37,7 +36,7 @@ pub fn set_aim(aim: Aim) { session.play(:set_aim(@selected, aim)) }
 // Goes to the next monitor that needs work, or if none does, to the one beside this.
 pub fn select_next() {
   following = List.filled_by(monitor_count - 1, i => (@selected + i + 1) % monitor_count)
-  @selected = following.first_where(monitor => needs_work(monitor)) else following[0]
+  select(following.first_where(monitor => needs_work(monitor)) else following[0])
 }
 
 fn needs_work(monitor: Monitor) -> Bool {

@@ -6,7 +6,7 @@ import ./pace
 import ./rules/camera { Aim, Lens }
 import ./rules/rig { Monitor, all_monitors, letter }
 import ./session
-import ./toolbar
+import ./show
 import ./undo
 
 pub type Shortcut =
@@ -65,7 +65,7 @@ fn monitor_commands() -> List<Command<Shortcut>> {
 
 var listener = shortcuts.Listener()
 
-// A key that's held down counts once, or it would run through the whole show.
+// A shortcut that's held down counts once.
 pub fn press(event: KeyEvent) {
   if event.repeat { return }
   shortcut = @listener.press(event, @commands) else return
@@ -78,7 +78,7 @@ pub fn press(event: KeyEvent) {
     :undo => undo.take_back()
     :flash => session.play(:flash)
     :check => session.play(:check)
-    :advance => if not pace.is_too_soon { toolbar.advance() }
+    :advance => if not pace.ignores_key(event) { show.advance() }
     :help => help.open()
   }
 }

@@ -1,11 +1,10 @@
 // The buttons under the plan.
 import icons { Icon }
-import widgets/dialog
 import ./focus
-import ./new_show
-import ./pace
+import ./pace { PacedButton }
 import ./rules/rig { letter, monitor_count }
 import ./session
+import ./show
 import ./undo { UndoButton }
 
 pub view Toolbar() {
@@ -83,27 +82,16 @@ view RunningOrder() {
   </ol>
 }
 
-// One button runs the whole show, so the focus can stay on it. A double click, a held key or a
-// key pressed twice would run on into the next thing that it does, so each counts once.
+// One button runs the whole show, so the focus can stay on it.
 view ShowButton() {
-  // Space presses a button only as it comes up, when the wait may be over.
-  var began_too_soon = false
   live game = session.game
   live is_ready = @game.pins.placed_count() == monitor_count
 
-  <button
+  <PacedButton
     class="show-button"
     class.live={@is_ready and @game.phase is :setting_up | :calling}
     class.primary={@game.phase is :performing | :wrapped}
-    on.click={if event.click_count < 2 { advance() }}
-    on.keydown={
-      if event.key is not "Enter" | " " { return }
-      if not event.repeat { @began_too_soon = pace.is_too_soon }
-      if event.repeat or @began_too_soon { event.prevent_default() }
-    }
-    on.keyup={
-      if event.key == " " and (@began_too_soon or pace.is_too_soon) { event.prevent_default() }
-    }
+    on.press={show.advance()}
   >
     match @game.phase {
       :setting_up => "Go live"
@@ -115,40 +103,5 @@ view ShowButton() {
         "Wrap up"
       }
     }
-  </button>
-}
-
-pub action advance() {
-  skip if running
-
-  match session.game.phase {
-    :setting_up => if await is_sure_to_go_live() { session.play(:go_live) }
-    :calling => session.play(:cut_to(focus.selected))
-    :performing => session.play(:next_cue)
-    :wrapped => new_show.open()
-  }
-}
-
-// If another tab changes the game, the question about going live is no longer about this one.
-task withdraw_question {
-  restart on session.game
-
-  advance.stop()
-}
-
-// There's nothing to ask if the game will refuse anyway, or if the player can learn nothing more.
-fn is_sure_to_go_live() -> Bool {
-  game = session.game
-  doubtful = monitor_count - game.count_standing(:confirmed)
-  if game.pins.placed_count() < monitor_count or doubtful == 0 { return true }
-  if game.flashes_left() == 0 and game.checks_left() == 0 and game.wrong_count() == 0 {
-    return true
-  }
-
-  await dialog.confirm(
-    "Go live with {doubtful.with_noun("pin", "pins")} unconfirmed?",
-    detail: "The plan can't be changed once the show has started.",
-    accept: "Start the show",
-    decline: "Not yet",
-  )
+  </PacedButton>
 }
