@@ -5,7 +5,7 @@ import ./drawing/chart { paint_chart, span }
 import ./drawing/charting { cue_chart, setup_chart }
 import ./focus
 import ./painting { Painting }
-import ./rules/camera { Mount, distance, fine, outward }
+import ./rules/camera { Mount, position }
 import ./rules/layout { Layout, Prop }
 import ./rules/rig { letter }
 import ./session
@@ -131,8 +131,8 @@ view MountButton(mount: Mount) {
     class="plain mount tone-{tone(@standing).name}"
     class.pinned={@monitor is not none}
     class.selected={@monitor == @watched}
-    style.left="{percent(outward(mount).x * distance(mount) / fine)}%"
-    style.top="{percent(outward(mount).y * distance(mount) / fine)}%"
+    style.left="{percent(position(mount).0)}%"
+    style.top="{percent(position(mount).1)}%"
     style.--hour="{mount * 30}deg"
     aria-label="Mount {mount}"
     aria-description={@spoken}

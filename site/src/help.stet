@@ -142,8 +142,7 @@ view Bars() {
 view Bar(caption: Str, mark: Spot, scenery: List<Figure> = []) {
   live chart = Chart {
     level: :matinee,
-    figures: scenery + [Figure { kind: :dancer, spot: mark }],
-    ghosts: [],
+    scene: :cue(scenery, Figure { kind: :dancer, spot: mark }),
     cameras: [],
     cone: Camera { mount: 6, lens: :medium },
     blockers: scenery,

@@ -2,34 +2,44 @@
 import browser
 import ../rules/camera { Camera, distance }
 import ../rules/level { Level }
-import ../rules/stage { Figure, Spot, stage_radius }
+import ../rules/stage { Figure, Kind, Spot, stage_radius }
 import ./cone { paint_cone, paint_lens, paint_wingspan }
 import ./marks { Pen, centered_pen, disc, line, outline, trace_oval }
-import ./pole_names { Name, paint_name, pole_names }
+import ./pole_names { paint_name, pole_names }
 import ./puppet { Paint }
 import ./shot { blue, red, white }
 
+// What stands on the stage. `ghosts` are the props as they stood for the frames that are on the
+// monitors.
+pub type Scene =
+  | setup(props: List<Figure>, ghosts: List<Figure>)
+  | cue(scenery: List<Figure>, dancer: Figure)
+
 pub data Chart {
   level: Level,
-  figures: List<Figure>,
-  // Where the props stood for the frames that are on the monitors.
-  ghosts: List<Figure>,
+  scene: Scene,
   cameras: List<Camera>,
   // The camera whose view is lit, and the figures that cast shadows in it.
   cone: Camera?,
   blockers: List<Figure>,
 }
 
-fn Chart.dancer(self) -> Figure? { @figures.first_where(figure => figure.kind == :dancer) }
-
 // How many centimeters the plan is across.
 pub fn span(level: Level) -> Int { distance(level.last_mount) * 12 / 5 }
 
 pub fn paint_chart(canvas: HTMLCanvasElement, chart: Chart) {
   pen = centered_pen(canvas, span(chart.level)) else return
-  dancer = chart.dancer() else return paint_scene(pen, chart)
-  paint_scene(pen, chart, names: pole_names(chart.figures, chart.cone, span(chart.level)))
-  paint_close_up(pen, chart, dancer.spot)
+  paint_ground(pen, chart)
+  match chart.scene {
+    :setup(_, _) => paint_scene(pen, chart)
+    :cue(scenery, dancer) => {
+      // The names go under the figures, so that none can hide a pole or the bar.
+      names = pole_names(scenery, dancer, chart.cone, span(chart.level))
+      for name in names { paint_name(pen, name) }
+      paint_scene(pen, chart)
+      paint_close_up(pen, chart, dancer.spot)
+    }
+  }
 }
 
 // How many centimeters the close-up shows on each side of the dancer's mark.
@@ -46,34 +56,50 @@ fn paint_close_up(pen: Pen, chart: Chart, mark: Spot) {
   disc(pen, 0.0, 0.0, close_up_reach, "#131727")
   outline(pen, 5.0, "#8391c4")
   pen.clip()
-  pen.translate(-mark.x, -mark.y)
-  paint_scene(pen, chart)
+  paint_round(pen, chart, mark)
   pen.restore()
 }
 
 // The part of the plan that's round `mark`, for the help.
 pub fn paint_detail(canvas: HTMLCanvasElement, chart: Chart, mark: Spot) {
   pen = centered_pen(canvas, 400) else return
+  paint_round(pen, chart, mark)
+}
+
+fn paint_round(pen: Pen, chart: Chart, mark: Spot) {
   pen.translate(-mark.x, -mark.y)
+  paint_ground(pen, chart)
   paint_scene(pen, chart)
 }
 
-fn paint_scene(pen: Pen, chart: Chart, names: [Name] = []) {
+// All that lies under the figures.
+fn paint_ground(pen: Pen, chart: Chart) {
   paint_floor(pen, chart.level)
   for camera in chart.cameras { paint_lens(pen, camera, "#66739f") }
   if chart.cone is some(camera) {
     paint_cone(pen, camera, chart.blockers)
     paint_lens(pen, camera, "#ffd83d")
   }
+}
 
-  // These go under the figures, so that none can hide a pole or the bar.
-  for name in names { paint_name(pen, name) }
-  pen.global_alpha = 0.35
-  for figure in chart.ghosts { paint_figure(pen, chart, figure) }
-  pen.global_alpha = 1
-  for figure in chart.figures { paint_figure(pen, chart, figure) }
-  if chart.cone is some(camera) and chart.dancer() is some(dancer) {
-    paint_wingspan(pen, camera, dancer, chart.blockers)
+// As a prop, a pole is drawn a little too large, or it would be a speck.
+const prop_pole_radius = 22.0
+
+// At a cue, the player looks along the plan for what's in the way, so a pole has its true width.
+const true_pole_radius = F64(Kind.red_pole.radius)
+
+fn paint_scene(pen: Pen, chart: Chart) {
+  match chart.scene {
+    :setup(props, ghosts) => {
+      pen.global_alpha = 0.35
+      for figure in ghosts { paint_figure(pen, figure, prop_pole_radius) }
+      pen.global_alpha = 1
+      for figure in props { paint_figure(pen, figure, prop_pole_radius) }
+    }
+    :cue(scenery, dancer) => {
+      for figure in scenery + [dancer] { paint_figure(pen, figure, true_pole_radius) }
+      if chart.cone is some(camera) { paint_wingspan(pen, camera, dancer, chart.blockers) }
+    }
   }
 }
 
@@ -91,10 +117,7 @@ fn ring(pen: Pen, radius: Int, width: F64, color: Str) {
   outline(pen, width, color)
 }
 
-fn paint_figure(pen: Pen, chart: Chart, figure: Figure) {
-  // At a cue, the player looks along the plan for what's in the way, so a pole has its true width.
-  // As a prop it's drawn a little too large, or it would be a speck.
-  pole_radius = if chart.dancer() is none { 22.0 } else { F64(figure.kind.radius) }
+fn paint_figure(pen: Pen, figure: Figure, pole_radius: F64) {
   pen.save()
   pen.translate(figure.spot.x, figure.spot.y)
   match figure.kind {
@@ -125,7 +148,11 @@ fn paint_pip(pen: Pen) {
   for x in [-11.0, 11.0] { disc(pen, x, 17.0, 4.5, Paint.eye.light) }
 }
 
+// A prop has a white rim this wide, for its stripes. A narrower pole keeps the proportion, so that
+// most of it is still its color.
+const prop_pole_rim = 5.0
+
 fn paint_pole(pen: Pen, radius: F64, color: Str) {
   disc(pen, 0.0, 0.0, radius, white)
-  disc(pen, 0.0, 0.0, radius * 17.0 / 22.0, color)
+  disc(pen, 0.0, 0.0, radius * (prop_pole_radius - prop_pole_rim) / prop_pole_radius, color)
 }

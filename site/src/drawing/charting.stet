@@ -13,8 +13,7 @@ pub fn setup_chart(game: Game, layout: Layout, trial: Camera?) -> Chart {
   flashed = (game.shown_layout() else layout).figures()
   Chart {
     level,
-    figures: layout.figures(),
-    ghosts: flashed,
+    scene: :setup(layout.figures(), flashed),
     cameras: game.plan().cameras(),
     cone: trial,
     blockers: if level.has_shadows() { flashed } else { [] },
@@ -23,7 +22,7 @@ pub fn setup_chart(game: Game, layout: Layout, trial: Camera?) -> Chart {
 
 // Except in the matinee, the scenery's shadows are shown only once the cut has been made.
 pub fn cue_chart(game: Game, cue: Cue, watched: Monitor) -> Chart {
-  claim result.figures == game.studio.dance.scenery + [Figure { kind: :dancer, spot: cue.mark }]
+  claim result.scene == :cue(game.studio.dance.scenery, Figure { kind: :dancer, spot: cue.mark })
   claim result.cone
     == if game.phase == :wrapped {
       game.studio.rig.cameras[watched]
@@ -41,8 +40,7 @@ pub fn cue_chart(game: Game, cue: Cue, watched: Monitor) -> Chart {
   has_shadows = studio.level.has_shadows() or game.phase != :calling
   Chart {
     level: studio.level,
-    figures: studio.dance.figures_at(cue),
-    ghosts: [],
+    scene: :cue(studio.dance.scenery, cue.dancer()),
     cameras: game.plan().cameras(),
     cone: game.plan().guess(watched),
     blockers: if has_shadows { studio.dance.scenery } else { [] },

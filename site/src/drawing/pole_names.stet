@@ -1,7 +1,7 @@
 // At its true width a pole is a speck on a phone, so its color is written beside it. A ring or an
 // arrow would look like more of the pole.
 import browser
-import ../rules/camera { Camera, Mount, distance, fine, outward }
+import ../rules/camera { Camera, position }
 import ../rules/stage { Figure, Kind }
 import ./marks { Pen }
 
@@ -17,6 +17,15 @@ fn Patch.gap_to(self, other: Patch) -> F64 {
 
 pub data Name { word: Text, color: Text, size: F64, patch: Patch }
 
+// These lengths are multiples of the font's size, which is about 10 pixels on a phone. There a
+// mount's button covers the most of the plan, and is 34 pixels across.
+const mount_button_radius = 1.7
+
+// A word isn't measured, but is given the room that bold lowercase letters usually take. In a wider
+// font it's squeezed to fit.
+const half_letter_width = 0.28
+const half_letter_height = 0.45
+
 table lettering(kind: Kind) -> (Str, Str)? {
   :red_pole  => ("red", "#ff9d96")
   :blue_pole => ("blue", "#9ccbff")
@@ -25,20 +34,23 @@ table lettering(kind: Kind) -> (Str, Str)? {
 
 // Each name goes on the first side of its pole that's free, and if it can, out of the way from the
 // `lit` camera to the dancer. `span` is how many centimeters the plan is across.
-pub fn pole_names(figures: [Figure], lit: Camera?, span: Int) -> List<Name> {
+pub fn pole_names(scenery: [Figure], dancer: Figure, lit: Camera?, span: Int) -> List<Name> {
   size = 0.03 * F64(span)
-  var taken =
-    figures.map(it => Patch { x: F64(it.spot.x), y: F64(it.spot.y), rim: F64(it.kind.radius) })
+  var taken = (scenery + [dancer]).map(it => Patch {
+    x: F64(it.spot.x),
+    y: F64(it.spot.y),
+    rim: F64(it.kind.radius),
+  })
 
   // The inner ring's buttons lie over the plan, and on a phone they almost reach the stage.
   for mount in 1..=12 {
     (x, y) = position(mount)
-    taken.push(Patch { x, y, rim: 1.7 * size })
+    taken.push(Patch { x: F64(x), y: F64(y), rim: mount_button_radius * size })
   }
 
-  view = sight_line(figures, lit)
+  view = lit.map(camera => sight_line(camera, dancer)) else []
   var names = List<Name>()
-  for pole in figures {
+  for pole in scenery {
     (word, color) = lettering(pole.kind) else continue
     patch = places_beside(pole, word, size)
         .max_by(it => (room(it, taken, enough: 8.0), room(it, view, enough: 0.0)))
@@ -50,26 +62,22 @@ pub fn pole_names(figures: [Figure], lit: Camera?, span: Int) -> List<Name> {
   names
 }
 
-fn position(mount: Mount) -> (F64, F64) {
-  (F64(outward(mount).x * distance(mount) / fine), F64(outward(mount).y * distance(mount) / fine))
-}
-
 // A row of discs that widens from the camera to the dancer's wings.
-fn sight_line(figures: [Figure], lit: Camera?) -> List<Patch> {
-  dancer = figures.first_where(it => it.kind == :dancer) else return []
-  (x, y) = position(lit?.mount else return [])
+fn sight_line(camera: Camera, dancer: Figure) -> List<Patch> {
+  (x, y) = position(camera.mount)
   List.filled_by(24, step => {
     share = F64(step) / 24.0
     Patch {
-      x: x + (F64(dancer.spot.x) - x) * share,
-      y: y + (F64(dancer.spot.y) - y) * share,
+      x: F64(x) + F64(dancer.spot.x - x) * share,
+      y: F64(y) + F64(dancer.spot.y - y) * share,
       rim: F64(dancer.kind.radius) * share,
     }
   })
 }
 
 fn places_beside(pole: Figure, word: Str, size: F64) -> List<Patch> {
-  (half_width, half_height) = (0.28 * size * F64(word.size), 0.45 * size)
+  half_width = half_letter_width * size * F64(word.size)
+  half_height = half_letter_height * size
   [(1, 0), (-1, 0), (0, 1), (0, -1), (1, 1), (-1, 1), (1, -1), (-1, -1)].map(((right, down)) => {
     gap = (F64(pole.kind.radius) + 0.25 * size) / F64(right).hypot(F64(down))
     Patch {

@@ -24,7 +24,7 @@ test "each pole has its name beside it, and nearly always clear of the figures a
     studio = Studio(level, number)
     for index, cue in studio.dance.cues {
       figures = studio.dance.figures_at(cue)
-      names = pole_names(figures, studio.rig.cameras[index], span(level))
+      names = pole_names(studio.dance.scenery, cue.dancer(), studio.rig.cameras[index], span(level))
       expect names.map(name => name.word) == ["red", "blue"]
       for at, kind in [Kind.red_pole, Kind.blue_pole] {
         pole = figures.first_where(it => it.kind == kind) else panic("a pole is missing")

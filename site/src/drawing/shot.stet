@@ -1,6 +1,6 @@
 // Paints what one camera sees.
 import browser
-import ../rules/camera { Camera, distance, eye_height, fine, half_height, half_width, outward }
+import ../rules/camera { Camera, eye_height, fine, fine_position, half_height, half_width }
 import ../rules/picture { Shape, picture }
 import ../rules/stage { Figure, stage_middle, stage_radius }
 import ./marks { Pen, fill, line, outline, trace_oval }
@@ -84,9 +84,8 @@ fn paint_shadow(pen: Pen, shape: Shape) {
 }
 
 fn paint_pip(pen: Pen, shot: Shot, shape: Shape) {
-  mount = shot.camera.mount
-  east = outward(mount).x * distance(mount) - shape.figure.spot.x * fine
-  south = outward(mount).y * distance(mount) - shape.figure.spot.y * fine
+  (x, y) = fine_position(shot.camera.mount)
+  (east, south) = (x - shape.figure.spot.x * fine, y - shape.figure.spot.y * fine)
   pen.save()
   pen.translate(middle(shape), shape.bottom)
   pen.scale(scale(shape), -scale(shape))

@@ -62,6 +62,17 @@ pub fn distance(mount: Mount) -> Int {
   if mount <= 12 { inner_ring } else { outer_ring }
 }
 
+// Where a mount is on the plan, in thousandths of a centimeter.
+pub fn fine_position(mount: Mount) -> (Int, Int) {
+  (outward(mount).x * distance(mount), outward(mount).y * distance(mount))
+}
+
+// The same in whole centimeters.
+pub fn position(mount: Mount) -> (Int, Int) {
+  (x, y) = fine_position(mount)
+  (x / fine, y / fine)
+}
+
 // The way that a camera's back faces. Turning it an hour lines it up with the next mount round.
 pub fn Camera.backward(self) -> Direction { outward((@mount + @aim.hours + 11) % 12 + 1) }
 
