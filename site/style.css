@@ -74,7 +74,8 @@ main {
   box-shadow: inset 0 0 0 1px var(--edge);
 }
 
-.desk.show { grid-template-columns: minmax(0, 0.8fr) minmax(0, 1fr); gap: 20px; }
+/* Every desk has one screen, except the one that has a sketch beside the monitor. */
+.desk.one-screen { grid-template-columns: minmax(0, 0.8fr) minmax(0, 1fr); gap: 20px; }
 .story { display: grid; gap: 6px; }
 .story > * { margin: 0; }
 .story h2 { font-size: 1.7rem; line-height: 1.15; }
@@ -88,7 +89,12 @@ main {
 }
 
 @media (max-width: 860px) {
-  .desk, .desk.show { grid-template-columns: repeat(2, minmax(0, 1fr)); gap: 8px; padding: 8px; }
+  .desk, .desk.one-screen {
+    grid-template-columns: repeat(2, minmax(0, 1fr));
+    gap: 8px;
+    padding: 8px;
+  }
+
   .story { gap: 2px; font-size: 0.8rem; }
   .story h2 { font-size: 1.15rem; }
   .app { max-width: 620px; padding-inline: 10px; }

@@ -9,12 +9,14 @@ import ./keys
 import ./masthead { Masthead }
 import ./new_show { NewShow }
 import ./pin_desk { PinDesk }
-import ./secret
 import ./session
 import ./toolbar { Toolbar }
 import ./wall { Wall }
 import ./welcome_desk { WelcomeDesk }
 import ./wrap_desk { WrapDesk }
+
+// Nothing calls this. It's imported so that proving this file alone proves the secret too.
+import ./secret
 
 // The site works from any folder.
 const config = site.Config { base: "./" }

@@ -11,7 +11,7 @@ pub view CueDesk() {
   live cue = @game.current_cue()
   live cut = @game.cuts.get(@game.cue_index())
 
-  <section class="desk show" aria-label="Desk">
+  <section class="desk one-screen" aria-label="Desk">
     if @cut is some(cut) {
       <Viewer
         caption="On air: {letter(cut.monitor)}"

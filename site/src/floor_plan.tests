@@ -162,7 +162,7 @@ test "a prop that has been moved leaves a ghost where the monitors show it" {
 }
 
 // From mount 24, a column at (-70, -40) shades (-87, 150).
-test "without guides, the scenery casts no shadows until the cut is made" {
+test "in the evening, the scenery casts no shadows until the cut is made" {
   tab = open_tab("/?level=evening&studio=1")
   tab.set_frame_rate(2)
   for (monitor, mount, _) in matinee_1.answers { pin(tab, monitor, mount + 12, "Medium") }

@@ -30,8 +30,8 @@ h2 { font-size: 1.1rem; }
   .segmented button { padding-inline: 2px; font-size: 0.8rem; }
 
   /* With a sketch beside the monitor, the controls go underneath. */
-  .desk:not(.show) .controls { grid-column: 1 / -1; grid-template-columns: 1.15fr 1fr; }
-  .desk:not(.show) hgroup { grid-column: 1 / -1; display: flex; justify-content: space-between; }
+  .desk:not(.one-screen) .controls { grid-column: 1 / -1; grid-template-columns: 1.15fr 1fr; }
+  .desk:not(.one-screen) hgroup { grid-column: 1 / -1; display: flex; justify-content: space-between; }
 
   /* The aim goes beside the lens, and both are tall enough for a finger. */
   .desk.with-aim .controls { grid-template-columns: 1fr 1fr; }

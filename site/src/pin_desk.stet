@@ -13,7 +13,7 @@ pub view PinDesk() {
   <section
     class="desk"
     class.with-aim={session.level.has_aims()}
-    class.show={not session.level.has_sketches()}
+    class.one-screen={not session.level.has_sketches()}
     aria-label="Desk"
   >
     <Viewer

@@ -61,7 +61,7 @@ test "a wing that's outside the side of the frame is black" {
 }
 
 // H is on mount 3, and B on mount 24, with the blue pole in front.
-test "without guides, the scenery darkens the bar only after the cut" {
+test "in the evening, the scenery darkens the bar only after the cut" {
   tab = open_tab("/")
   studio = Studio(:evening, 52)
   skip_to_cue(tab, studio, 6)

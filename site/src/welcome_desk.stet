@@ -14,7 +14,7 @@ const portrait = Shot {
 }
 
 pub view WelcomeDesk() {
-  <section class="desk show" aria-label="Desk">
+  <section class="desk one-screen" aria-label="Desk">
     <Viewer caption="Pip, tonight's star" feed={:shot(portrait)}/>
     <div class="story">
       <p class="eyebrow">"Five minutes to air"</p>

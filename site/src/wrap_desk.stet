@@ -42,7 +42,7 @@ action copy_summary() {
 }
 
 pub view WrapDesk() {
-  <section class="desk show" aria-label="Desk">
+  <section class="desk one-screen" aria-label="Desk">
     if broadcast.on_air is some(monitor) {
       <Viewer
         caption="Replay: {letter(monitor)}"

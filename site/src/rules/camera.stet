@@ -40,7 +40,10 @@ pub table Aim | hours: i8 | cosine: u16 | sine: i16 | label: Str {
 pub data Camera { mount: Mount, lens: Lens, aim: Aim = :middle }
 
 type Thousandths = Int where -fine <= it <= fine
-pub data Direction { x: Thousandths, y: Thousandths } where x.abs() + y.abs() <= 1366
+
+// A direction is a whole hour of the clock, so its parts add up to no more than the cosine and the
+// sine of 30 degrees. That bounds how far along it a spot can be.
+pub data Direction { x: Thousandths, y: Thousandths } where x.abs() + y.abs() <= 866 + 500
 
 // The direction from the middle of the stage to a mount.
 pub table outward(mount: Mount) -> Direction {

@@ -120,14 +120,9 @@ pub spec fn answer(guess: Camera?, truth: Camera) -> Standing {
 }
 
 pub fn Pins.standing(self, monitor: Monitor, truth: Camera, checks: [Pins]) -> Standing {
-  claim if result == :confirmed { @guess(monitor) == truth }
-  claim if result.is_wrong { @guess(monitor) != truth }
-
-  // Nothing is given away that a check hasn't paid for.
-  claim if checks.is_empty() { result is :unpinned | :unchecked }
-
   // A check answers for the mount that a pin was on, and if that's right, for the lens and the aim
-  // that it had together. No answer is held back or forgotten.
+  // that it had together. No answer is held back or forgotten, and none is given away that a
+  // check hasn't paid for.
   claim (result == :unpinned) == (@guess(monitor) is none)
   claim if @guess(monitor) is some(pin) {
     spec is_mount_checked = any check in checks { check.guess(monitor)?.mount == pin.mount }

@@ -33,8 +33,6 @@ pub fn Rig.random(level: Level, edit rng: Rng) -> Rig {
 
   var free = level.mounts(), cameras = List<Camera>()
   while cameras.size < monitor_count {
-    invariant every mount in free { mount <= level.last_mount }
-
     mount = free[rng.below(free.size)]
     free.retain(other => other != mount)
     cameras.push(Camera { mount, lens: Lens.all[cameras.size % Lens.all.size] })
