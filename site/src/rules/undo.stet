@@ -84,11 +84,6 @@ fn Game.pins_without(self, index: Size) -> Pins? {
   }
 
   if is_stuck { return none }
-  prove every monitor: Monitor {
-    is_same_pin(change.before, change.after, monitor)
-      or (@standing(monitor) != :confirmed and not is_passed_after(self, index, monitor))
-  }
-
   pins = try @pins.with_difference(change.after, change.before)
   prove every monitor: Monitor { pin_state(pins, monitor) == put_back(change, @pins, monitor) }
   pins

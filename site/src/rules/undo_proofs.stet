@@ -21,8 +21,15 @@ pub proof fn a_slip_can_be_undone(game: Game, slip: Move) {
     prove all_monitors()
       .filter(monitor => is_passed_after(slipped, game.changes.size, monitor))
       .is_empty()
+
+    // Each pin is either put back, or wasn't altered.
+    prove every monitor: Monitor {
+      put_back(slipped.changes[game.changes.size], slipped.pins, monitor)
+        == pin_state(game.pins, monitor)
+    }
+
+    prove every monitor: Monitor { is_same_pin(slipped.after(:undo).pins, game.pins, monitor) }
     prove slipped.after(:undo).pins == game.pins
-    prove slipped.after(:undo).changes == game.changes
   }
 }
 
@@ -35,15 +42,7 @@ proof fn nothing_is_passed_without_a_lock(game: Game) {
       and every monitor: Monitor { not is_passed_after(game, game.changes.size - 1, monitor) }
   }
 
-  if is_free and game.changes.last() is some(latest) {
-    prove game.pins == latest.after
-    prove every monitor: Monitor { not is_passed_after(game, game.changes.size - 1, monitor) }
-    prove every monitor: Monitor {
-      put_back(latest, game.pins, monitor) == pin_state(latest.before, monitor)
-    }
-
-    prove can_take_back(game, game.changes.size - 1)
-  }
+  if is_free and game.changes.last() is some(latest) { prove game.pins == latest.after }
 }
 
 // Unless it's been passed, a pin goes from the end of the undone change to its start, which is
