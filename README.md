@@ -1,114 +1,172 @@
 # Where Are the Cameras
 
-A puzzle in a web page. Minutes before a live show, you have twelve monitors and no floor plan.
+This is a puzzle about working out where a picture was taken from. Minutes before a live show, you have twelve monitors and no floor plan. You find each camera from what it sees, and then choose the right one for each cue of Pip the duck's dance.
 
-1. **Flash.** Drag Pip the duck and two striped poles round the dark stage, and flash the lights to get one frame from every camera.
-2. **Pin.** From the size, overlap and order of things, work out each camera's mount and lens, and pin it on the plan. A few checks say which pins are right, and Undo takes back a slip.
-3. **Cut.** Go live. Each of the dance's eight cues is called in the dark, and you choose a camera that will show all of Pip. On the plan, that's one that lights the whole of Pip's bar yellow. Afterward you get a score and a replay.
-
-There are four levels of 999 studios each, and a link such as `?level=tour&studio=417` opens one. On the last, Tour, most cameras point away from the middle, so you have to go looking for them, and work out each one's aim too. The game is saved in the browser at each move. It works with a mouse, a finger or the keyboard, and `?` shows the help.
+It's a web page, written in Stet. To start it, run the first of these commands.
 
     stet run --watch    # serves it at http://127.0.0.1:8080
     stet prove          # proves the claims
     stet test           # runs the tests, which need Node 22.15 or later and Chromium
     stet release        # writes the site to site/dist
 
-`stet test --scripts` also checks, with Python, that the pictures survive a restart of the browser's graphics. `slow/graphics_crash.sh` does that with real crashes.
+## How to play
 
-It's written in Stet. **Stet's pages are experimental,** and this one has been tried only in Chromium.
+You can use a mouse, a finger or the keyboard. Press `?` for the help, which lists the keys.
 
-## The rules that it keeps
+1. **Flash.** Drag the props, which are Pip and two striped poles, round the dark stage. Then flash the lights to get one frame from every camera.
+2. **Pin.** From the size, overlap and order of the props, work out each camera's mount and lens, and pin it on the plan. A check says which pins are right, and Undo takes back a slip.
+3. **Cut.** Go live. Each cue is called in the dark, and you choose a camera that will show all of Pip. Afterward you get a score and a replay.
 
-The proofs are about the game's rules. All that the page shows, says and saves is only tested, and so is that each button, drag and key makes the right move.
+### An example
 
-To the proofs, each figure in a camera's frame is an upright **rectangle**, which for Pip in the dance has room for both wings. So "sees all of Pip" below means all of that rectangle. It's only tested that the rectangles are where a real pinhole camera would put them, and that the drawings fit them. Pip stays inside the rectangle in every step, and nearly fills it.
+Open <http://127.0.0.1:8080/?level=matinee&studio=2>. If it asks about a new show, press Start.
 
-| Rule | Proved | Only tested |
-|-|-|-|
-| Each camera has its own numbered mount, and stays fixed | A studio has twelve cameras on twelve different mounts of its plan. Except on Tour, they all point at the middle. No move or saved game changes a camera's mount, lens or aim. | That each monitor shows its own camera's picture. That in every studio four cameras have each lens, and on Tour each aim. |
-| A studio can be worked out by looking, and on Tour it takes a search | Nothing. | That one well planned flash tells all 72 choices of a mount and a lens apart. On Tour, that two show every camera a prop and tell all 216 choices apart, and that in every studio at least four cameras start with no prop in view. |
-| All pictures come from the same geometry, with nearer things hiding farther ones | The whole stage is in front of every camera. Every figure is placed by the same projection and painted once, from far to near, over the floor and the shadows. A figure counts as in view exactly when some of its rectangle is in the frame with nothing nearer over it. | That the floor is drawn where the camera sees it, and that the nearer figure's pixels are on top. That every picture comes back after the graphics restart. That a screen reader is told of just the figures in view, which can include Pip when only an empty edge of the rectangle shows. |
-| A cue is included only if some camera shows the whole performer | A studio has eight cues. For each, some camera sees all of Pip, with no scenery in front. | That making a studio always finishes. The test makes all 3,996. |
-| Any such camera is accepted | While a cue is being called, you can cut to any camera. The cut is clean exactly when that camera sees all of Pip, whatever your pins say. It can't be taken back. | That a camera that misses does so by enough to see. That a key pressed twice takes one step of the show. |
-| A miss gets the true reason | It's "No Pip" exactly when none of Pip is in the frame, and "Blocked" exactly when scenery hides some of Pip inside the frame. Any other miss is "Cut off". The verdict under each monitor follows the same rule, live or in the replay, and there's none until the cut is made. | That the wall and the desk use those words, and that the replay goes through the cues in order. |
-| With a right pin, the plan agrees with the cut | Pip's bar on the plan is worked out from your pin. Its black parts are exactly where a camera there would lose some of Pip, so it has none exactly when that shot is clean. Except in the matinee, this leaves out the scenery until you've cut, so an all-yellow bar can still be "Blocked". | That the black is painted in those places, and the scenery at its true width. That a camera that misses loses at least 13 cm of the bar's 140, in every studio. |
-| The cameras are a secret until the show is over | Take two games with different cameras, in which you did the same and every check gave the same answers. They mark your pins alike, put the same things on the plan, have the same change to undo, and refuse the same moves for the same reasons. During the show, the plans match only if the dance and the scenery do. | That the page gives away nothing more. Two matinees are played side by side up to the first cue, and two Tour studios up to the last check. |
-| A check says just what it should | It answers truly for every pin on the plan: "Wrong mount", "Confirmed", or "Right mount" with a wrong lens, a wrong aim or both. Only on Tour is an aim ever wrong. Answers are remembered, so a pin is "Not checked" exactly when no check had it on that mount. On a mount that was found right, its setting is "not checked" until a check has had that lens and aim there. A confirmed pin never changes again. | The words and colors for those answers, and what a screen reader is told after the show. |
-| A legal move goes through, and does what it says | A move is refused exactly when one of eleven reasons is true. It's then given a true reason, and changes nothing. Otherwise it makes its own change and no other. `moves.stet` lists the reasons and the changes. A pin's aim starts at Middle, and changes only when you set it on Tour, or undo that. Before the show, nothing can keep a pin off its right mount. | That a press on a taken mount selects the pin that's there. If your monitor is off the plan, it knocks that pin off instead, unless it's confirmed. |
-| An Undo puts back just what one change altered | An Undo straight after a change to a pin always leaves the game as it was. Until a pin is confirmed, Undo goes back through every change in turn. After that, it takes the latest change that it can under [the rules below](#undo). Each pin that it alters goes from just how that change left it to just how it was before. It never alters a confirmed pin, a prop, a flash or a check. There's no redo, and no Undo once the show has started. | That it selects the monitor and tells a screen reader. That the button is large and clear of the others on a phone. |
-| The score counts the right things | It counts the pins that have the right mount, lens and aim, and the cuts whose camera saw all of Pip. No mistake earns three stars, up to four earn two, and up to ten earn one. | That the desk and the copied result show those numbers. |
-| A saved game comes back as it was left | A save's text reads back unchanged. Loading it gives the game as the last move left it, with the same changes to undo. | That the page saves each move and loads it again, and what happens with two tabs. That a save from before Tour or Undo opens as it did, and that a level and a number always give the same studio. |
+1. Leave the props where they are, and press Flash.
+2. Monitor A is selected. It shows Pip's face, so its camera is near the front. The red pole looks a little taller than the blue, so the camera is a little toward the red pole's side. Press mount 7.
+3. The sketch beside the monitor shows what your pin would see, and its Pip is too large. Press Wide, and the two pictures match.
+4. Pin the other monitors in the same way. Select each one, press its mount, and choose its lens.
 
-It's also proved that the props stay on the stage and out of each other, that the monitors' layout is the chosen flash's, that a mount holds one pin at most, that the show has all twelve pins, and that flashes and checks stay within the level's limits.
+   | Lens | Monitors and their mounts |
+   |-|-|
+   | Wide | B on 10, I on 2, J on 12 |
+   | Medium | C on 8, E on 9, G on 5, K on 6 |
+   | Tight | D on 1, F on 3, H on 4, L on 11 |
 
-These rules have limits:
+5. Press Check. The director says "That's all twelve confirmed." Press Go live.
+6. The first cue is The Strut, and the bar on the plan is Pip's wingspan. Select A, and most of the bar is black, because scenery is in the way. Select I, and all of it is yellow.
+7. Press "Cut to I". The desk says "A clean shot!"
 
-- **The secret** leaves out the monitors' pictures, which are the clues. Once a cut is made, the wall and the desk say which cameras had the shot, and after a miss, whether your pin for that camera is wrong. The dance is chosen to suit the real cameras, so it's a hint too: if no pin suits a cue, or more than three do, some pin is wrong. And anyone who runs the code can work out a studio from its number.
-- **A miss's reason** goes by Pip's rectangle, and counts any overlap. By estimates that no test checks, about one "Blocked" in 300 is for scenery that's too thin to see, or on Tour, one in 170. And about one verdict in 600 plainly disagrees with the picture, as with "Cut off" when no Pip is drawn. No score depends on the reason.
-- **A save** doesn't keep which monitor is selected. If it can't be read, the page starts a new game without saying so.
+## The four levels
 
-A player can also meet these:
+Each level has 999 studios. Choose one under New show, or by a link like the one above.
 
-- **A screen reader** is given nothing to choose a cut by, and can be told of a Pip that's just outside the picture.
-- **A screen reader that turns Enter into a click** skips the half-second wait, since clicks don't wait.
-- **A pole's word** sometimes overlaps a figure, or the other pole's word.
-- **Shift+C and Shift+F** spend a check or a flash without asking, though C and F select monitors.
-- **After a stray click on a mount,** Z leaves that mount's sketch showing until the mouse moves off it.
-- **On a phone,** Check can slide under the finger when a flash's number button goes, so a second tap spends a check. A pin that's made before the first flash moves the plan.
-- **At 360 wide or less,** or with large text, a checked label can be cut short, except on Tour. At 320, the page can be wider than the screen.
-- **At high zoom,** the bottom bar can hide what has the keyboard's focus.
+| Level | Mounts | Flashes | Checks | Sketches | Shadows before a cut | Where the cameras point |
+|-|-|-|-|-|-|-|
+| Matinee | 12 | 5 | 3 | Yes | Yes | At the middle |
+| Evening | 24 | 4 | 3 | No | No | At the middle |
+| Premiere | 24 | 2 | 1 | No | No | At the middle |
+| Tour | 24 | 3 | 2 | Yes | No | Left, middle or right |
 
-The proofs say nothing of a call that panics or never ends, and no rule here rests on a check at run time. Nobody has listened to the sound, or to a real screen reader.
+The matinee has one ring of mounts. The other levels add an outer ring, from which the next lens up makes Pip just the same size.
 
-## On Tour
+Shadows show on the plan what's hidden from a pin. Without them, scenery darkens neither the floor nor the bar until you've cut, so an all-yellow bar can still be "Blocked".
 
-- Tour has both rings of mounts, three flashes and two checks. It has the matinee's sketches, and like the evening, no shadows on the plan until a cut is made.
-- Each camera has a fixed aim. Middle points at the middle of the stage, and Left and Right are turned 30 degrees from that, as seen from behind the camera. The horizon stays at the same height, and poles stay upright.
-- Four cameras have each aim, dealt apart from the lenses. With the props where they start, at least four monitors show only floor. Two well planned flashes show every camera a prop, and tell them all apart.
-- A pin's aim starts at Middle, is kept when the pin is moved or lifted, and is locked once it's confirmed. The keys 4, 5 and 6 set it, and an arrow on the pin shows it.
-- A check of a right mount says whether the lens, the aim or both are wrong. A setting that no check has had on that mount is "not checked", and is new to the next check.
-- A camera is found only if its mount, lens and aim are all right, and a pin is one mistake at most.
-- While a flash is left and a pin is unconfirmed, the director says what to do about a monitor that shows only floor. That doesn't depend on what the monitors show, so it gives nothing away.
-- A monitor's label has the check's mark just before the mount's number, even where the aim takes a second line.
-- The other levels have no aim in their controls, keys, labels or help.
+On Tour you have to go looking for the cameras, and work out each one's aim too. The other levels have no aim in their controls, keys, labels or help.
 
-## Undo
+## What is proved, and what is only tested
 
-- Before the show, on every level, Undo or Z takes back the latest change to a pin: its mount, its lens or its aim. If that change knocked another pin off, both go back. It selects the monitor that the change was made to, and a screen reader is told.
-- Each further press takes back the change before, and there's no redo. Selecting a monitor isn't a change, and nor is a press that was refused or that altered nothing.
-- It puts back just what that one change altered. It costs nothing, and leaves props, flashes and checks as they are. With nothing to take back, the button is disabled and Z does nothing.
-- The button is in the plan's lower left corner. On a phone it's in the bar at the bottom, beside the other buttons' two rows.
-- A reload keeps the changes that are still to undo. A game that was saved before Undo has its changes to undo too.
-- **A confirmed pin stays locked, even against Undo.** Undo passes over a change if taking it back would alter a confirmed pin, or would need a mount that another pin now holds. It never comes back to a change that it has passed over.
-- Once it passes over a change, for any reason, it also passes over every earlier change to any pin that this one altered, including a pin that it knocked off. Other pins' changes, and later ones, can still be undone.
-- A change goes back whole or not at all. So if B knocked A off, and A has since been confirmed elsewhere, Undo leaves B where it is.
-- A save is played again by these rules when it's opened. So an old one that holds an Undo which they rule out can open differently.
+The proofs are about the game's rules. All that the page shows, says and saves is only tested, and so is that each button, drag and key makes the right move. The proofs say nothing of a call that panics or never ends, and no rule here rests on a check at run time.
 
-## What was decided where the brief is silent
+To the proofs, each figure in a frame is an upright rectangle. "All of Pip" means all of a rectangle that has room for the whole dance step, which ends in a spin with both wings spread.
 
-- Every camera is 2 m up, and except on Tour, points at the middle of the stage. Four are wide, four medium and four tight.
-- The matinee has one ring of mounts, and sketches what each guess would see. The other levels add an outer ring, from which the next lens up makes Pip just the same size.
-- A flash of a layout that you've already flashed is refused, and so is a check with nothing new in it. Neither is spent. A confirmed pin is locked.
-- The show needs all twelve pins, but they needn't be right. It asks before it starts on unconfirmed pins, unless there's no flash or check left and no pin is marked wrong. There's no clock.
-- For half a second after the show goes live, cuts, calls a cue or wraps up, T does nothing, and nor does Enter or Space on the show's button. That includes a step that another tab took. Selecting any monitor ends the wait, and an ignored press doesn't lengthen it. Clicks and taps don't wait.
-- The whole performer means through the whole step, which ends in a spin with both wings spread.
-- On the plan, Pip's wingspan is a bar that faces the selected pin, square to its aim. It's black where that pin would lose a wing to the frame's side or to scenery, and all black if it's too near for the feet. A corner of the plan has a close-up. Except in the matinee, scenery shades neither the floor nor the bar until the cut is made.
-- During the show and the replay, the plan draws each piece of scenery at its true width, which for a pole is 24 cm. The word "red" or "blue" stands beside each pole, under the figures, and where it can, out of the selected camera's way. Otherwise the poles are props, and are drawn larger.
+### Proved
+
+**Studios and pictures**
+
+- A studio has twelve cameras on twelve different mounts of its plan, and only on Tour can one be turned. No move or save changes a camera's mount, lens or aim.
+- The whole stage is in front of every camera. Every figure is placed by the same projection and painted once, from far to near, over the floor and the shadows.
+- A figure is in view exactly when some of its rectangle is in the frame with nothing nearer over it.
+- A studio has eight cues. For each, some camera sees all of Pip, with no scenery in front.
+
+**Moves and checks**
+
+- A move is refused exactly when one of the eleven reasons in `moves.stet` is true. It's then given a true reason, and changes nothing. Otherwise it makes its own change and no other.
+- A flash of a layout that you've already flashed is refused, and so is a check with nothing new in it. Flashes and checks stay within the level's limits.
+- The props stay on the stage and out of each other, and the monitors' layout is the chosen flash's.
+- A mount holds one pin at most. Before the show, nothing can keep a pin off its right mount.
+- A pin's aim starts at Middle, and changes only when you set it on Tour, or undo that. Moving or lifting the pin keeps it.
+- A check answers truly for every pin on the plan. It says "Wrong mount", "Confirmed", or "Right mount" with a wrong lens, a wrong aim or both. Only on Tour is an aim ever wrong.
+- Answers are remembered, so a pin is "Not checked" exactly when no check had it on that mount. On a mount that was found right, a lens and an aim that no check had there together are "not checked", and are new to the next check.
+- A confirmed pin is locked, and never changes again.
+
+**Undo**
+
+- An Undo straight after a change to a pin leaves the game as it was. Until a pin is confirmed, Undo goes back through every change in turn.
+- After that, it takes the latest change that it can. It passes over one that would alter a confirmed pin, or would need a mount that another pin now holds, and never comes back to it.
+- Once it passes over a change, it also passes over every earlier change to any pin that this one altered, including a pin that it knocked off. Other pins' changes, and later ones, can still be undone.
+- A change goes back whole, with any pin that it knocked off, or not at all. So if B knocked A off, and A has since been confirmed elsewhere, Undo leaves B where it is.
+- Each pin that an Undo alters goes from just how the change left it to just how it was before. Props, flashes and checks stay as they are, so it costs nothing.
+- There's no redo, and no Undo once the show has started.
+
+**The show**
+
+- The show needs all twelve pins, but they needn't be right.
+- While a cue is being called, you can cut to any camera. The cut is clean exactly when that camera sees all of Pip, whatever your pins say. It can't be taken back.
+- A miss is "No Pip" exactly when none of Pip is in the frame, and "Blocked" exactly when scenery hides some of Pip inside the frame. Any other miss is "Cut off". Each monitor's verdict follows the same rule, live or in the replay, and there's none until the cut is made.
+- Pip's bar is worked out from your pin. With shadows, it's black exactly where a camera there would lose some of Pip, so it has no black exactly when that shot is clean.
+- The score counts the pins that have the right mount, lens and aim, and the clean cuts. Each other pin or cue is one mistake. No mistake earns three stars, up to four earn two, and up to ten earn one.
+
+**The secret, and saves**
+
+- The cameras are a secret until the show is over. Take two games with different cameras, in which you did the same and every check gave the same answers. They mark your pins alike, put the same things on the plan, have the same change to undo, and refuse the same moves for the same reasons. During the show, the plans match only if the dance and the scenery do.
+- A save's text reads back unchanged. Loading it gives the game as the last move left it, with the same changes to undo.
+
+### Only tested
+
+- Making a studio always finishes, and a level and a number always give the same one. The tests make all 3,996, and hold a checksum of them.
+- Four cameras have each lens. On Tour four have each aim, and at least four start with no prop in view.
+- A studio can be worked out by looking. One well planned flash tells all 72 choices of a mount and a lens apart. On Tour, two show every camera a prop and tell all 216 choices apart.
+- The rectangles and the floor are where a real pinhole camera would put them, and the drawings fit the rectangles. Pip stays inside the rectangle in every step, and nearly fills it.
+- Each monitor shows its own camera's picture, with the nearer figure's pixels on top. A screen reader is told of just the figures in view.
+- A camera that misses does so by enough to see. It loses at least 13 cm of the bar's 140, and the black is painted there.
+- Checks and verdicts have the right words and colors, the desk and the copied result show the score, and the replay goes through the cues in order.
+- The page gives away nothing more than the rules do. Two matinees are played side by side up to the first cue, and two Tour studios up to the last check.
+- If the browser's graphics restart, every picture comes back by itself, and nothing is spent. `stet test --scripts` checks that with Python, and `slow/graphics_crash.sh` with real crashes.
+
+## The other rules
+
+The proofs don't cover these.
+
+### Cameras and the dance
+
+- Every camera is 2 m up. Left and Right are turned 30 degrees from the middle of the stage, as seen from behind the camera. The horizon stays at the same height, and poles stay upright. Aims are dealt apart from the lenses.
 - For the show, three columns and the two poles are set out as scenery. One to three cameras suit each cue, and none suits two cues in a row.
-- After the show, a screen reader is told at each camera's mount just which camera was there, with its lens, and on Tour its aim. At each monitor it's told where your pin was, and what that got wrong.
-- Each wrong pin or missed cue is a mistake. None earns three stars, up to four earn two, and up to ten earn one.
-- A save is a level, a number and the moves. So a change to how studios are made would change saved games and shared links, and a test holds a checksum of them all.
-- One game is kept. A link to another studio asks before it replaces a game that has any moves, even a finished one.
-- If the browser's graphics restart, every picture is painted again by itself, and nothing is spent.
-- Tabs share one game. If a tab has missed another's save, its next move or new show isn't made. It catches up, and says why.
 
-The owner has settled four questions, all as built. Any overlap counts toward a miss's reason, even one that's too thin to see. The desk says "Your pin for B is wrong" after a miss. The dance may hint at wrong pins, since they're locked by then. The browser's storage is safe enough for the save.
+### Pinning and undoing
+
+- A press on a taken mount selects the pin that's there. If your monitor is off the plan, the press knocks that pin off instead, unless it's confirmed.
+- On Tour, the keys 4, 5 and 6 set a pin's aim, and an arrow on the pin shows it. A monitor's label has the check's mark just before the mount's number, even where the aim takes a second line.
+- On Tour, while a flash is left and a pin is unconfirmed, the director says what to do about a monitor that shows only floor. That doesn't depend on what the monitors show.
+- Undo or Z works on every level, and takes back a change to a pin's mount, lens or aim. Selecting a monitor isn't a change, and nor is a press that was refused or that altered nothing.
+- Undo selects the monitor that the change was made to, and tells a screen reader. With nothing to take back, its button is disabled and Z does nothing.
+- That button is in the plan's lower left corner. On a phone it's large, and stands clear of the other buttons' two rows in the bar at the bottom.
+
+### Running the show
+
+- The show asks before it starts on unconfirmed pins, unless there's no flash or check left and no pin is marked wrong. There's no clock.
+- For half a second after the show goes live, cuts, calls a cue or wraps up, T does nothing, and nor does Enter or Space on the show's button. That holds even if another tab moved the show on. Selecting any monitor ends the wait, and an ignored press doesn't lengthen it. Clicks and taps don't wait.
+- Pip's bar faces the selected pin, square to its aim. It's all black if that pin is too near to show the feet. A corner of the plan has a close-up.
+- During the show and the replay, the plan draws the scenery at its true width, which for a pole is 24 cm. The word "red" or "blue" stands beside each pole, under the figures, and where it can, out of the selected camera's way. At other times the poles are props, and are drawn larger.
+- Once a cut is made, the wall and the desk say which cameras had the shot. After a miss, the desk also says if your pin for that camera is wrong.
+- After the show, a screen reader is told at each camera's mount just which camera was there, with its lens, and on Tour its aim. At each monitor it's told where your pin was, and what that got wrong.
+
+### Saves, links and tabs
+
+- The game is saved in the browser's storage at each move. A save is a level, a number and the moves, which are played again when it's opened. An older save opens as it did, and has its changes to undo too.
+- One game is kept. A link to another studio asks before it replaces a game that has any moves, even a finished one.
+- Tabs share that game. If a tab has missed another's save, its next move or new show isn't made. It catches up, and says why.
+
+## Limits
+
+- Stet's pages are experimental, and this one has been tried only in Chromium. Nobody has listened to the sound, or to a real screen reader.
+- The secret leaves out the monitors' pictures, which are the clues, and what you're told after a cut. The dance is a hint too, since some pin is wrong if no pin suits a cue, or more than three do. Anyone who runs the code can work out a studio from its number.
+- A miss's reason goes by Pip's rectangle, and counts any overlap. By estimates that no test checks, about one "Blocked" in 300 is for scenery that's too thin to see, or on Tour, one in 170. About one verdict in 600 plainly disagrees with the picture, as with "Cut off" when no Pip is drawn. No score depends on the reason.
+- A pole's word sometimes overlaps a figure, or the other pole's word.
+- A save doesn't keep which monitor is selected. If it can't be read, the page starts a new game without saying so. An older one can open differently if it holds an Undo that these rules forbid.
+- A screen reader is given nothing to choose a cut by. It can be told of Pip when only an empty edge of the rectangle shows.
+- A screen reader that turns Enter into a click skips the half-second wait.
+- Shift+C and Shift+F spend a check or a flash without asking, though C and F select monitors.
+- After a stray click on a mount, Z leaves that mount's sketch showing until the mouse moves off it.
+- On a phone, Check can slide under the finger when a flash's number button goes, so a second tap spends a check. A pin that's made before the first flash moves the plan.
+- At 360 pixels wide or less, or with large text, a checked label can be cut short, except on Tour. At 320, the page can be wider than the screen.
+- At high zoom, the bottom bar can hide what has the keyboard's focus.
 
 ## The code
 
-- `site/src/rules/` is the game, with no vars or views. It has most of the claims.
-- `site/src/drawing/` paints the monitors, the plan and Pip. Every canvas is a `Painting`, so that it comes back if the browser wipes it.
-- `site/src/secret.stet` has the proofs that the cameras stay secret. A new way to read the game needs a line there.
-- The rest of `site/src/` is the page. Its state is in `session`, `focus`, `pace` and `broadcast`.
+- `site/src/rules/` is the game, with no vars or views, and has most of the claims. A change to how it makes studios would change saved games and shared links.
+- `site/src/drawing/` paints the monitors, the plan and Pip. Every canvas has to be a `Painting`, so that it survives a restart of the graphics.
+- `site/src/secret.stet` proves the secret. A new way to read the game needs a line there.
+- The rest of `site/src/` is the page. Its state is in `session`, `focus`, `pace` and `broadcast`, and `show` runs the show.
+- The page tests share `playing`, `matinee_1`, `plan_ruler` and `pinhole`. The last two take no measurements from the game.
 
-It uses Stet's look, icons, dialog, toasts and shortcuts. It leaves out extra/sortable, since props are dragged to any point and not into an order, and extra/zoomable, since the plan always fits and a drag on it moves a prop. It has no tooltips, because the director's line and the help explain the controls on a touch screen too. An Undo is told to a screen reader without a toast, since on a phone a few toasts would cover the monitor that it has just selected.
+The page uses Stet's look, icons, dialog, toasts and shortcuts. It leaves out extra/sortable, since props are dragged to any point and not into an order, and extra/zoomable, since the plan always fits and a drag on it moves a prop. It has no tooltips, because the director and the help explain the controls on a touch screen too. An Undo has no toast, since on a phone a few would cover the monitor that it has just selected.

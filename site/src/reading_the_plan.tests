@@ -3,7 +3,7 @@ import random
 import test_tabs { BrowserTab, css, open_tab, wait }
 import ./pinhole { heading, sight_of }
 import ./plan_ruler { Ruler, measure_close_up, measure_plan }
-import ./playing { cut_to, skip_to_cue }
+import ./playing { cut_to, pin, skip_to_cue }
 import ./rules/camera { Aim, Camera, Mount }
 import ./rules/level { Level }
 import ./rules/stage { Spot }
@@ -51,6 +51,31 @@ test "the plan points to the one camera that has the shot" {
   expect tab.name_of(css("#plan canvas")) == "Floor plan" and tab.count(css(".verdict")) == 0
   cut_to(tab, "A")
   expect tab.texts(css(".verdict, .advice")) == ["A clean shot!", "No other camera had it."]
+}
+
+test "the README's example runs as shown, from the first flash to a clean cut" {
+  set_time_limit(120s)
+  tab = open_tab("/?level=matinee&studio=2")
+  tab.set_frame_rate(2)
+  tab.click("Flash the lights")
+  tab.click("Mount 7")
+  (monitor, sketch) =
+    (css(".desk figure:nth-child(1) canvas"), css(".desk figure:nth-child(2) canvas"))
+  expect tab.name_of(monitor).ends_with("the red pole at 55%, Pip at 31%, the blue pole at 44%")
+  expect tab.name_of(sketch).contains("Pip at 47%")
+  tab.click("Wide")
+  expect tab.name_of(sketch) == tab.name_of(monitor)
+  for (name, mount) in [("B", 10), ("I", 2), ("J", 12)] { pin(tab, name, mount, "Wide") }
+  for (name, mount) in [("C", 8), ("E", 9), ("G", 5), ("K", 6)] { pin(tab, name, mount, "Medium") }
+  for (name, mount) in [("D", 1), ("F", 3), ("H", 4), ("L", 11)] { pin(tab, name, mount, "Tight") }
+  tab.click("Check the pins")
+  expect tab.has_text(css("#director"), "That's all twelve confirmed.")
+
+  tab.click("Go live")
+  expect tab.is_visible("The Strut")
+  expect [7, 2].map(mount => bar(tab, Studio(:matinee, 2), 1, mount)) == [".........===", lit]
+  tab.click("Cut to I")
+  expect tab.is_visible("A clean shot!")
 }
 
 test "a wing that's outside the side of the frame is black" {
